@@ -1,0 +1,86 @@
+// One morning's game: the train, the workers, and the launches so far.
+import ./circuit { Circuit, Launch, Outcome, Position }
+import ./doors { Worker, are_seated, follows_the_rules, nobody_is_passed_over }
+
+pub type Commute {
+  pub readonly circuit: Circuit,
+  pub readonly cars: Size,
+  pub readonly lead: Position,
+  pub readonly workers: List<Worker>,
+  pub readonly launches: Int = 0,
+}
+  claim 1 <= @cars <= @circuit.main and @circuit.has(@lead)
+  claim are_seated(@workers, @cars)
+
+// The train starts with its lead car beside the office `depot`, on the main line. Its doors open
+// there, as they do at any other stop. Each trip is where someone waits and where they work.
+pub fn Commute.new(take circuit: Circuit, cars: Size, depot: Int, trips: [(Int, Int)]) -> Commute {
+  require 1 <= cars <= circuit.main and 0 <= depot < circuit.main
+
+  lead = Position { branch: :express, along: circuit.express + depot }
+  var workers = trips.map(((start, office)) => Worker { start, office })
+  doors.open(edit workers, offices_beside(circuit, lead, cars))
+  Commute { circuit, cars, lead, workers }
+}
+
+fn offices_beside(circuit: Circuit, lead: Position, cars: Size) -> List<Int> {
+  claim result.size == cars
+  claim every car, office in result { office == circuit.office_beside(lead, car) }
+
+  List.filled_by(cars, car => circuit.office_beside(lead, car))
+}
+
+// The office beside each car, from the lead car back.
+pub fn Commute.beside(self) -> List<Int> {
+  claim result.size == @cars
+  claim every car in 0..@cars {
+    every other in 0..car { result[car] != result[other] }
+  }
+
+  offices_beside(@circuit, @lead, @cars)
+}
+
+pub fn Commute.outcome(self, launch: Launch) -> Outcome { @circuit.outcome(@lead, launch) }
+
+pub fn Commute.launch(edit self, launch: Launch) {
+  claim match old @outcome(launch) {
+    :stops(end) => @lead == end and @launches == old @launches + 1
+    :rolls_back(_) => identical(self, old self)
+  }
+
+  claim @circuit == old @circuit and @cars == old @cars and @workers.size == old @workers.size
+  claim if old @outcome(launch) is :stops(_) {
+    nobody_is_passed_over(@workers, @beside())
+      and every i, before in old @workers { follows_the_rules(before, @workers[i], @beside()) }
+  }
+
+  // Nobody is dragged back out of work, or counted as there unless the train is at their office.
+  claim every i, before in old @workers {
+    if before.place == :at_work {
+      @workers[i].place == :at_work
+    } else {
+      @workers[i].place != :at_work or @beside().has(before.office)
+    }
+  }
+
+  :stops(end) = @outcome(launch) else return
+  @lead = end
+  @launches += 1
+  doors.open(edit @workers, offices_beside(@circuit, end, @cars))
+}
+
+// How things would stand after a launch.
+pub fn Commute.after(self, launch: Launch) -> Commute {
+  var next = self
+  next.launch(launch)
+  next
+}
+
+// Which worker is in this car.
+pub fn Commute.rider(self, car: Int) -> Int? {
+  @workers.find_where(worker => worker.place == :riding(car))
+}
+
+pub fn Commute.delivered(self) -> Int { @workers.count(worker => worker.place == :at_work) }
+
+pub fn Commute.is_over(self) -> Bool { @workers.all(worker => worker.place == :at_work) }
