@@ -1,0 +1,42 @@
+// The rails, and the signs on the hills.
+import icons { Icon }
+import ./circuit { Branch }
+import ./line { Line, ground }
+
+pub view Track(line: Line) {
+  <Trestles line={line} route={line.main_route()}/>
+  for branch in Branch.all {
+    <Trestles line={line} route={line.branch_route(branch)}/>
+  }
+  for branch in Branch.all {
+    <g class="branch {branch.name}"><Rails path={line.path(line.branch_route(branch))}/></g>
+  }
+  <g class="main-line"><Rails path={line.path(line.main_route())}/></g>
+}
+
+view Rails(path: Str) {
+  <path class="edge" d={path}/>
+  <path class="rails" d={path}/>
+  <path class="bed" d={path}/>
+  <path class="ties" d={path}/>
+}
+
+view Trestles(line: Line, route: [Int]) {
+  for i in 1..route.size {
+    top = line.pose(route, F64(i) - 0.5).at
+    <path class="rungs" d="M {top.svg()} V {ground}"/>
+    <path class="posts" d="M {top.svg()} m -5 0 V {ground} M {top.svg()} m 5 0 V {ground}"/>
+  }
+}
+
+pub view HillSigns(line: Line) {
+  for hill in line.circuit.hills key hill.foot {
+    <g class="hill" transform="translate({line.crest(hill).svg()})">
+      <title>"This hill needs strength {hill.needs} or more"</title>
+      <path d="M 0 -8 v -36"/>
+      <rect x="-32" y="-74" width="64" height="32" rx="8"/>
+      <g transform="translate(-27 -68) scale(0.8)"><Icon name={icons.mountain}/></g>
+      <text x="11" y="-51">"{hill.needs}+"</text>
+    </g>
+  }
+}
