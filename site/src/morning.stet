@@ -1,0 +1,32 @@
+// One puzzle.
+import ./commute { Commute }
+import ./company { Company }
+import ./line { Line }
+
+pub data Morning {
+  title: Text,
+  tip: Text,
+  line: Line,
+  cars: Size,
+  depot: Int,
+  // The fewest launches that deliver everybody.
+  par: Int,
+  // Where each worker waits, and where they work.
+  trips: List<(Int, Int)>,
+}
+
+pub fn Morning.start(self) -> Commute { Commute(@line.circuit, @cars, @depot, @trips) }
+
+// The company in an office, if anyone is going there this morning.
+pub fn Morning.company_at(self, office: Int) -> Company? {
+  var offices = List<Int>()
+  for (_, destination) in @trips {
+    if not offices.has(destination) { offices.push(destination) }
+  }
+
+  Company.all[try offices.find(office)]
+}
+
+pub fn Morning.employer(self, worker: Int) -> Company {
+  @company_at(@trips[worker].1) else panic("every destination has a company")
+}
