@@ -4,6 +4,8 @@
 
 :root {
   --night: #17152f;
+  --panel: #2c2857;
+  --dim: #aca6dd;
   --cream: #fff3dc;
   --gold: #ffcf4a;
   --coaster: #e5383b;

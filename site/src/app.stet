@@ -1,16 +1,24 @@
-import ./city
-import ./line
-import ./lines
-import ./track
+import ./console { Controls }
+import ./game
+import ./scene { Scene }
 
 view Page() {
-  <main>
-    <h1>"The Office Roller Coaster"</h1>
-    <svg class="scene" viewBox="0 0 {line.width} {line.height}" role="img" aria-label="The city">
-      <city.Sky daylight={0.0}/>
-      <city.Towers line={lines.old_town}/>
-      <track.Track line={lines.old_town}/>
-      <track.HillSigns line={lines.old_town}/>
-    </svg>
+  <main class="dark">
+    <header>
+      <h1>"The Office Roller Coaster"</h1>
+      <Score/>
+    </header>
+    <div class="stage"><Scene/></div>
+    <Controls/>
   </main>
+}
+
+view Score() {
+  <dl class="score">
+    <div>
+      <dt>"At work"</dt><dd>"{game.commute.delivered()} of {game.commute.workers.size}"</dd>
+    </div>
+    <div><dt>"Launches"</dt><dd>"{game.commute.launches}"</dd></div>
+    <div><dt>"Par"</dt><dd>"{game.morning.par}"</dd></div>
+  </dl>
 }

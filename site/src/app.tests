@@ -1,8 +1,33 @@
 import test_tabs { css, open_tab }
+import ./driver { car_position, launch, riders, score }
+import ./lines
 
 with test_tabs
 
 test "a hill's sign says what strength it needs" {
   tab = open_tab("/")
   expect tab.texts(css(".hill text")) == ["5+"]
+}
+
+test "one stop lets three riders out and two workers in" {
+  tab = open_tab("/")
+  expect score(tab) == ["0 of 5", "0", "2"]
+  expect riders(tab) == ["Smitten", "-", "Ahoy", "Volt"]
+  expect tab.attribute(css("[data-office='9'] .person"), "data-company") == "Sprout"
+  expect tab.count(css(".waiting")) == 2 and tab.count(css(".desk.taken")) == 0
+
+  launch(tab, 4)
+  expect score(tab) == ["3 of 5", "1", "2"]
+  expect riders(tab) == ["Liftoff", "Sprout", "-", "-"]
+  expect tab.count(css(".waiting")) == 0 and tab.count(css(".desk.taken")) == 3
+  expect tab.texts(css(".workplace.full text")) == ["Volt", "Ahoy", "Smitten"]
+}
+
+test "each car is drawn at its own halt, on the branch that was chosen" {
+  tab = open_tab("/")
+  launch(tab, 8, branch: "Scenic")
+  tab.click("Express")
+  for car, office in [18, 13, 12, 11] {
+    expect car_position(tab, car) == "translate({lines.old_town.halts[office].at.svg()})"
+  }
 }

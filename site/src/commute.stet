@@ -81,6 +81,13 @@ pub fn Commute.rider(self, car: Int) -> Int? {
   @workers.find_where(worker => worker.place == :riding(car))
 }
 
+// Which workers are waiting at an office, from the first in line.
+pub fn Commute.queue_at(self, office: Int) -> List<Int> {
+  @ids().filter(id => @workers[id].is_waiting_at(office))
+}
+
+fn Commute.ids(self) -> List<Int> { List.filled_by(@workers.size, id => id) }
+
 pub fn Commute.delivered(self) -> Int { @workers.count(worker => worker.place == :at_work) }
 
 pub fn Commute.is_over(self) -> Bool { @workers.all(worker => worker.place == :at_work) }

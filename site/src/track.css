@@ -3,6 +3,8 @@ path { fill: none; }
 .express { color: var(--express); }
 .scenic { color: var(--scenic); }
 
+.closed { opacity: 0.5; }
+
 .edge { stroke: var(--night); stroke-width: 18; }
 .rails { stroke: currentColor; stroke-width: 14; }
 .bed { stroke: var(--night); stroke-width: 7; }

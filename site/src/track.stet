@@ -3,15 +3,21 @@ import icons { Icon }
 import ./circuit { Branch }
 import ./line { Line, ground }
 
-pub view Track(line: Line) {
+pub view Track(line: Line, chosen: Branch) {
+  // The chosen branch is drawn last, so that it's on top where the two meet.
+  for branch in Branch.all.sorted_by(branch => branch == chosen) {
+    <g class="branch {branch.name}" class.closed={branch != chosen}>
+      <Rails path={line.path(line.branch_route(branch))}/>
+    </g>
+  }
+  <g class="main-line"><Rails path={line.path(line.main_route())}/></g>
+}
+
+pub view Supports(line: Line) {
   <Trestles line={line} route={line.main_route()}/>
   for branch in Branch.all {
     <Trestles line={line} route={line.branch_route(branch)}/>
   }
-  for branch in Branch.all {
-    <g class="branch {branch.name}"><Rails path={line.path(line.branch_route(branch))}/></g>
-  }
-  <g class="main-line"><Rails path={line.path(line.main_route())}/></g>
 }
 
 view Rails(path: Str) {

@@ -1,0 +1,24 @@
+// Steps and questions that the page tests share.
+import test_tabs { BrowserTab, css, wait }
+
+pub fn launch(tab: BrowserTab, strength: Int, branch: Str = "Express") {
+  tab.click("Strength {strength}")
+  tab.click(branch)
+  tab.click(css("#launch"))
+  wait(5s)
+}
+
+// How many are at work, the launches, and par.
+pub fn score(tab: BrowserTab) -> List<Text> { tab.texts(css(".score dd")) }
+
+// The company of each car's rider, from the lead car back, with "-" for an empty car.
+pub fn riders(tab: BrowserTab) -> List<Text> {
+  List.filled_by(tab.count(css(".scene > .train .car")), car => {
+    rider = css(".scene > .train [data-car='{car}'] .person")
+    if tab.count(rider) == 0 { "-" } else { tab.attribute(rider, "data-company") else "?" }
+  })
+}
+
+pub fn car_position(tab: BrowserTab, car: Int) -> Text? {
+  tab.attribute(css(".scene > .train [data-car='{car}']"), "transform")
+}

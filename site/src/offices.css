@@ -1,0 +1,12 @@
+.gangway { stroke: #8f89c9; stroke-width: 14; }
+.steps { stroke: #2c2857; stroke-width: 9; stroke-dasharray: 4 1.5; }
+.berth { fill: #2c2857; stroke: #8f89c9; stroke-width: 3; }
+
+.wall { fill: #2b2758; stroke: #5b5598; stroke-width: 3; transition: fill 0.6s; }
+.occupied .wall { fill: var(--cream); stroke: var(--night); }
+.furniture { fill: none; stroke: #7771b3; stroke-width: 2.5; stroke-linejoin: round; opacity: 0.5; }
+
+.workplace text { fill: var(--night); font-size: 11px; font-weight: 800; text-anchor: middle; }
+.workplace.full { opacity: 0.35; transition: opacity 0.8s 1s; }
+.desk { fill: #fff; stroke: var(--night); stroke-width: 1.5; }
+.desk.taken { fill: var(--night); }

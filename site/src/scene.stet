@@ -1,0 +1,20 @@
+// The picture's layers, from back to front.
+import ./city
+import ./game
+import ./line
+import ./offices
+import ./track
+import ./train { Train }
+
+pub view Scene() {
+  <svg class="scene" viewBox="0 0 {line.width} {line.height}" role="img" aria-label="The city">
+    <city.Sky daylight={F64(game.commute.delivered()) / F64(game.commute.workers.size)}/>
+    <city.Towers line={game.morning.line}/>
+    <track.Supports line={game.morning.line}/>
+    <offices.Gangways/>
+    <track.Track line={game.morning.line} chosen={game.choice.branch}/>
+    <track.HillSigns line={game.morning.line}/>
+    <offices.Offices/>
+    <Train ride={game.ride} distance={0.0}/>
+  </svg>
+}

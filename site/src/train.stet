@@ -1,0 +1,51 @@
+import ./game
+import ./person { Person }
+import ./ride { Ride }
+
+// The train, when it has gone `distance` gaps along a ride.
+pub view Train(ride: Ride, distance: F64) {
+  live path = game.morning.line.path(ride.route)
+
+  <g class="train">
+    // The couplings are one long dash of the route, so they bend with the track.
+    <g stroke-dasharray="{(ride.cars - 1) * 100} 9999" stroke-dashoffset={-100.0 * distance}>
+      <path class="coupling-edge" d={@path} pathLength={(ride.route.size - 1) * 100}/>
+      <path class="coupling" d={@path} pathLength={(ride.route.size - 1) * 100}/>
+    </g>
+    for car in 0..ride.cars {
+      pose = game.morning.line.pose(ride.route, ride.place_of(car, distance))
+      <g class="car" data-car={car} transform="translate({pose.at.svg()})">
+        <g transform="rotate({pose.heading})"><Chassis is_lead={car == 0}/></g>
+        <Cabin car={car}/>
+      </g>
+    }
+  </g>
+}
+
+view Chassis(is_lead: Bool) {
+  for x in [-33, 33] {
+    for y in [-12, 12] { <circle class="wheel" cx={x} cy={y} r="5"/> }
+  }
+  <rect class="body" x="-45" y="-10" width="90" height="20" rx="10"/>
+  if is_lead {
+    <path class="body" d="M 20 -19 Q 56 -19 76 0 Q 56 19 20 19 Z"/>
+    <path class="chevrons" d="M 37 -9 l 8 9 l -8 9 M 50 -7 l 7 7 l -7 7"/>
+  }
+}
+
+// A cabin hangs on a pivot, so its rider stays upright all the way round.
+view Cabin(car: Int) {
+  <rect class="seat" x="-22" y="-24" width="44" height="46" rx="13"/>
+  if game.commute.rider(car) is some(id) {
+    <g transform="translate(0 -7)"><Person id={id} company={game.morning.employer(id)}/></g>
+  }
+  for side in [-1, 1] {
+    <g transform="scale({side} 1)">
+      <rect class="door" y="8" width="16" height="17" rx="2"/>
+    </g>
+  }
+  <path
+    class="body"
+    d="M -30 2 h 9 l 6 6 v 16 h 30 v -16 l 6 -6 h 9 v 14 q 0 14 -14 14 h -32 q -14 0 -14 -14 Z"
+  />
+}
