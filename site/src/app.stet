@@ -1,4 +1,4 @@
-import ./console { Controls }
+import ./console { Controls, Forecast }
 import ./game
 import ./scene { Scene }
 
@@ -9,6 +9,7 @@ view Page() {
       <Score/>
     </header>
     <div class="stage"><Scene/></div>
+    <Forecast/>
     <Controls/>
   </main>
 }

@@ -1,6 +1,5 @@
 import test_tabs { css, open_tab }
-import ./driver { car_position, launch, riders, score }
-import ./lines
+import ./driver { car_position, halt_position, launch, riders, score }
 
 with test_tabs
 
@@ -27,7 +26,5 @@ test "each car is drawn at its own halt, on the branch that was chosen" {
   tab = open_tab("/")
   launch(tab, 8, branch: "Scenic")
   tab.click("Express")
-  for car, office in [18, 13, 12, 11] {
-    expect car_position(tab, car) == "translate({lines.old_town.halts[office].at.svg()})"
-  }
+  for car, office in [18, 13, 12, 11] { expect car_position(tab, car) == halt_position(office) }
 }

@@ -1,3 +1,7 @@
+.forecast { margin: 0; padding: 2px 12px 6px; font-weight: 700; text-align: center; }
+.forecast.serves { color: var(--good); }
+.forecast.rolls-back { color: var(--bad); }
+
 .console {
   display: flex;
   align-items: end;
@@ -29,6 +33,8 @@ button:hover { filter: brightness(1.15); }
 .strengths button { flex: 1; min-width: 38px; padding: 0; color: var(--cream); }
 .strengths .charged { background: #6d5a35; }
 .strengths [aria-pressed="true"] { background: var(--gold); color: var(--night); }
+.strengths .weak { flex-direction: column; gap: 0; background: #4b2440; color: var(--bad); line-height: 1; }
+.strengths .weak[aria-pressed="true"] { background: var(--bad); color: var(--night); }
 
 .express { --branch: var(--express); }
 .scenic { --branch: var(--scenic); }

@@ -1,5 +1,6 @@
 // Steps and questions that the page tests share.
 import test_tabs { BrowserTab, css, wait }
+import ./lines
 
 pub fn launch(tab: BrowserTab, strength: Int, branch: Str = "Express") {
   tab.click("Strength {strength}")
@@ -22,3 +23,8 @@ pub fn riders(tab: BrowserTab) -> List<Text> {
 pub fn car_position(tab: BrowserTab, car: Int) -> Text? {
   tab.attribute(css(".scene > .train [data-car='{car}']"), "transform")
 }
+
+pub fn forecast(tab: BrowserTab) -> Text { tab.texts(css(".forecast")).join("") }
+
+// Where a car is drawn when it's beside an office in the Old Town.
+pub fn halt_position(office: Int) -> Text { "translate({lines.old_town.halts[office].at.svg()})" }

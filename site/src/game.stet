@@ -20,6 +20,10 @@ fn replay(launches: [Launch]) -> Commute {
   replayed
 }
 
+pub fn is_too_weak(strength: Strength) -> Bool {
+  @commute.outcome(Launch { ..@choice, strength }) is :rolls_back(_)
+}
+
 pub fn set_strength(strength: Strength) { @choice.strength = strength }
 
 pub fn set_branch(branch: Branch) { @choice.branch = branch }

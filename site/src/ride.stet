@@ -1,4 +1,4 @@
-// The stretch of track that a launch covers.
+// What a launch would do: the track that it covers, and whom it serves.
 import ./circuit { Launch, Outcome }
 import ./commute { Commute }
 
@@ -7,7 +7,12 @@ pub data Ride {
   route: List<Int>,
   cars: Size,
   outcome: Outcome,
+  // What happens at each car's doors, from the lead car back. It's empty if the train rolls back.
+  doors: List<Door>,
 }
+
+// The workers are given by their places in the commute's list.
+pub data Door { office: Int, rider: Int?, leaving: Int?, boarding: Int?, left_waiting: Int }
 
 pub fn Ride.new(commute: Commute, launch: Launch) -> Ride {
   var route = commute.beside().reversed()
@@ -15,8 +20,57 @@ pub fn Ride.new(commute: Commute, launch: Launch) -> Ride {
     route.push(commute.circuit.office_ahead(commute.lead, distance, launch.branch))
   }
 
-  Ride { route, cars: commute.cars, outcome: commute.outcome(launch) }
+  outcome = commute.outcome(launch)
+  doors = if outcome is :stops(_) { compare(commute, commute.after(launch)) } else { List<Door>() }
+  Ride { route, cars: commute.cars, outcome, doors }
+}
+
+// The forecast comes from making the launch on a copy, so it can't have rules of its own.
+fn compare(before: Commute, after: Commute) -> List<Door> {
+  var doors = List<Door>()
+  for car, office in after.beside() {
+    (rider, next_rider) = (before.rider(car), after.rider(car))
+    leaving = if rider == next_rider { none } else { rider }
+    boarding = if rider == next_rider { none } else { next_rider }
+    doors.push(Door { office, rider, leaving, boarding, left_waiting: after.queue_at(office).size })
+  }
+
+  doors
 }
 
 // How far along the route a car is, once the train has gone `distance` gaps.
 pub fn Ride.place_of(self, car: Int, distance: F64) -> F64 { F64(@cars - 1 - car) + distance }
+
+// How many gaps the train goes. One that rolls back stalls just short of the crest, which is half
+// a gap past the hill's foot.
+pub fn Ride.reach(self) -> F64 {
+  :rolls_back(hill) = @outcome else return F64(@route.size - @cars)
+  F64(@route[@cars - 1..].find(hill.foot) else panic("the hill is on the route")) + 0.4
+}
+
+pub fn Ride.deliveries(self) -> Int { @doors.count(door => door.leaving is not none) }
+
+pub fn Ride.pickups(self) -> Int { @doors.count(door => door.boarding is not none) }
+
+pub fn Ride.forecast(self) -> Text {
+  if @outcome is :rolls_back(hill) {
+    return "Too weak: it would roll back. That hill needs strength {hill.needs} or more."
+  }
+
+  var parts = List<Text>()
+  stranded = @doors.sum(door => door.left_waiting)
+  if @deliveries() > 0 {
+    parts.push(@deliveries().with_noun("rider steps out", "riders step out"))
+  }
+
+  if @pickups() > 0 {
+    parts.push(@pickups().with_noun("worker boards", "workers board"))
+  }
+
+  if stranded > 0 {
+    parts.push(stranded.with_noun("finds the car full", "find their cars full"))
+  }
+
+  if parts.is_empty() { parts.push("nobody gets on or off") }
+  "At this stop, {parts.join(", ")}."
+}

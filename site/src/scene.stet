@@ -3,6 +3,7 @@ import ./city
 import ./game
 import ./line
 import ./offices
+import ./preview
 import ./track
 import ./train { Train }
 
@@ -15,6 +16,8 @@ pub view Scene() {
     <track.Track line={game.morning.line} chosen={game.choice.branch}/>
     <track.HillSigns line={game.morning.line}/>
     <offices.Offices/>
+    <preview.Preview/>
     <Train ride={game.ride} distance={0.0}/>
+    <preview.Labels/>
   </svg>
 }

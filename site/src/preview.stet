@@ -1,0 +1,107 @@
+// What the chosen launch would do, drawn before it's made.
+import icons { Icon }
+import math { pi }
+import ./circuit { Hill, max_strength }
+import ./game
+import ./person { Person }
+import ./ride { Door }
+
+pub view Preview() {
+  match game.ride.outcome {
+    :stops(_) => <Ghost distance={game.ride.reach()}/>
+    :rolls_back(_) => <RollingBack key={game.choice.strength}/>
+  }
+}
+
+// The outline of the train, once it has gone `distance` gaps.
+view Ghost(distance: F64) {
+  <g class="ghost">
+    for car in 0..game.ride.cars {
+      pose = game.morning.line.pose(game.ride.route, game.ride.place_of(car, distance))
+      <g data-car={car} transform="translate({pose.at.svg()})">
+        <rect x="-29" y="-27" width="58" height="56" rx="15"/>
+        if game.commute.rider(car) is some(id) {
+          <g class="rider" transform="translate(0 -7) scale(0.9)">
+            <Person id={id} company={game.morning.employer(id)}/>
+          </g>
+        }
+      </g>
+    }
+  </g>
+}
+
+// The ghost climbs, stalls and slides back, over and over.
+view RollingBack() {
+  var swing = 1.0
+
+  task rock {
+    if Window.matches_media("(prefers-reduced-motion: reduce)") { return }
+    start = await Window.next_frame()
+    loop {
+      now = await Window.next_frame()
+      @swing = ((now - start) / 2400.0 * pi).sin().abs()
+    }
+  }
+
+  <g class="rolling-back"><Ghost distance={game.ride.reach() * @swing}/></g>
+}
+
+// These go in front of the train, which would otherwise hide them on a short launch.
+pub view Labels() {
+  <Markers/>
+  for door in game.ride.doors key door.office { <DoorTags door={door}/> }
+  if game.ride.outcome is :rolls_back(hill) { <TurnBack hill={hill}/> }
+}
+
+// Each halt ahead is numbered with the strength that takes the lead car there.
+view Markers() {
+  for strength in 1..=max_strength {
+    office = game.commute.circuit.office_ahead(game.commute.lead, strength, game.choice.branch)
+    is_under_ghost = game.ride.doors.any(door => door.office == office)
+    <g transform="translate({game.morning.line.halts[office].at.svg()})">
+      <g
+        class="marker"
+        class.chosen={strength == game.choice.strength}
+        class.weak={game.is_too_weak(strength)}
+        class.lowered={is_under_ghost}
+        on.click={game.set_strength(strength)}
+      >
+        <circle class="reach" r="32"/>
+        <circle r="14"/>
+        <text y="6">"{strength}"</text>
+      </g>
+    </g>
+  }
+}
+
+view DoorTags(door: Door) {
+  live halt = game.morning.line.halts[door.office]
+  live is_served = door.leaving is not none or door.boarding is not none
+
+  <g class="stop" data-office={door.office} transform="translate({@halt.room.svg()})">
+    <rect class="frame" class.served={@is_served} x="-49" y="-33" width="98" height="66" rx="9"/>
+    // The tags go on the side of the room that's away from the car.
+    <g transform="translate(0 {if @halt.room.y > @halt.at.y + 30.0 { 40 } else { -40 }})">
+      if door.leaving is not none { <Tag x={-24} word="OUT"/> }
+      if door.boarding is not none {
+        <Tag x={24} word="IN"/>
+      } else if door.left_waiting > 0 {
+        <g class="refused"><Tag x={24} word="FULL"/></g>
+      }
+    </g>
+  </g>
+}
+
+view Tag(x: Int, word: Str) {
+  <g class="tag">
+    <rect x={x - 24} y="-11" width="48" height="22" rx="11"/>
+    <text x={x} y="4.5">{word}</text>
+  </g>
+}
+
+view TurnBack(hill: Hill) {
+  <g class="turn-back" transform="translate({game.morning.line.crest(hill).svg()})">
+    <circle r="19"/>
+    <g transform="translate(-12 -12)"><Icon name={icons.undo_2}/></g>
+  </g>
+}

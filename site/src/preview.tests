@@ -1,0 +1,48 @@
+import test_tabs { BrowserTab, css, open_tab, wait }
+import ./driver { car_position, forecast, halt_position, launch, score }
+
+with test_tabs
+
+// How far down the picture the ghost's lead car is.
+fn ghost_y(tab: BrowserTab) -> F64 {
+  transform = tab.attribute(css(".ghost [data-car='0']"), "transform") else panic("no ghost")
+  transform.replace(")", "").cut(' ').1?.to_float() else panic("no position")
+}
+
+test "the preview shows where each car would stop, and who would get on and off" {
+  tab = open_tab("/")
+  expect forecast(tab) == "At this stop, nobody gets on or off."
+  tab.click("Strength 3")
+  expect forecast(tab) == "At this stop, 1 finds the car full."
+  expect tab.texts(css(".stop[data-office='9'] text")) == ["FULL"]
+
+  tab.click(css(".marker", text: "4"))
+  expect forecast(tab) == "At this stop, 3 riders step out, 2 workers board."
+  for car, (office, tags) in [(10, "OUT IN"), (9, "IN"), (8, "OUT"), (7, "OUT")] {
+    expect tab.attribute(css(".ghost [data-car='{car}']"), "transform") == halt_position(office)
+    expect tab.texts(css(".stop[data-office='{office}'] text")).join(" ") == tags
+  }
+
+  expect score(tab) == ["0 of 5", "0", "2"]
+}
+
+test "a strength that's too weak is marked before it's picked, on the hilly branch only" {
+  tab = open_tab("/")
+  launch(tab, 7)
+  expect tab.count(css(".weak")) == 0
+  tab.click("Scenic")
+  expect tab.texts(css("button.weak")) == ["4"] and tab.texts(css(".marker.weak")) == ["4"]
+}
+
+test "a weak launch is shown climbing and rolling back, while the train stays put" {
+  tab = open_tab("/")
+  launch(tab, 7, branch: "Scenic")
+  tab.click("Strength 4")
+  expect forecast(tab) == "Too weak: it would roll back. That hill needs strength 5 or more."
+  expect tab.is_visible("Try anyway") and tab.count(css(".stop")) == 0
+  wait(1200ms)
+  expect ghost_y(tab) < 140.0
+  wait(1200ms)
+  expect ghost_y(tab) > 350.0
+  expect car_position(tab, 0) == halt_position(13)
+}
