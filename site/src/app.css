@@ -6,3 +6,28 @@ h1 { margin: 0; color: var(--gold); font-size: 1.25rem; font-style: italic; font
 .score { display: flex; gap: 22px; margin: 0 0 0 auto; text-align: center; white-space: nowrap; }
 .score dt { color: var(--dim); font-size: 0.68rem; letter-spacing: 0.1em; text-transform: uppercase; }
 .score dd { margin: 0; font-size: 1.15rem; font-weight: 800; line-height: 1.1; }
+
+.cheer {
+  position: absolute;
+  inset: 30% 0 auto;
+  margin: 0;
+  color: var(--gold);
+  font-size: clamp(2rem, 5vw, 4rem);
+  font-style: italic;
+  font-weight: 900;
+  text-align: center;
+  -webkit-text-stroke: 10px var(--night);
+  paint-order: stroke;
+  pointer-events: none;
+}
+
+@media (prefers-reduced-motion: no-preference) {
+  .cheer { animation: cheer 1.3s both; }
+}
+
+@keyframes cheer {
+  0% { scale: 0.3; opacity: 0; }
+  15% { scale: 1.1; }
+  22%, 80% { scale: 1; opacity: 1; }
+  100% { translate: 0 -30px; opacity: 0; }
+}

@@ -8,7 +8,12 @@ view Page() {
       <h1>"The Office Roller Coaster"</h1>
       <Score/>
     </header>
-    <div class="stage"><Scene/></div>
+    <div class="stage">
+      <Scene/>
+      if game.phase is :doors_open(ride) and ride.served() >= 3 {
+        <p class="cheer">"{ride.served()} at once!"</p>
+      }
+    </div>
     <Forecast/>
     <Controls/>
   </main>

@@ -1,6 +1,6 @@
 .forecast { margin: 0; padding: 2px 12px 6px; font-weight: 700; text-align: center; }
-.forecast.serves { color: var(--good); }
-.forecast.rolls-back { color: var(--bad); }
+.serves { color: var(--good); }
+.rolls-back { color: var(--bad); }
 
 .console {
   display: flex;
@@ -29,6 +29,8 @@ button {
 }
 
 button:hover { filter: brightness(1.15); }
+
+.tools button { flex-direction: column; gap: 3px; width: 62px; height: 60px; font-size: 0.78rem; }
 
 .strengths button { flex: 1; min-width: 38px; padding: 0; color: var(--cream); }
 .strengths .charged { background: #6d5a35; }

@@ -4,24 +4,43 @@ import ./circuit { Branch, max_strength }
 import ./game
 
 pub view Forecast() {
-  <p
-    class="forecast"
-    class.serves={game.ride.deliveries() + game.ride.pickups() > 0}
-    class.rolls-back={game.ride.outcome is :rolls_back(_)}
-    role="status"
-  >
-    {game.ride.forecast()}
+  <p class="forecast" role="status">
+    match game.phase {
+      :standing if game.commute.is_over() => "Everybody is at work."
+      :standing => <span
+        class.serves={game.ride.served() > 0}
+        class.rolls-back={game.ride.outcome is :rolls_back(_)}
+      >
+        {game.ride.forecast()}
+      </span>
+      :rolling(ride) if ride.outcome is :stops(_) => "Hold on to your briefcases!"
+      :rolling(_) => "Up, up… and back again. That one doesn't count."
+      :doors_open(_) => "All doors open."
+    }
   </p>
 }
 
 pub view Controls() {
   <section class="console" aria-label="Controls">
+    <Tools/>
     <Strengths/>
     <Junction/>
-    <button id="launch" class="launch" on.click={game.launch()}>
-      if game.ride.outcome is :stops(_) { "Launch" } else { "Try anyway" }
+    // A button that's really disabled would lose the keyboard's focus on every ride.
+    <button id="launch" class="launch" aria-disabled={not game.is_aiming} on.click={game.launch()}>
+      if game.is_aiming and game.ride.outcome is :rolls_back(_) { "Try anyway" } else { "Launch" }
     </button>
   </section>
+}
+
+view Tools() {
+  <div class="tools choices">
+    <button disabled={not game.can_undo} on.click={game.undo()}>
+      <Icon name={icons.step_back}/>"Undo"
+    </button>
+    <button disabled={not game.can_undo} on.click={game.restart()}>
+      <Icon name={icons.rotate_ccw}/>"Restart"
+    </button>
+  </div>
 }
 
 view Strengths() {

@@ -4,8 +4,16 @@ import ./commute { Commute }
 import ./mornings
 import ./ride { Ride }
 
+const gentlest = Launch { strength: 1, branch: :express }
+
+pub type Phase = standing | rolling(Ride) | doors_open(Ride)
+
 pub var number = 0
-pub var choice = Launch { strength: 1, branch: :express }
+pub var choice = gentlest
+pub var phase = Phase.standing
+
+// While the train is rolling, this is the part of the ride's time that's over.
+pub var elapsed = 0.0
 
 // The launches that have counted. Everything about the train and the workers follows from these.
 var history = List<Launch>()
@@ -13,6 +21,8 @@ var history = List<Launch>()
 pub live morning = mornings.all[@number]
 pub live commute = replay(@history)
 pub live ride = Ride(@commute, @choice)
+pub live is_aiming = @phase is :standing and not @commute.is_over()
+pub live can_undo = @phase is :rolling(_) or not @history.is_empty()
 
 fn replay(launches: [Launch]) -> Commute {
   var replayed = @morning.start()
@@ -28,6 +38,52 @@ pub fn set_strength(strength: Strength) { @choice.strength = strength }
 
 pub fn set_branch(branch: Branch) { @choice.branch = branch }
 
-pub fn launch() {
-  if @ride.outcome is :stops(_) { @history.push(@choice) }
+pub fn prefers_stillness() -> Bool { Window.matches_media("(prefers-reduced-motion: reduce)") }
+
+pub action launch() {
+  skip if running
+
+  if not @is_aiming { return }
+  launched = copy @ride
+  @phase = :rolling(launched)
+  await roll(launched.milliseconds())
+  if launched.outcome is :stops(_) {
+    @history.push(launched.launch)
+    @phase = :doors_open(launched)
+    await sleep(if launched.served() > 0 { 1300ms } else { 500ms })
+  }
+
+  @phase = :standing
+}
+
+fn roll(milliseconds: F64) {
+  @elapsed = 0.0
+  if prefers_stillness() { return }
+  start = await Window.next_frame()
+  while @elapsed < 1.0 {
+    now = await Window.next_frame()
+    @elapsed = min((now - start) / milliseconds, 1.0)
+  }
+}
+
+// A launch that's still rolling hasn't been counted yet, so calling it off is all there is to undo.
+pub fn undo() {
+  if @phase is :rolling(called_off) {
+    @choice = called_off.launch
+  } else if @history.pop() is some(last) {
+    @choice = last
+  }
+
+  stand_still()
+}
+
+pub fn restart() {
+  stand_still()
+  @history.clear()
+  @choice = gentlest
+}
+
+fn stand_still() {
+  launch.stop()
+  @phase = :standing
 }

@@ -1,6 +1,5 @@
 // What the chosen launch would do, drawn before it's made.
 import icons { Icon }
-import math { pi }
 import ./circuit { Hill, max_strength }
 import ./game
 import ./person { Person }
@@ -32,18 +31,18 @@ view Ghost(distance: F64) {
 
 // The ghost climbs, stalls and slides back, over and over.
 view RollingBack() {
-  var swing = 1.0
+  var elapsed = 0.5
 
   task rock {
-    if Window.matches_media("(prefers-reduced-motion: reduce)") { return }
+    if game.prefers_stillness() { return }
     start = await Window.next_frame()
     loop {
       now = await Window.next_frame()
-      @swing = ((now - start) / 2400.0 * pi).sin().abs()
+      @elapsed = ((now - start) / game.ride.milliseconds()).floor_mod(1.0)
     }
   }
 
-  <g class="rolling-back"><Ghost distance={game.ride.reach() * @swing}/></g>
+  <g class="rolling-back"><Ghost distance={game.ride.distance_at(@elapsed)}/></g>
 }
 
 // These go in front of the train, which would otherwise hide them on a short launch.
@@ -76,10 +75,17 @@ view Markers() {
 
 view DoorTags(door: Door) {
   live halt = game.morning.line.halts[door.office]
-  live is_served = door.leaving is not none or door.boarding is not none
 
   <g class="stop" data-office={door.office} transform="translate({@halt.room.svg()})">
-    <rect class="frame" class.served={@is_served} x="-49" y="-33" width="98" height="66" rx="9"/>
+    <rect
+      class="frame"
+      class.served={door.is_used()}
+      x="-49"
+      y="-33"
+      width="98"
+      height="66"
+      rx="9"
+    />
     // The tags go on the side of the room that's away from the car.
     <g transform="translate(0 {if @halt.room.y > @halt.at.y + 30.0 { 40 } else { -40 }})">
       if door.leaving is not none { <Tag x={-24} word="OUT"/> }

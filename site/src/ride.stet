@@ -1,8 +1,10 @@
 // What a launch would do: the track that it covers, and whom it serves.
+import math { pi }
 import ./circuit { Launch, Outcome }
 import ./commute { Commute }
 
 pub data Ride {
+  launch: Launch,
   // The offices in order, from the last car's to the one that the lead car is aimed at.
   route: List<Int>,
   cars: Size,
@@ -12,7 +14,9 @@ pub data Ride {
 }
 
 // The workers are given by their places in the commute's list.
-pub data Door { office: Int, rider: Int?, leaving: Int?, boarding: Int?, left_waiting: Int }
+pub data Door { office: Int, leaving: Int?, boarding: Int?, left_waiting: Int }
+
+pub fn Door.is_used(self) -> Bool { @leaving is not none or @boarding is not none }
 
 pub fn Ride.new(commute: Commute, launch: Launch) -> Ride {
   var route = commute.beside().reversed()
@@ -22,7 +26,7 @@ pub fn Ride.new(commute: Commute, launch: Launch) -> Ride {
 
   outcome = commute.outcome(launch)
   doors = if outcome is :stops(_) { compare(commute, commute.after(launch)) } else { List<Door>() }
-  Ride { route, cars: commute.cars, outcome, doors }
+  Ride { launch, route, cars: commute.cars, outcome, doors }
 }
 
 // The forecast comes from making the launch on a copy, so it can't have rules of its own.
@@ -32,7 +36,7 @@ fn compare(before: Commute, after: Commute) -> List<Door> {
     (rider, next_rider) = (before.rider(car), after.rider(car))
     leaving = if rider == next_rider { none } else { rider }
     boarding = if rider == next_rider { none } else { next_rider }
-    doors.push(Door { office, rider, leaving, boarding, left_waiting: after.queue_at(office).size })
+    doors.push(Door { office, leaving, boarding, left_waiting: after.queue_at(office).size })
   }
 
   doors
@@ -44,9 +48,24 @@ pub fn Ride.place_of(self, car: Int, distance: F64) -> F64 { F64(@cars - 1 - car
 // How many gaps the train goes. One that rolls back stalls just short of the crest, which is half
 // a gap past the hill's foot.
 pub fn Ride.reach(self) -> F64 {
-  :rolls_back(hill) = @outcome else return F64(@route.size - @cars)
+  :rolls_back(hill) = @outcome else return F64(@launch.strength)
   F64(@route[@cars - 1..].find(hill.foot) else panic("the hill is on the route")) + 0.4
 }
+
+// How far the train has gone when `part` of the ride's time is over.
+pub fn Ride.distance_at(self, part: F64) -> F64 {
+  match @outcome {
+    // The train gets a hard shove, and then a long coast.
+    :stops(_) => @reach() * (1.0 - (1.0 - part.pow(1.4)).powi(2))
+    :rolls_back(_) => @reach() * (part * pi).sin()
+  }
+}
+
+pub fn Ride.milliseconds(self) -> F64 {
+  if @outcome is :stops(_) { 500.0 + 220.0 * @reach() } else { 2400.0 }
+}
+
+pub fn Ride.served(self) -> Int { @deliveries() + @pickups() }
 
 pub fn Ride.deliveries(self) -> Int { @doors.count(door => door.leaving is not none) }
 

@@ -8,16 +8,19 @@ import ./track
 import ./train { Train }
 
 pub view Scene() {
+  // The junction isn't switched under a moving train.
+  live branch = if game.phase is :rolling(ride) { ride.launch.branch } else { game.choice.branch }
+
   <svg class="scene" viewBox="0 0 {line.width} {line.height}" role="img" aria-label="The city">
     <city.Sky daylight={F64(game.commute.delivered()) / F64(game.commute.workers.size)}/>
     <city.Towers line={game.morning.line}/>
     <track.Supports line={game.morning.line}/>
     <offices.Gangways/>
-    <track.Track line={game.morning.line} chosen={game.choice.branch}/>
+    <track.Track line={game.morning.line} chosen={@branch}/>
     <track.HillSigns line={game.morning.line}/>
     <offices.Offices/>
-    <preview.Preview/>
-    <Train ride={game.ride} distance={0.0}/>
-    <preview.Labels/>
+    if game.is_aiming { <preview.Preview/> }
+    <Train/>
+    if game.is_aiming { <preview.Labels/> }
   </svg>
 }

@@ -1,12 +1,24 @@
+import math { pi }
 import ./game
 import ./person { Person }
-import ./ride { Ride }
+import ./ride { Door, Ride }
+
+pub view Train() {
+  live (ride, distance) = match game.phase {
+    :standing => (game.ride, 0.0)
+    :rolling(launched) => (launched, launched.distance_at(game.elapsed))
+    :doors_open(launched) => (launched, launched.reach())
+  }
+
+  <Cars ride={@ride} distance={@distance}/>
+}
 
 // The train, when it has gone `distance` gaps along a ride.
-pub view Train(ride: Ride, distance: F64) {
+view Cars(ride: Ride, distance: F64) {
+  live sway = if game.phase is :rolling(_) { -16.0 * (game.elapsed * 2.0 * pi).sin() } else { 0.0 }
   live path = game.morning.line.path(ride.route)
 
-  <g class="train">
+  <g class="train" class.open={game.phase is :doors_open(_)}>
     // The couplings are one long dash of the route, so they bend with the track.
     <g stroke-dasharray="{(ride.cars - 1) * 100} 9999" stroke-dashoffset={-100.0 * distance}>
       <path class="coupling-edge" d={@path} pathLength={(ride.route.size - 1) * 100}/>
@@ -16,7 +28,7 @@ pub view Train(ride: Ride, distance: F64) {
       pose = game.morning.line.pose(ride.route, ride.place_of(car, distance))
       <g class="car" data-car={car} transform="translate({pose.at.svg()})">
         <g transform="rotate({pose.heading})"><Chassis is_lead={car == 0}/></g>
-        <Cabin car={car}/>
+        <g transform="rotate({@sway * pose.heading.to_radians().cos()})"><Cabin car={car}/></g>
       </g>
     }
   </g>
@@ -36,9 +48,7 @@ view Chassis(is_lead: Bool) {
 // A cabin hangs on a pivot, so its rider stays upright all the way round.
 view Cabin(car: Int) {
   <rect class="seat" x="-22" y="-24" width="44" height="46" rx="13"/>
-  if game.commute.rider(car) is some(id) {
-    <g transform="translate(0 -7)"><Person id={id} company={game.morning.employer(id)}/></g>
-  }
+  <g transform="translate(0 -7)"><Occupants car={car}/></g>
   for side in [-1, 1] {
     <g transform="scale({side} 1)">
       <rect class="door" y="8" width="16" height="17" rx="2"/>
@@ -48,4 +58,28 @@ view Cabin(car: Int) {
     class="body"
     d="M -30 2 h 9 l 6 6 v 16 h 30 v -16 l 6 -6 h 9 v 14 q 0 14 -14 14 h -32 q -14 0 -14 -14 Z"
   />
+}
+
+view Occupants(car: Int) {
+  if game.phase is :doors_open(ride) and ride.doors[car].is_used() {
+    <Exchange door={ride.doors[car]}/>
+  } else if game.commute.rider(car) is some(id) {
+    <Person id={id} company={game.morning.employer(id)} is_cheering={game.phase is :rolling(_)}/>
+  }
+}
+
+// The style sheet walks people between the seat and the room, which is at --x and --y.
+view Exchange(door: Door) {
+  live halt = game.morning.line.halts[door.office]
+
+  <g style.--x="{@halt.room.x - @halt.at.x}px" style.--y="{@halt.room.y - @halt.at.y + 12.0}px">
+    if door.boarding is some(id) {
+      <g class="boarding"><Person id={id} company={game.morning.employer(id)}/></g>
+    }
+    if door.leaving is some(id) {
+      <g class="leaving">
+        <Person id={id} company={game.morning.employer(id)} is_cheering={true}/>
+      </g>
+    }
+  </g>
 }

@@ -1,0 +1,69 @@
+import test_tabs { css, open_tab, wait }
+import ./driver { car_position, halt_position, riders, score }
+
+with test_tabs
+
+test "the doors stay shut until the train stops, and then people cross together" {
+  tab = open_tab("/")
+  tab.click("Strength 4")
+  tab.click("Launch")
+  wait(700ms)
+  expect tab.count(css(".train.open")) == 0 and score(tab) == ["0 of 5", "0", "2"]
+  expect car_position(tab, 0) != halt_position(6) and car_position(tab, 0) != halt_position(10)
+  wait(1s)
+  expect tab.count(css(".train.open")) == 1 and car_position(tab, 0) == halt_position(10)
+  expect tab.count(css(".leaving")) == 3 and tab.count(css(".boarding")) == 2
+  expect tab.texts(css(".cheer")) == ["5 at once!"]
+}
+
+test "a double click launches once, and the controls can't redirect a moving train" {
+  tab = open_tab("/")
+  tab.click("Strength 8")
+  tab.double_click("Launch")
+  wait(300ms)
+  tab.click("Scenic")
+  tab.click("Strength 2")
+  wait(10s)
+  expect score(tab) == ["0 of 5", "1", "2"] and car_position(tab, 0) == halt_position(14)
+}
+
+test "a weak launch that's tried anyway comes back, and isn't counted" {
+  tab = open_tab("/")
+  driver.launch(tab, 7)
+  driver.launch(tab, 4, branch: "Scenic")
+  expect score(tab) == ["0 of 5", "1", "2"] and car_position(tab, 0) == halt_position(13)
+  tab.click("Undo")
+  expect car_position(tab, 0) == halt_position(6)
+}
+
+test "undo during a ride takes back that ride alone" {
+  tab = open_tab("/")
+  driver.launch(tab, 4)
+  tab.click("Launch")
+
+  // The train is rolling at the first time, and its doors are open at the second.
+  wait(each(500ms, 1600ms))
+  tab.click("Undo")
+  wait(5s)
+  expect score(tab) == ["3 of 5", "1", "2"] and car_position(tab, 0) == halt_position(10)
+  tab.click("Undo")
+  expect riders(tab) == ["Smitten", "-", "Ahoy", "Volt"] and tab.is_disabled("Undo")
+}
+
+test "a ride that's cut off by a restart never arrives" {
+  tab = open_tab("/")
+  driver.launch(tab, 4)
+  tab.click("Launch")
+  wait(500ms)
+  tab.click("Restart")
+  wait(5s)
+  expect score(tab) == ["0 of 5", "0", "2"] and car_position(tab, 0) == halt_position(6)
+}
+
+test "with reduced motion, the train arrives without travelling" {
+  tab = open_tab("/")
+  tab.set_reduced_motion(true)
+  tab.click("Launch")
+  wait(50ms)
+  expect car_position(tab, 0) == halt_position(7)
+}
