@@ -1,11 +1,19 @@
+import icons { Icon }
 import ./console { Controls, Forecast }
 import ./game
+import ./results { MorningPicker, Result }
 import ./scene { Scene }
+
+var is_picking = false
 
 view Page() {
   <main class="dark">
     <header>
       <h1>"The Office Roller Coaster"</h1>
+      <button id="mornings" aria-haspopup="dialog" on.click={@is_picking = true}>
+        "{game.number + 1}. {game.morning.title}" <Icon name={icons.chevron_down}/>
+      </button>
+      <p class="tip">{game.morning.tip}</p>
       <Score/>
     </header>
     <div class="stage">
@@ -16,6 +24,10 @@ view Page() {
     </div>
     <Forecast/>
     <Controls/>
+    if game.commute.is_over() and game.phase is :standing {
+      <Result on.browse={@is_picking = true}/>
+    }
+    if @is_picking { <MorningPicker on.close={@is_picking = false}/> }
   </main>
 }
 

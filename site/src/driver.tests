@@ -28,3 +28,8 @@ pub fn forecast(tab: BrowserTab) -> Text { tab.texts(css(".forecast")).join("") 
 
 // Where a car is drawn when it's beside an office in the Old Town.
 pub fn halt_position(office: Int) -> Text { "translate({lines.old_town.halts[office].at.svg()})" }
+
+pub fn pick_morning(tab: BrowserTab, title: Str) {
+  tab.click(css("#mornings"))
+  tab.click(css(".morning strong", text: title))
+}

@@ -1,14 +1,19 @@
 // The game that's being played.
+import storage
 import ./circuit { Branch, Launch, Strength }
 import ./commute { Commute }
 import ./mornings
+import ./record { Record }
 import ./ride { Ride }
 
 const gentlest = Launch { strength: 1, branch: :express }
 
 pub type Phase = standing | rolling(Ride) | doors_open(Ride)
 
-pub var number = 0
+live saved = storage.slot("office-roller-coaster", Record {})
+pub live results = @saved.value
+
+pub var number = @results.next_to_play(mornings.all)
 pub var choice = gentlest
 pub var phase = Phase.standing
 
@@ -50,10 +55,16 @@ pub action launch() {
   if launched.outcome is :stops(_) {
     @history.push(launched.launch)
     @phase = :doors_open(launched)
+    if @commute.is_over() { save_result() }
     await sleep(if launched.served() > 0 { 1300ms } else { 500ms })
   }
 
   @phase = :standing
+}
+
+fn save_result() {
+  (title, launches) = (copy @morning.title, @commute.launches)
+  @saved.change(it => it.add(title, launches))
 }
 
 fn roll(milliseconds: F64) {
@@ -81,6 +92,11 @@ pub fn restart() {
   stand_still()
   @history.clear()
   @choice = gentlest
+}
+
+pub fn open(morning_number: Int) {
+  restart()
+  @number = morning_number
 }
 
 fn stand_still() {

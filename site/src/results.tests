@@ -1,0 +1,78 @@
+import test_tabs { BrowserTab, css, open_tab, wait }
+import ./driver { launch, pick_morning, score }
+
+with test_tabs
+
+fn finish_at_par(tab: BrowserTab) {
+  launch(tab, 4)
+  launch(tab, 7, branch: "Scenic")
+}
+
+fn finish_in_three(tab: BrowserTab) {
+  launch(tab, 4)
+  launch(tab, 1)
+  launch(tab, 6, branch: "Scenic")
+}
+
+test "finishing at par earns three stars, and leads to the next morning" {
+  tab = open_tab("/")
+  finish_at_par(tab)
+  expect tab.texts(css(".result p")) == ["5 workers in 2 launches. It can't be done in fewer."]
+  expect tab.count(css(".result .earned")) == 3
+  tab.click("Next morning")
+  expect tab.is_visible("2. Musical Chairs") and score(tab) == ["0 of 5", "0", "3"]
+}
+
+test "finishing above par says what's possible, and the last launch can still be undone" {
+  tab = open_tab("/")
+  finish_in_three(tab)
+  expect tab.texts(css(".result p")) == ["5 workers in 3 launches. It can be done in 2."]
+  expect tab.count(css(".result .earned")) == 2
+  tab.press("escape")
+  tab.press_in("Launch", "enter")
+  wait(5s)
+  expect score(tab) == ["5 of 5", "3", "2"]
+  tab.click("Undo")
+  expect score(tab) == ["3 of 5", "2", "2"]
+}
+
+test "the best result outlasts a worse one and a reload" {
+  tab = open_tab("/")
+  finish_at_par(tab)
+  tab.click("Ride again")
+  finish_in_three(tab)
+  tab.reload()
+  tab.click("2. Musical Chairs")
+  expect tab.texts(css(".morning small"))[..2] == ["Par 2, your best 2", "Par 3"]
+  expect tab.count(css(".earned")) == 3
+}
+
+test "picking another morning stops the ride, and picking the same one doesn't" {
+  tab = open_tab("/")
+  launch(tab, 4)
+  pick_morning(tab, "1. First Day")
+  expect score(tab) == ["3 of 5", "1", "2"]
+  pick_morning(tab, "12. Rush Hour")
+  tab.click("Strength 8")
+  tab.click("Launch")
+  wait(each(500ms, 2400ms))
+  pick_morning(tab, "3. The Long Game")
+  wait(5s)
+  expect score(tab) == ["0 of 7", "0", "4"]
+}
+
+test "a result from another tab doesn't move this one on" {
+  (tab, other) = (open_tab("/"), open_tab("/"))
+  finish_at_par(other)
+  tab.click("1. First Day")
+  expect tab.count(css(".earned")) == 3
+}
+
+test "the game can be finished with storage that's damaged and full" {
+  tab = open_tab("/")
+  tab.store(:local, "office-roller-coaster", "nonsense")
+  tab.reload()
+  tab.set_storage_full(true)
+  finish_at_par(tab)
+  expect tab.is_visible("A perfect commute!")
+}
