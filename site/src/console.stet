@@ -5,6 +5,7 @@ import ./game
 
 pub view Forecast() {
   <p class="forecast" role="status">
+    if game.hint is some(hint) { <span class="hint">"{hint} "</span> }
     match game.phase {
       :standing if game.commute.is_over() => "Everybody is at work."
       :standing => <span
@@ -39,6 +40,9 @@ view Tools() {
     </button>
     <button disabled={not game.can_undo} on.click={game.restart()}>
       <Icon name={icons.rotate_ccw}/>"Restart"
+    </button>
+    <button aria-disabled={not game.is_aiming} on.click={game.ask_for_hint()}>
+      <Icon name={icons.lightbulb}/>"Hint"
     </button>
   </div>
 }

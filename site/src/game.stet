@@ -3,6 +3,7 @@ import storage
 import ./circuit { Branch, Launch, Strength }
 import ./commute { Commute }
 import ./mornings
+import ./planner
 import ./record { Record }
 import ./ride { Ride }
 
@@ -19,6 +20,9 @@ pub var phase = Phase.standing
 
 // While the train is rolling, this is the part of the ride's time that's over.
 pub var elapsed = 0.0
+
+// What the last hint said. It goes as soon as the choice or the game changes.
+pub var hint: Text? = none
 
 // The launches that have counted. Everything about the train and the workers follows from these.
 var history = List<Launch>()
@@ -39,9 +43,25 @@ pub fn is_too_weak(strength: Strength) -> Bool {
   @commute.outcome(Launch { ..@choice, strength }) is :rolls_back(_)
 }
 
-pub fn set_strength(strength: Strength) { @choice.strength = strength }
+pub fn set_strength(strength: Strength) { choose(Launch { ..@choice, strength }) }
 
-pub fn set_branch(branch: Branch) { @choice.branch = branch }
+pub fn set_branch(branch: Branch) { choose(Launch { ..@choice, branch }) }
+
+fn choose(chosen: Launch) {
+  @choice = chosen
+  @hint = none
+}
+
+pub fn ask_for_hint() {
+  if not @is_aiming { return }
+  plan = planner.plan(@commute) else {
+    @hint = "There's no hint from here."
+    return
+  }
+
+  @choice = plan[0]
+  @hint = "Hint: this launch is on course for {@commute.launches + plan.size} in all."
+}
 
 pub fn prefers_stillness() -> Bool { Window.matches_media("(prefers-reduced-motion: reduce)") }
 
@@ -50,6 +70,7 @@ pub action launch() {
 
   if not @is_aiming { return }
   launched = copy @ride
+  @hint = none
   @phase = :rolling(launched)
   await roll(launched.milliseconds())
   if launched.outcome is :stops(_) {
@@ -101,5 +122,6 @@ pub fn open(morning_number: Int) {
 
 fn stand_still() {
   launch.stop()
+  @hint = none
   @phase = :standing
 }

@@ -67,3 +67,15 @@ test "with reduced motion, the train arrives without travelling" {
   wait(50ms)
   expect car_position(tab, 0) == halt_position(7)
 }
+
+test "a hint sets the controls, counts the launches already made, and doesn't go stale" {
+  tab = open_tab("/")
+  driver.launch(tab, 4)
+  driver.launch(tab, 1)
+  tab.click("Hint")
+  expect tab.texts(css(".hint")) == ["Hint: this launch is on course for 3 in all."]
+  expect tab.attribute("Strength 6", "aria-pressed") == "true"
+  expect tab.attribute("Scenic", "aria-pressed") == "true"
+  tab.click(each("Strength 2", "Express", "Launch", "Undo", "Restart"))
+  expect tab.count(css(".hint")) == 0
+}

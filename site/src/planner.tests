@@ -1,0 +1,25 @@
+import random
+import ./circuit { Branch }
+import ./mornings
+
+test "asking for a hint before every launch finishes each morning at par" {
+  morning = mornings.all[each(0..mornings.all.size)]
+  var commute = morning.start()
+  for _ in 0..morning.par { commute.launch((plan(commute) else panic("no plan"))[0]) }
+  expect commute.is_over()
+}
+
+test "after aimless play, there's still a plan, and it works" {
+  var commute = mornings.all[each(0..mornings.all.size)].start()
+  var dice = random.new(each(0..4))
+  for _ in 0..6 {
+    commute.launch(Launch {
+      strength: 1 + dice.below(max_strength),
+      branch: Branch.all[dice.below(2)],
+    })
+  }
+
+  launches = plan(commute) else panic("no plan")
+  for launch in launches { commute.launch(launch) }
+  expect commute.is_over()
+}
