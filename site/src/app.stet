@@ -1,21 +1,22 @@
 import icons { Icon }
+import widgets/shortcuts
+import widgets/tooltips { Tooltips }
 import ./console { Controls, Forecast }
 import ./game
+import ./help { Help }
+import ./keys
 import ./results { MorningPicker, Result }
 import ./scene { Scene }
 
-var is_picking = false
+type Overlay = mornings | help
+
+var overlay: Overlay? = none
 
 view Page() {
-  <main class="dark">
-    <header>
-      <h1>"The Office Roller Coaster"</h1>
-      <button id="mornings" aria-haspopup="dialog" on.click={@is_picking = true}>
-        "{game.number + 1}. {game.morning.title}" <Icon name={icons.chevron_down}/>
-      </button>
-      <p class="tip">{game.morning.tip}</p>
-      <Score/>
-    </header>
+  var listener = shortcuts.Listener()
+
+  <main class="dark" on.keydown={if @listener.press(event, keys.all) is some(id) { keys.run(id) }}>
+    <Header/>
     <div class="stage">
       <Scene/>
       if game.phase is :doors_open(ride) and ride.served() >= 3 {
@@ -24,11 +25,36 @@ view Page() {
     </div>
     <Forecast/>
     <Controls/>
-    if game.commute.is_over() and game.phase is :standing {
-      <Result on.browse={@is_picking = true}/>
+    match @overlay {
+      some(:mornings) => <MorningPicker on.close={@overlay = none}/>
+      some(:help) => <Help on.close={@overlay = none}/>
+      none => if game.commute.is_over() and game.phase is :standing {
+        <Result on.browse={@overlay = :mornings}/>
+      }
     }
-    if @is_picking { <MorningPicker on.close={@is_picking = false}/> }
+    <Tooltips/>
   </main>
+}
+
+view Header() {
+  <header>
+    <h1>"The Office Roller Coaster"</h1>
+    <button id="mornings" aria-haspopup="dialog" on.click={@overlay = :mornings}>
+      "{game.number + 1}. {game.morning.title}" <Icon name={icons.chevron_down}/>
+    </button>
+    <p class="tip">{game.morning.tip}</p>
+    <Score/>
+    <div class="row">
+      <button
+        class="icon"
+        aria-label="How to play"
+        data-tip="How to play"
+        on.click={@overlay = :help}
+      >
+        <Icon name={icons.circle_question_mark}/>
+      </button>
+    </div>
+  </header>
 }
 
 view Score() {

@@ -47,6 +47,10 @@ pub fn set_strength(strength: Strength) { choose(Launch { ..@choice, strength })
 
 pub fn set_branch(branch: Branch) { choose(Launch { ..@choice, branch }) }
 
+pub fn switch_branch() {
+  set_branch(if @choice.branch == :express { :scenic } else { :express })
+}
+
 fn choose(chosen: Launch) {
   @choice = chosen
   @hint = none

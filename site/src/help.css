@@ -1,0 +1,3 @@
+.help { width: 38rem; }
+ul { display: grid; gap: 8px; padding: 0; color: var(--dim); list-style: none; }
+strong { color: var(--cream); }

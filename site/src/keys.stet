@@ -1,0 +1,37 @@
+// The keyboard's shortcuts.
+import widgets/shortcuts { Command }
+import ./circuit { Strength, max_strength }
+import ./game
+
+pub type Action = strength(Strength) | weaker | stronger | switch | launch | undo | restart | hint
+
+// These are the ones that the help lists.
+pub const named: List<Command<Action>> = [
+  Command { id: Action.weaker, label: "Weaker", keys: "left" },
+  Command { id: Action.stronger, label: "Stronger", keys: "right" },
+  Command { id: Action.switch, label: "Switch branch", keys: "b" },
+  Command { id: Action.launch, label: "Launch", keys: "l" },
+  Command { id: Action.undo, label: "Undo", keys: "z" },
+  Command { id: Action.restart, label: "Restart", keys: "r" },
+  Command { id: Action.hint, label: "Hint", keys: "h" },
+]
+
+pub const all: List<Command<Action>> = named + List.filled_by(max_strength, i => {
+  Command { id: Action.strength(i + 1), label: "Strength {i + 1}", keys: "{i + 1}" }
+})
+
+pub fn run(action: Action) {
+  match action {
+    :strength(strength) => game.set_strength(strength)
+    :weaker => game.set_strength(max(game.choice.strength - 1, 1))
+    :stronger => game.set_strength(min(game.choice.strength + 1, max_strength))
+    :switch => game.switch_branch()
+    :launch => game.launch()
+    :undo => game.undo()
+    :restart => game.restart()
+    :hint => game.ask_for_hint()
+  }
+
+  // This makes Space and Enter launch next, without taking those keys from the other buttons.
+  Window.focus("launch")
+}

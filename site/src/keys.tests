@@ -1,0 +1,38 @@
+import test_tabs { css, open_tab, wait }
+import ./driver { score }
+
+with test_tabs
+
+test "a morning can be played with the keyboard alone" {
+  tab = open_tab("/")
+  for key in ["left", "3", "right", "space"] { tab.press(key) }
+  wait(5s)
+  for key in ["8", "right", "left", "b", "l"] { tab.press(key) }
+  wait(5s)
+  expect score(tab) == ["5 of 5", "2", "2"]
+  tab.press("enter")
+  expect tab.is_visible("2. Musical Chairs")
+}
+
+test "there are keys for a hint, undo and restart" {
+  tab = open_tab("/")
+  tab.press("h")
+  for _ in 0..3 {
+    tab.press("l")
+    wait(5s)
+  }
+
+  tab.press("z")
+  expect score(tab) == ["3 of 5", "2", "2"]
+  tab.press("r")
+  expect score(tab) == ["0 of 5", "0", "2"]
+}
+
+test "the keys don't reach the game while the help is open" {
+  tab = open_tab("/")
+  tab.click("How to play")
+  tab.press("l")
+  wait(5s)
+  tab.click("All aboard")
+  expect score(tab) == ["0 of 5", "0", "2"] and tab.count(css("dialog")) == 0
+}
