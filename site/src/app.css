@@ -4,33 +4,23 @@ h1 { margin: 0; color: var(--gold); font-size: 1.25rem; font-style: italic; font
 header button { flex: none; border: 0; background: var(--panel); color: inherit; font-weight: 700; }
 header button:hover { filter: brightness(1.15); }
 .tip { flex: 1; margin: 0; font-size: 0.9rem; line-height: 1.25; }
-.stage { position: relative; flex: 1; min-height: 240px; overflow: hidden; }
 
 .score { display: flex; gap: 22px; margin: 0 0 0 auto; text-align: center; white-space: nowrap; }
 .score dt { color: var(--dim); font-size: 0.68rem; letter-spacing: 0.1em; text-transform: uppercase; }
 .score dd { margin: 0; font-size: 1.15rem; font-weight: 800; line-height: 1.1; }
 
-.cheer {
-  position: absolute;
-  inset: 30% 0 auto;
-  margin: 0;
-  color: var(--gold);
-  font-size: clamp(2rem, 5vw, 4rem);
-  font-style: italic;
-  font-weight: 900;
-  text-align: center;
-  -webkit-text-stroke: 10px var(--night);
-  paint-order: stroke;
-  pointer-events: none;
+@media (max-width: 1050px) {
+  header { flex-wrap: wrap; gap: 6px 10px; padding: 8px 12px; }
+  .tip { order: 3; flex-basis: 100%; }
+  .score { gap: 12px; }
 }
 
-@media (prefers-reduced-motion: no-preference) {
-  .cheer { animation: cheer 1.3s both; }
+@media (max-width: 600px) {
+  h1 { flex: 1 1 65%; font-size: 1.15rem; }
+  #mornings, .score { order: 2; }
 }
 
-@keyframes cheer {
-  0% { scale: 0.3; opacity: 0; }
-  15% { scale: 1.1; }
-  22%, 80% { scale: 1; opacity: 1; }
-  100% { translate: 0 -30px; opacity: 0; }
+@media (max-height: 480px) {
+  header { padding-block: 2px; }
+  .tip { display: none; }
 }

@@ -6,7 +6,7 @@ import ./game
 import ./help { Help }
 import ./keys
 import ./results { MorningPicker, Result }
-import ./scene { Scene }
+import ./stage { Stage }
 
 type Overlay = mornings | help
 
@@ -17,12 +17,7 @@ view Page() {
 
   <main class="dark" on.keydown={if @listener.press(event, keys.all) is some(id) { keys.run(id) }}>
     <Header/>
-    <div class="stage">
-      <Scene/>
-      if game.phase is :doors_open(ride) and ride.served() >= 3 {
-        <p class="cheer">"{ride.served()} at once!"</p>
-      }
-    </div>
+    <Stage/>
     <Forecast/>
     <Controls/>
     match @overlay {

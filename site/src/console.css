@@ -57,3 +57,28 @@ button:hover { filter: brightness(1.15); }
 }
 
 .launch:active { translate: 0 3px; box-shadow: 0 1px 0 #851723; }
+
+@media (max-width: 980px) {
+  .console { gap: 10px; padding: 0 12px 12px; }
+  .strengths button { min-width: 26px; }
+  .tools button { width: 52px; }
+  .launch { width: 120px; padding: 0; font-size: 1.1rem; }
+}
+
+@media (max-width: 780px) {
+  .forecast { min-height: 3.4em; padding-top: 6px; }
+  .console { display: grid; grid-template-columns: auto 1fr; }
+  .strengths { order: -1; grid-column: 1 / -1; }
+  .launch { grid-column: 1 / -1; width: auto; height: 48px; font-size: 1.3rem; }
+  .junction button { padding-inline: 0; }
+}
+
+@media (max-height: 480px) and (min-width: 601px) {
+  h2 { display: none; }
+  .forecast { min-height: 0; padding: 0; }
+  .console { display: flex; padding-bottom: 4px; }
+  .console button { max-height: 42px; padding: 0 8px; line-height: 1.1; }
+  .strengths { flex: 1; }
+  .strengths button { min-width: 0; padding: 0; }
+  .launch { width: 100px; font-size: 1rem; }
+}
