@@ -6,6 +6,7 @@ import ./game
 import ./help { Help }
 import ./keys
 import ./results { MorningPicker, Result }
+import ./sound
 import ./stage { Stage }
 
 type Overlay = mornings | help
@@ -40,6 +41,15 @@ view Header() {
     <p class="tip">{game.morning.tip}</p>
     <Score/>
     <div class="row">
+      <button
+        class="icon"
+        aria-label="Sound"
+        data-tip="Sound"
+        aria-pressed={sound.is_on}
+        on.click={sound.toggle()}
+      >
+        <Icon name={if sound.is_on { icons.volume_2 } else { icons.volume_x }}/>
+      </button>
       <button
         class="icon"
         aria-label="How to play"

@@ -1,15 +1,15 @@
 import test_tabs { css, open_tab }
-import ./driver { car_position, halt_position, launch, riders, score }
+import ./driver { car_position, halt_position, launch, open_game, riders, score }
 
 with test_tabs
 
 test "a hill's sign says what strength it needs" {
-  tab = open_tab("/")
+  tab = open_game()
   expect tab.texts(css(".hill text")) == ["5+"]
 }
 
 test "one stop lets three riders out and two workers in" {
-  tab = open_tab("/")
+  tab = open_game()
   expect score(tab) == ["0 of 5", "0", "2"]
   expect riders(tab) == ["Smitten", "-", "Ahoy", "Volt"]
   expect tab.attribute(css("[data-office='9'] .person"), "data-company") == "Sprout"
@@ -23,8 +23,18 @@ test "one stop lets three riders out and two workers in" {
 }
 
 test "each car is drawn at its own halt, on the branch that was chosen" {
-  tab = open_tab("/")
+  tab = open_game()
   launch(tab, 8, branch: "Scenic")
   tab.click("Express")
   for car, office in [18, 13, 12, 11] { expect car_position(tab, car) == halt_position(office) }
+}
+
+test "a ride plays out with the sound on, and sound that's turned off stays off" {
+  tab = open_tab("/")
+  launch(tab, 4)
+  expect score(tab) == ["3 of 5", "1", "2"] and tab.count(css(".ghost")) == 1
+  expect tab.attribute("Sound", "aria-pressed") == "true"
+  tab.click("Sound")
+  tab.reload()
+  expect tab.attribute("Sound", "aria-pressed") == "false"
 }

@@ -1,6 +1,14 @@
 // Steps and questions that the page tests share.
-import test_tabs { BrowserTab, css, wait }
+import test_tabs { BrowserTab, css, open_tab, wait }
 import ./lines
+
+// Tests run much faster with fewer frames, and without sound, which needs a real browser.
+pub fn open_game() -> BrowserTab {
+  tab = open_tab("/")
+  tab.set_frame_rate(20)
+  tab.click("Sound")
+  tab
+}
 
 pub fn launch(tab: BrowserTab, strength: Int, branch: Str = "Express") {
   tab.click("Strength {strength}")

@@ -6,7 +6,9 @@ import ./mornings
 import ./planner
 import ./record { Record }
 import ./ride { Ride }
+import ./sound
 
+const joints_in_a_gap = 2.0
 const gentlest = Launch { strength: 1, branch: :express }
 
 pub type Phase = standing | rolling(Ride) | doors_open(Ride)
@@ -76,12 +78,15 @@ pub action launch() {
   launched = copy @ride
   @hint = none
   @phase = :rolling(launched)
-  await roll(launched.milliseconds())
+  await roll(launched)
   if launched.outcome is :stops(_) {
     @history.push(launched.launch)
     @phase = :doors_open(launched)
     if @commute.is_over() { save_result() }
+    sound.chime(launched)
     await sleep(if launched.served() > 0 { 1300ms } else { 500ms })
+  } else {
+    sound.sigh()
   }
 
   @phase = :standing
@@ -92,13 +97,17 @@ fn save_result() {
   @saved.change(it => it.add(title, launches))
 }
 
-fn roll(milliseconds: F64) {
+fn roll(launched: Ride) {
   @elapsed = 0.0
   if prefers_stillness() { return }
   start = await Window.next_frame()
+  var joints_crossed = 0.0
   while @elapsed < 1.0 {
     now = await Window.next_frame()
-    @elapsed = min((now - start) / milliseconds, 1.0)
+    @elapsed = min((now - start) / launched.milliseconds(), 1.0)
+    joints = (launched.distance_at(@elapsed) * joints_in_a_gap).floor()
+    if joints != joints_crossed { sound.clack() }
+    joints_crossed = joints
   }
 }
 

@@ -1,10 +1,10 @@
-import test_tabs { css, open_tab, wait }
-import ./driver { car_position, halt_position, riders, score }
+import test_tabs { css, wait }
+import ./driver { car_position, halt_position, open_game, riders, score }
 
 with test_tabs
 
 test "the doors stay shut until the train stops, and then people cross together" {
-  tab = open_tab("/")
+  tab = open_game()
   tab.click("Strength 4")
   tab.click("Launch")
   wait(700ms)
@@ -17,7 +17,7 @@ test "the doors stay shut until the train stops, and then people cross together"
 }
 
 test "a double click launches once, and the controls can't redirect a moving train" {
-  tab = open_tab("/")
+  tab = open_game()
   tab.click("Strength 8")
   tab.double_click("Launch")
   wait(300ms)
@@ -28,7 +28,7 @@ test "a double click launches once, and the controls can't redirect a moving tra
 }
 
 test "a weak launch that's tried anyway comes back, and isn't counted" {
-  tab = open_tab("/")
+  tab = open_game()
   driver.launch(tab, 7)
   driver.launch(tab, 4, branch: "Scenic")
   expect score(tab) == ["0 of 5", "1", "2"] and car_position(tab, 0) == halt_position(13)
@@ -37,7 +37,7 @@ test "a weak launch that's tried anyway comes back, and isn't counted" {
 }
 
 test "undo during a ride takes back that ride alone" {
-  tab = open_tab("/")
+  tab = open_game()
   driver.launch(tab, 4)
   tab.click("Launch")
 
@@ -51,7 +51,7 @@ test "undo during a ride takes back that ride alone" {
 }
 
 test "a ride that's cut off by a restart never arrives" {
-  tab = open_tab("/")
+  tab = open_game()
   driver.launch(tab, 4)
   tab.click("Launch")
   wait(500ms)
@@ -61,7 +61,7 @@ test "a ride that's cut off by a restart never arrives" {
 }
 
 test "with reduced motion, the train arrives without travelling" {
-  tab = open_tab("/")
+  tab = open_game()
   tab.set_reduced_motion(true)
   tab.click("Launch")
   wait(50ms)
@@ -69,7 +69,7 @@ test "with reduced motion, the train arrives without travelling" {
 }
 
 test "a hint sets the controls, counts the launches already made, and doesn't go stale" {
-  tab = open_tab("/")
+  tab = open_game()
   driver.launch(tab, 4)
   driver.launch(tab, 1)
   tab.click("Hint")

@@ -1,10 +1,10 @@
-import test_tabs { css, open_tab, wait }
-import ./driver { score }
+import test_tabs { css, wait }
+import ./driver { open_game, score }
 
 with test_tabs
 
 test "a morning can be played with the keyboard alone" {
-  tab = open_tab("/")
+  tab = open_game()
   for key in ["left", "3", "right", "space"] { tab.press(key) }
   wait(5s)
   for key in ["8", "right", "left", "b", "l"] { tab.press(key) }
@@ -15,7 +15,7 @@ test "a morning can be played with the keyboard alone" {
 }
 
 test "there are keys for a hint, undo and restart" {
-  tab = open_tab("/")
+  tab = open_game()
   tab.press("h")
   for _ in 0..3 {
     tab.press("l")
@@ -29,7 +29,7 @@ test "there are keys for a hint, undo and restart" {
 }
 
 test "the keys don't reach the game while the help is open" {
-  tab = open_tab("/")
+  tab = open_game()
   tab.click("How to play")
   tab.press("l")
   wait(5s)

@@ -1,5 +1,5 @@
-import test_tabs { BrowserTab, css, open_tab, wait }
-import ./driver { car_position, forecast, halt_position, launch, score }
+import test_tabs { BrowserTab, css, wait }
+import ./driver { car_position, forecast, halt_position, launch, open_game, score }
 
 with test_tabs
 
@@ -10,7 +10,7 @@ fn ghost_y(tab: BrowserTab) -> F64 {
 }
 
 test "the preview shows where each car would stop, and who would get on and off" {
-  tab = open_tab("/")
+  tab = open_game()
   expect forecast(tab) == "At this stop, nobody gets on or off."
   tab.click("Strength 3")
   expect forecast(tab) == "At this stop, 1 finds the car full."
@@ -27,7 +27,7 @@ test "the preview shows where each car would stop, and who would get on and off"
 }
 
 test "a strength that's too weak is marked before it's picked, on the hilly branch only" {
-  tab = open_tab("/")
+  tab = open_game()
   launch(tab, 7)
   expect tab.count(css(".weak")) == 0
   tab.click("Scenic")
@@ -35,7 +35,7 @@ test "a strength that's too weak is marked before it's picked, on the hilly bran
 }
 
 test "a weak launch is shown climbing and rolling back, while the train stays put" {
-  tab = open_tab("/")
+  tab = open_game()
   launch(tab, 7, branch: "Scenic")
   tab.click("Strength 4")
   expect forecast(tab) == "Too weak: it would roll back. That hill needs strength 5 or more."

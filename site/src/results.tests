@@ -1,5 +1,5 @@
-import test_tabs { BrowserTab, css, open_tab, wait }
-import ./driver { launch, pick_morning, score }
+import test_tabs { BrowserTab, css, wait }
+import ./driver { launch, open_game, pick_morning, score }
 
 with test_tabs
 
@@ -15,7 +15,7 @@ fn finish_in_three(tab: BrowserTab) {
 }
 
 test "finishing at par earns three stars, and leads to the next morning" {
-  tab = open_tab("/")
+  tab = open_game()
   finish_at_par(tab)
   expect tab.texts(css(".result p")) == ["5 workers in 2 launches. It can't be done in fewer."]
   expect tab.count(css(".result .earned")) == 3
@@ -24,7 +24,7 @@ test "finishing at par earns three stars, and leads to the next morning" {
 }
 
 test "finishing above par says what's possible, and the last launch can still be undone" {
-  tab = open_tab("/")
+  tab = open_game()
   finish_in_three(tab)
   expect tab.texts(css(".result p")) == ["5 workers in 3 launches. It can be done in 2."]
   expect tab.count(css(".result .earned")) == 2
@@ -37,7 +37,7 @@ test "finishing above par says what's possible, and the last launch can still be
 }
 
 test "the best result outlasts a worse one and a reload" {
-  tab = open_tab("/")
+  tab = open_game()
   finish_at_par(tab)
   tab.click("Ride again")
   finish_in_three(tab)
@@ -48,7 +48,7 @@ test "the best result outlasts a worse one and a reload" {
 }
 
 test "picking another morning stops the ride, and picking the same one doesn't" {
-  tab = open_tab("/")
+  tab = open_game()
   launch(tab, 4)
   pick_morning(tab, "1. First Day")
   expect score(tab) == ["3 of 5", "1", "2"]
@@ -62,14 +62,14 @@ test "picking another morning stops the ride, and picking the same one doesn't" 
 }
 
 test "a result from another tab doesn't move this one on" {
-  (tab, other) = (open_tab("/"), open_tab("/"))
+  (tab, other) = (open_game(), open_game())
   finish_at_par(other)
   tab.click("1. First Day")
   expect tab.count(css(".earned")) == 3
 }
 
 test "the game can be finished with storage that's damaged and full" {
-  tab = open_tab("/")
+  tab = open_game()
   tab.store(:local, "office-roller-coaster", "nonsense")
   tab.reload()
   tab.set_storage_full(true)
