@@ -19,6 +19,7 @@ test "one stop lets three riders out and two workers in" {
   expect score(tab) == ["3 of 5", "1", "2"]
   expect riders(tab) == ["Liftoff", "Sprout", "-", "-"]
   expect tab.count(css(".waiting")) == 0 and tab.count(css(".desk.taken")) == 3
+  expect tab.count(css(".tick")) == 3
   expect tab.texts(css(".workplace.full text")) == ["Volt", "Ahoy", "Smitten"]
 }
 

@@ -1,4 +1,5 @@
 .gangway { stroke: #8f89c9; stroke-width: 14; }
+.gangway.next { stroke: #fff; }
 .steps { stroke: #2c2857; stroke-width: 9; stroke-dasharray: 4 1.5; }
 .berth { fill: #2c2857; stroke: #8f89c9; stroke-width: 3; }
 
@@ -10,3 +11,6 @@
 .workplace.full { opacity: 0.35; transition: opacity 0.8s 1s; }
 .desk { fill: #fff; stroke: var(--night); stroke-width: 1.5; }
 .desk.taken { fill: var(--night); }
+.tick { color: var(--night); }
+.tick > circle { fill: var(--good); stroke: var(--night); stroke-width: 2.5; }
+.tick :global(svg) { stroke-width: 4; }

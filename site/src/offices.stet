@@ -1,13 +1,18 @@
 // The offices along the track, and the people in them.
+import icons { Icon }
 import ./company { Company }
 import ./game
 import ./line { room_height, room_width }
 import ./person { Logo, Person }
 
-// A gangway shows which office each halt belongs to.
+// A gangway shows which office each halt belongs to. Those at the next stop light up.
 pub view Gangways() {
   for office, halt in game.morning.line.halts key office {
-    <path class="gangway" d="M {halt.at.svg()} L {halt.room.svg()}"/>
+    <path
+      class="gangway"
+      class.next={game.is_aiming and game.ride.doors.any(door => door.office == office)}
+      d="M {halt.at.svg()} L {halt.room.svg()}"
+    />
     <path class="steps" d="M {halt.at.svg()} L {halt.room.svg()}"/>
     <circle class="berth" cx={halt.at.x} cy={halt.at.y} r="17"/>
   }
@@ -79,4 +84,10 @@ view Workplace(office: Int, company: Company, has_visitor: Bool) {
       }
     </g>
   </g>
+  if @present == @staff.size {
+    <g class="tick" transform="translate(-41 -25)">
+      <circle r="12"/>
+      <g transform="scale(0.75) translate(-12 -12)"><Icon name={icons.check}/></g>
+    </g>
+  }
 }

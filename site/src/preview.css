@@ -1,8 +1,10 @@
 text { font-weight: 800; text-anchor: middle; }
 
-.ghost [data-car] > rect { fill: #2c2857cc; stroke: #fff; stroke-width: 3; stroke-dasharray: 7 5; }
-.ghost .rider { opacity: 0.75; }
-.rolling-back [data-car] > rect { fill: #5d1424aa; stroke: var(--bad); }
+.ghost-car > rect { fill: #2c2857cc; stroke: #fff; stroke-width: 3; stroke-dasharray: 7 5; }
+.rider { opacity: 0.8; transform: translateY(-7px) scale(0.9); }
+.aside { transform: translate(36px, -28px) scale(0.5); }
+.aside .rider { opacity: 1; transform: translateY(4px); }
+.rolling-back .ghost-car > rect { fill: #2c285799; stroke: var(--bad); }
 
 .marker { cursor: pointer; transition: transform 0.15s; }
 .marker circle { fill: var(--cream); stroke: var(--night); stroke-width: 2.5; }
@@ -12,7 +14,7 @@ text { font-weight: 800; text-anchor: middle; }
 .marker.lowered { transform: translateY(19px) scale(0.88); }
 .marker .reach { opacity: 0; }
 
-.stop, .turn-back { pointer-events: none; }
+.ghost, .stop, .turn-back { pointer-events: none; }
 .frame { fill: none; stroke: #fff; stroke-width: 2; opacity: 0.5; }
 .frame.served { stroke: var(--good); stroke-width: 5; opacity: 1; }
 .tag rect { fill: var(--good); stroke: var(--night); stroke-width: 2.5; }

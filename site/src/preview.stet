@@ -10,6 +10,9 @@ pub view Preview() {
     :stops(_) => <Ghost distance={game.ride.reach()}/>
     :rolls_back(_) => <RollingBack key={game.choice.strength}/>
   }
+  <Markers/>
+  for door in game.ride.doors key door.office { <DoorTags door={door}/> }
+  if game.ride.outcome is :rolls_back(hill) { <TurnBack hill={hill}/> }
 }
 
 // The outline of the train, once it has gone `distance` gaps.
@@ -18,13 +21,19 @@ view Ghost(distance: F64) {
     for car in 0..game.ride.cars {
       pose = game.morning.line.pose(game.ride.route, game.ride.place_of(car, distance))
       <g data-car={car} transform="translate({pose.at.svg()})">
-        <rect x="-29" y="-27" width="58" height="56" rx="15"/>
-        if game.commute.rider(car) is some(id) {
-          <g class="rider" transform="translate(0 -7) scale(0.9)">
-            <Person id={id} company={game.morning.employer(id)}/>
-          </g>
-        }
+        <GhostCar car={car}/>
       </g>
+    }
+  </g>
+}
+
+// After a short launch, some cars would stop where others stand now. Their ghosts are drawn small
+// and to one side, so that both can be seen.
+view GhostCar(car: Int) {
+  <g class="ghost-car" class.aside={game.ride.outcome is :stops(_) and car >= game.choice.strength}>
+    <rect x="-29" y="-29" width="58" height="58" rx="15"/>
+    if game.commute.rider(car) is some(id) {
+      <g class="rider"><Person id={id} company={game.morning.employer(id)}/></g>
     }
   </g>
 }
@@ -45,14 +54,8 @@ view RollingBack() {
   <g class="rolling-back"><Ghost distance={game.ride.distance_at(@elapsed)}/></g>
 }
 
-// These go in front of the train, which would otherwise hide them on a short launch.
-pub view Labels() {
-  <Markers/>
-  for door in game.ride.doors key door.office { <DoorTags door={door}/> }
-  if game.ride.outcome is :rolls_back(hill) { <TurnBack hill={hill}/> }
-}
-
-// Each halt ahead is numbered with the strength that takes the lead car there.
+// Each halt ahead is numbered with the strength that takes the lead car there. These only
+// repeat the strength buttons, so the keyboard and screen readers can skip them.
 view Markers() {
   for strength in 1..=max_strength {
     office = game.commute.circuit.office_ahead(game.commute.lead, strength, game.choice.branch)
@@ -63,6 +66,7 @@ view Markers() {
         class.chosen={strength == game.choice.strength}
         class.weak={game.is_too_weak(strength)}
         class.lowered={is_under_ghost}
+        role="presentation"
         on.click={game.set_strength(strength)}
       >
         <circle class="reach" r="32"/>

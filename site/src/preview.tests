@@ -46,3 +46,19 @@ test "a weak launch is shown climbing and rolling back, while the train stays pu
   expect ghost_y(tab) > 350.0
   expect car_position(tab, 0) == halt_position(13)
 }
+
+test "clicking the junction's arrow switches the branch" {
+  tab = open_game()
+  tab.click("Strength 8")
+  for office in [18, 14] {
+    tab.click(css(".switch"))
+    expect tab.attribute(css(".ghost [data-car='0']"), "transform") == halt_position(office)
+  }
+}
+
+test "a ghost steps aside only where a real car is standing" {
+  tab = open_game()
+  tab.click("Strength 3")
+  expect tab.count(css(".aside")) == 1 and tab.count(css("[data-car='3'] .aside")) == 1
+  expect tab.count(css(".gangway.next")) == 4
+}

@@ -3,7 +3,7 @@ path { fill: none; }
 .express { color: var(--express); }
 .scenic { color: var(--scenic); }
 
-.closed { opacity: 0.5; }
+.closed { opacity: 0.6; }
 
 .edge { stroke: var(--night); stroke-width: 18; }
 .rails { stroke: currentColor; stroke-width: 14; }
@@ -13,6 +13,10 @@ path { fill: none; }
 .posts, .rungs { stroke: #c9c2f2; opacity: 0.2; }
 .posts { stroke-width: 1.5; }
 .rungs { stroke-width: 9; stroke-dasharray: 1.5 14; }
+
+.switch { stroke: var(--night); stroke-width: 3; stroke-linejoin: round; cursor: pointer; }
+.switch .plate { fill: currentColor; }
+.switch:hover .plate { stroke: #fff; }
 
 .hill { color: var(--night); }
 .hill > path { stroke: var(--night); stroke-width: 4; }

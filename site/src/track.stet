@@ -35,6 +35,22 @@ view Trestles(line: Line, route: [Int]) {
   }
 }
 
+// An arrow just past the junction, which points along the chosen branch.
+pub view Switch(line: Line, chosen: Branch, on.switch) {
+  live pose = line.pose(line.branch_route(chosen), 0.48)
+
+  <g
+    class="switch {chosen.name}"
+    transform="translate({@pose.at.svg()}) rotate({@pose.heading})"
+    role="presentation"
+    on.click={on.switch()}
+  >
+    <title>"The junction is set to {chosen.label}. Click to switch it."</title>
+    <path class="plate" d="M -20 -16 h 26 l 17 16 l -17 16 h -26 l 9 -16 Z"/>
+    <path d="M 0 -7 l 7 7 l -7 7"/>
+  </g>
+}
+
 pub view HillSigns(line: Line) {
   for hill in line.circuit.hills key hill.foot {
     <g class="hill" transform="translate({line.crest(hill).svg()})">
