@@ -39,3 +39,9 @@ test "a ride plays out with the sound on, and sound that's turned off stays off"
   tab.reload()
   expect tab.attribute("Sound", "aria-pressed") == "false"
 }
+
+test "every path in the picture is made of commands and numbers" {
+  tab = open_game()
+  expect tab.count(css(".cloud[d^='M']")) == 6
+  expect tab.count(css("path[d*='('], path[d*='NaN']")) == 0
+}

@@ -26,7 +26,7 @@ pub view Sky(daylight: F64) {
     <circle cx="1270" cy="320" r="84" opacity="0.25"/>
     <circle cx="1270" cy="320" r="54"/>
   </g>
-  for x, y in [(-120, 170), (90, 90), (400, 150), (620, 50), (1040, 110), (1400, 200)] key x {
+  for (x, y) in [(-120, 170), (90, 90), (400, 150), (620, 50), (1040, 110), (1400, 200)] key x {
     <path
       class="cloud"
       d="M {x} {y} a 14 14 0 0 1 6 -27 h 18 a 27 27 0 0 1 50 -9 a 19 19 0 0 1 30 9 h 18 a 14 14 0 0 1 6 27 Z"

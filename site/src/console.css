@@ -66,7 +66,7 @@ button:hover { filter: brightness(1.15); }
 }
 
 @media (max-width: 780px) {
-  .forecast { min-height: 3.4em; padding-top: 6px; }
+  .forecast { min-height: 3.9em; padding: 2px 124px 0 12px; line-height: 1.2; text-align: start; }
   .console { display: grid; grid-template-columns: auto 1fr; }
   .strengths { order: -1; grid-column: 1 / -1; }
   .launch { grid-column: 1 / -1; width: auto; height: 48px; font-size: 1.3rem; }
@@ -75,7 +75,7 @@ button:hover { filter: brightness(1.15); }
 
 @media (max-height: 480px) and (min-width: 601px) {
   h2 { display: none; }
-  .forecast { min-height: 0; padding: 0; }
+  .forecast { min-height: 0; padding: 0 120px; text-align: center; }
   .console { display: flex; padding-bottom: 4px; }
   .console button { max-height: 42px; padding: 0 8px; line-height: 1.1; }
   .strengths { flex: 1; }

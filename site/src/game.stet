@@ -66,7 +66,7 @@ pub fn ask_for_hint() {
   }
 
   @choice = plan[0]
-  @hint = "Hint: this launch is on course for {@commute.launches + plan.size} in all."
+  @hint = "Try this, to finish in {@commute.launches + plan.size} launches in all."
 }
 
 pub fn prefers_stillness() -> Bool { Window.matches_media("(prefers-reduced-motion: reduce)") }

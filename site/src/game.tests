@@ -73,7 +73,7 @@ test "a hint sets the controls, counts the launches already made, and doesn't go
   driver.launch(tab, 4)
   driver.launch(tab, 1)
   tab.click("Hint")
-  expect tab.texts(css(".hint")) == ["Hint: this launch is on course for 3 in all."]
+  expect tab.texts(css(".hint")) == ["Try this, to finish in 3 launches in all."]
   expect tab.attribute("Strength 6", "aria-pressed") == "true"
   expect tab.attribute("Scenic", "aria-pressed") == "true"
   tab.click(each("Strength 2", "Express", "Launch", "Undo", "Restart"))

@@ -14,3 +14,7 @@
 .tick { color: var(--night); }
 .tick > circle { fill: var(--good); stroke: var(--night); stroke-width: 2.5; }
 .tick :global(svg) { stroke-width: 4; }
+
+/* Once everybody is at work, the lights come on all over the city. */
+.day-begun .wall { fill: #ffe7ae; stroke: var(--night); transition-delay: 0.6s; }
+.day-begun .workplace.full { opacity: 1; }

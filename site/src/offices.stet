@@ -20,7 +20,9 @@ pub view Gangways() {
 
 pub view Offices() {
   for office, halt in game.morning.line.halts key office {
-    <g transform="translate({halt.room.svg()})"><Room office={office}/></g>
+    <g class.day-begun={game.commute.is_over()} transform="translate({halt.room.svg()})">
+      <Room office={office}/>
+    </g>
   }
 }
 

@@ -1,4 +1,12 @@
-#stage { position: relative; flex: 1; min-height: 180px; overflow: hidden; }
+#stage { position: relative; flex: 1; min-height: 180px; }
+
+/* The zoom buttons sit under the street, where they can't cover an office. */
+#stage :global(.zoomable-buttons) { bottom: -24px; }
+#stage :global(button) { background: var(--panel); }
+
+@media (max-width: 780px) and (min-height: 481px) {
+  #stage :global(.zoomable-buttons) { bottom: -40px; }
+}
 
 .cheer {
   position: absolute;
