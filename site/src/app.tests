@@ -1,5 +1,7 @@
 import test_tabs { css, open_tab }
-import ./driver { car_position, halt_position, launch, open_game, riders, score }
+import ./driver {
+  car_position, forecast, halt_position, launch, open_game, pick_morning, riders, score,
+}
 
 with test_tabs
 
@@ -44,4 +46,36 @@ test "every path in the picture is made of commands and numbers" {
   tab = open_game()
   expect tab.count(css(".cloud[d^='M']")) == 6
   expect tab.count(css("path[d*='('], path[d*='NaN']")) == 0
+}
+
+test "of two who wait together, the one on the right boards and the other moves up" {
+  tab = open_game()
+  pick_morning(tab, "7. In the Loop")
+  on_the_right = css("[data-office='11'] .waiting[transform='translate(24 5)'] .person")
+  expect tab.attribute(on_the_right, "data-company") == "Sprout"
+  tab.click("Strength 7")
+  expect forecast(tab) == "At this stop, 2 workers board, 2 find their cars full."
+  launch(tab, 7)
+  expect riders(tab) == ["Sprout", "Smitten", "Volt", "-", "-"]
+  expect tab.attribute(on_the_right, "data-company") == "Liftoff"
+}
+
+test "the last morning can be played to its end" {
+  set_time_limit(120s)
+  tab = open_game()
+  pick_morning(tab, "12. Rush Hour")
+  expect tab.texts(css(".junction small")) == ["3 offices", "7 offices"]
+  launch(tab, 6)
+  expect tab.count(css("[data-office='10'] .desk")) == 3
+  expect tab.count(css(".desk.taken")) == 1 and tab.count(css(".tick")) == 0
+  for strength in [1, 3, 6, 1, 8] { launch(tab, strength, branch: "Scenic") }
+  launch(tab, 6)
+  expect score(tab) == ["16 of 16", "7", "7"]
+  tab.click("See all mornings")
+  expect tab.texts(css(".morning small")).last() == "Par 7, your best 7"
+}
+
+test "clicking about at random breaks nothing" {
+  set_time_limit(120s)
+  open_game().run_random_steps(60)
 }

@@ -33,6 +33,7 @@ fn offices_beside(circuit: Circuit, lead: Position, cars: Size) -> List<Int> {
 // The office beside each car, from the lead car back.
 pub fn Commute.beside(self) -> List<Int> {
   claim result.size == @cars
+  claim every car, office in result { office == @circuit.office_beside(@lead, car) }
   claim every car in 0..@cars {
     every other in 0..car { result[car] != result[other] }
   }

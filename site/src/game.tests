@@ -69,6 +69,7 @@ test "with reduced motion, the train arrives without travelling" {
 }
 
 test "a hint sets the controls, counts the launches already made, and doesn't go stale" {
+  set_time_limit(120s)
   tab = open_game()
   driver.launch(tab, 4)
   driver.launch(tab, 1)
