@@ -1,12 +1,16 @@
 import test_tabs { BrowserTab, css, wait }
 import ./driver { car_position, forecast, halt_position, launch, open_game, score }
+import ./lines
+import ./point { Point }
 
 with test_tabs
 
-// How far down the picture the ghost's lead car is.
-fn ghost_y(tab: BrowserTab) -> F64 {
+// Where the ghost's lead car is in the picture.
+fn ghost_lead(tab: BrowserTab) -> Point {
   transform = tab.attribute(css(".ghost [data-car='0']"), "transform") else panic("no ghost")
-  transform.replace(")", "").cut(' ').1?.to_float() else panic("no position")
+  inside = transform.replace("translate(", "").replace(")", "")
+  numbers = inside.split(' ').list().filter_map(word => word.to_float())
+  Point { x: numbers[0], y: numbers[1] }
 }
 
 test "the preview shows where each car would stop, and who would get on and off" {
@@ -41,17 +45,22 @@ test "a weak launch is shown climbing and rolling back, while the train stays pu
   expect forecast(tab) == "Too weak: it would roll back. That hill needs strength 5 or more."
   expect tab.is_visible("Try anyway") and tab.count(css(".stop")) == 0
   wait(1200ms)
-  expect ghost_y(tab) < 140.0
+
+  // It stalls between the hill's foot and its crest, which is halfway to the next halt.
+  (foot, beyond) = (lines.old_town.halts[20].at, lines.old_town.halts[21].at)
+  expect ghost_lead(tab).y < 140.0 and foot.x < ghost_lead(tab).x < (foot.x + beyond.x) / 2.0
   wait(1200ms)
-  expect ghost_y(tab) > 350.0
+  expect ghost_lead(tab).y > 350.0
   expect car_position(tab, 0) == halt_position(13)
 }
 
 test "clicking the junction's arrow switches the branch" {
   tab = open_game()
   tab.click("Strength 8")
-  for office in [18, 14] {
+  for (office, closed) in [(18, "express"), (14, "scenic")] {
     tab.click(css(".switch"))
+    expect tab.count(css(".closed")) == 1 and tab.count(css(".closed.{closed}")) == 1
+    expect tab.texts(css("[transform='{halt_position(office)}'] > .marker")) == ["8"]
     expect tab.attribute(css(".ghost [data-car='0']"), "transform") == halt_position(office)
   }
 }
