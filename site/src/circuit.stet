@@ -88,6 +88,17 @@ pub fn Circuit.outcome(self, lead: Position, launch: Launch) -> Outcome {
     }
   }
 
+  // The train gets as far as the hill that's named, since every hill before it is gentle enough.
+  claim if result is :rolls_back(named) {
+    @hills.has(named) and launch.strength < named.needs and any distance in 0..launch.strength {
+      named.foot == @office_ahead(lead, distance, launch.branch) and every nearer in 0..distance {
+        every hill in @hills {
+          hill.foot != @office_ahead(lead, nearer, launch.branch) or hill.needs <= launch.strength
+        }
+      }
+    }
+  }
+
   claim if result is :stops(end) { end == @ahead(lead, launch.strength, launch.branch) }
 
   // No hill can trap the train.

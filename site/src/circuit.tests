@@ -41,3 +41,11 @@ test "clearing one hill isn't enough if a higher one follows on the chosen branc
   expect circuit.outcome(on_main(5), launch) == :rolls_back(Hill { foot: 11, needs: 8 })
   expect halt(on_main(5), 7, :express) == [2, 1, 0]
 }
+
+test "of two hills that are too steep, the nearer one turns the train back" {
+  // The nearer hill is listed first or last, and is the lower or the higher.
+  (near_needs, far_needs) = each((6, 8), (8, 6))
+  (near, far) = (Hill { foot: 7, needs: near_needs }, Hill { foot: 0, needs: far_needs })
+  hilly = Circuit { ..circuit, hills: each([near, far], [far, near]) }
+  expect hilly.outcome(on_main(6), Launch { strength: 5, branch: :express }) == :rolls_back(near)
+}
