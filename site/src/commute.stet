@@ -16,6 +16,20 @@ pub type Commute {
 // there, as they do at any other stop. Each trip is where someone waits and where they work.
 pub fn Commute.new(take circuit: Circuit, cars: Size, depot: Int, trips: [(Int, Int)]) -> Commute {
   require 1 <= cars <= circuit.main and 0 <= depot < circuit.main
+  claim result.circuit == circuit and result.cars == cars and result.launches == 0
+  claim result.beside()[0] == depot
+
+  // There's one worker for each trip, and they were all waiting until the doors opened.
+  claim result.workers.size == trips.size
+  claim every i, trip in trips {
+    waiting = Worker { start: trip.0, office: trip.1, place: :waiting }
+    follows_the_rules(waiting, result.workers[i], result.beside())
+  }
+
+  claim nobody_is_passed_over(result.workers, result.beside())
+
+  // No morning is won without a launch.
+  claim result.is_over() == trips.is_empty()
 
   lead = Position { branch: :express, along: circuit.express + depot }
   var workers = trips.map(((start, office)) => Worker { start, office })
@@ -89,6 +103,17 @@ pub fn Commute.queue_at(self, office: Int) -> List<Int> {
 
 fn Commute.ids(self) -> List<Int> { List.filled_by(@workers.size, id => id) }
 
-pub fn Commute.delivered(self) -> Int { @workers.count(worker => worker.place == :at_work) }
+pub fn Commute.delivered(self) -> Int {
+  claim result + @workers.count(worker => worker.place is :waiting | :riding(_)) == @workers.size
 
-pub fn Commute.is_over(self) -> Bool { @workers.all(worker => worker.place == :at_work) }
+  @workers.count(worker => worker.place == :at_work)
+}
+
+pub fn Commute.is_over(self) -> Bool {
+  claim result == (@delivered() == @workers.size)
+
+  // A morning never ends with someone left in a queue or a car, and never goes on without them.
+  claim result == not any worker in @workers { worker.place is :waiting | :riding(_) }
+
+  @workers.all(worker => worker.place == :at_work)
+}

@@ -64,6 +64,16 @@ test "there are no dead ends, since the train can get from any stop to any other
   }
 }
 
+test "each trip joins two different offices, and no more wait at one than its room can show" {
+  morning = all[each(0..all.size)]
+  offices = morning.line.circuit.office_count()
+  for (start, office) in morning.trips {
+    expect 0 <= start < offices and 0 <= office < offices and start != office
+    seats = if morning.company_at(start) is none { 2 } else { 1 }
+    expect morning.trips.count(other => other.0 == start) <= seats
+  }
+}
+
 test "two workers wear the same logo only if they share an office" {
   morning = all[each(0..all.size)]
   for i, trip in morning.trips {
