@@ -1,6 +1,8 @@
 // One morning's game: the train, the workers, and the launches so far.
 import ./circuit { Circuit, Launch, Outcome, Position }
-import ./doors { Worker, are_seated, follows_the_rules, nobody_is_passed_over }
+import ./doors {
+  Worker, are_seated, follows_the_rules, nobody_is_passed_over, nobody_jumps_the_queue,
+}
 
 pub type Commute {
   pub readonly circuit: Circuit,
@@ -20,13 +22,14 @@ pub fn Commute.new(take circuit: Circuit, cars: Size, depot: Int, trips: [(Int, 
   claim result.beside()[0] == depot
 
   // There's one worker for each trip, and they were all waiting until the doors opened.
+  spec waiting = trips.map(trip => Worker { start: trip.0, office: trip.1, place: :waiting })
   claim result.workers.size == trips.size
-  claim every i, trip in trips {
-    waiting = Worker { start: trip.0, office: trip.1, place: :waiting }
-    follows_the_rules(waiting, result.workers[i], result.beside())
+  claim every i, before in waiting {
+    follows_the_rules(before, result.workers[i], result.beside())
   }
 
   claim nobody_is_passed_over(result.workers, result.beside())
+  claim nobody_jumps_the_queue(waiting, result.workers)
 
   // No morning is won without a launch.
   claim result.is_over() == trips.is_empty()
@@ -69,6 +72,8 @@ pub fn Commute.launch(edit self, launch: Launch) {
       and every i, before in old @workers { follows_the_rules(before, @workers[i], @beside()) }
   }
 
+  claim nobody_jumps_the_queue(old @workers, @workers)
+
   // Nobody is dragged back out of work, or counted as there unless the train is at their office.
   claim every i, before in old @workers {
     if before.place == :at_work {
@@ -98,6 +103,15 @@ pub fn Commute.rider(self, car: Int) -> Int? {
 
 // Which workers are waiting at an office, from the first in line.
 pub fn Commute.queue_at(self, office: Int) -> List<Int> {
+  claim every id in result { 0 <= id < @workers.size }
+  claim every id, worker in @workers {
+    result.has(id) == (worker.place == :waiting and worker.start == office)
+  }
+
+  claim every turn in 0..result.size {
+    every earlier in 0..turn { result[earlier] < result[turn] }
+  }
+
   @ids().filter(id => @workers[id].is_waiting_at(office))
 }
 
@@ -116,4 +130,12 @@ pub fn Commute.is_over(self) -> Bool {
   claim result == not any worker in @workers { worker.place is :waiting | :riding(_) }
 
   @workers.all(worker => worker.place == :at_work)
+}
+
+// The queue that's drawn is the one that the doors go by.
+pub proof fn only_the_first_in_line_boards(commute: Commute, launch: Launch, id: Int) {
+  require 0 <= id < commute.workers.size and commute.workers[id].place == :waiting
+  claim if commute.after(launch).workers[id].place != :waiting {
+    commute.queue_at(commute.workers[id].start).first() == id
+  }
 }

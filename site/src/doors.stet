@@ -40,12 +40,22 @@ pub spec fn nobody_is_passed_over(workers: [Worker], beside: [Int]) -> Bool {
   }
 }
 
+// Nobody boards while someone who was ahead of them in line is left waiting.
+pub spec fn nobody_jumps_the_queue(before: [Worker], after: [Worker]) -> Bool {
+  every id, worker in before {
+    if worker.place == :waiting and after[id].place != :waiting {
+      every ahead in 0..id { after[ahead].start != worker.start or after[ahead].place != :waiting }
+    }
+  }
+}
+
 // Riders step out first, so a seat can be left and taken at the same stop.
 pub fn open(edit workers: List<Worker>, beside: [Int]) {
   proved require are_seated(workers, beside.size)
   claim are_seated(workers, beside.size) and workers.size == old workers.size
   claim every i, before in old workers { follows_the_rules(before, workers[i], beside) }
   claim nobody_is_passed_over(workers, beside)
+  claim nobody_jumps_the_queue(old workers, workers)
 
   for edit worker in workers {
     if worker.place is :riding(car) and beside[car] == worker.office { worker.place = :at_work }
