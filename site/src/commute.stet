@@ -89,8 +89,17 @@ pub fn Commute.launch(edit self, launch: Launch) {
   doors.open(edit @workers, offices_beside(@circuit, end, @cars))
 }
 
+spec fn left_by_launch(commute: Commute, launch: Launch) -> Commute {
+  var played = commute
+  played.launch(launch)
+  played
+}
+
 // How things would stand after a launch.
 pub fn Commute.after(self, launch: Launch) -> Commute {
+  // Previews and hints look ahead by this, so it mustn't come to have rules of its own.
+  claim identical(result, left_by_launch(self, launch))
+
   var next = self
   next.launch(launch)
   next
@@ -98,11 +107,16 @@ pub fn Commute.after(self, launch: Launch) -> Commute {
 
 // Which worker is in this car.
 pub fn Commute.rider(self, car: Int) -> Int? {
+  claim every id: Int {
+    (result == id) == (@workers.get(id)?.place is some(:riding(seat)) and seat == car)
+  }
+
   @workers.find_where(worker => worker.place == :riding(car))
 }
 
 // Which workers are waiting at an office, from the first in line.
 pub fn Commute.queue_at(self, office: Int) -> List<Int> {
+  claim result.size == @workers.count(worker => worker.place == :waiting and worker.start == office)
   claim every id in result { 0 <= id < @workers.size }
   claim every id, worker in @workers {
     result.has(id) == (worker.place == :waiting and worker.start == office)

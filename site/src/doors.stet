@@ -44,7 +44,9 @@ pub spec fn nobody_is_passed_over(workers: [Worker], beside: [Int]) -> Bool {
 pub spec fn nobody_jumps_the_queue(before: [Worker], after: [Worker]) -> Bool {
   every id, worker in before {
     if worker.place == :waiting and after[id].place != :waiting {
-      every ahead in 0..id { after[ahead].start != worker.start or after[ahead].place != :waiting }
+      every ahead in 0..id {
+        after[ahead].start != worker.start or after[ahead].place != :waiting
+      }
     }
   }
 }

@@ -2,6 +2,7 @@
 import math { pi }
 import ./circuit { Launch, Outcome }
 import ./commute { Commute }
+import ./doors { follows_the_rules, nobody_is_passed_over }
 
 pub data Ride {
   launch: Launch,
@@ -18,7 +19,53 @@ pub data Door { office: Int, leaving: Int?, boarding: Int?, left_waiting: Int }
 
 pub fn Door.is_used(self) -> Bool { @leaving is not none or @boarding is not none }
 
+// A door names just the rider who gets to work from this car and the worker who takes its seat,
+// and counts those who are still waiting beside it, which they only do if it's full.
+spec fn tells_what_happens(door: Door, car: Int, before: Commute, after: Commute) -> Bool {
+  names_who_leaves = every id: Int {
+    (door.leaving == id)
+      == (0 <= id < before.workers.size
+        and before.workers[id].place == :riding(car)
+        and after.workers[id].place == :at_work)
+  }
+
+  names_who_boards = every id: Int {
+    (door.boarding == id)
+      == (0 <= id < before.workers.size
+        and before.workers[id].place == :waiting
+        and after.workers[id].place == :riding(car))
+  }
+
+  still_waiting =
+    after.workers.count(worker => worker.place == :waiting and worker.start == door.office)
+  is_full = any worker in after.workers { worker.place == :riding(car) }
+  door.office == after.beside()[car]
+    and names_who_leaves
+    and names_who_boards
+    and door.left_waiting == still_waiting
+    and (still_waiting == 0 or is_full)
+}
+
 pub fn Ride.new(commute: Commute, launch: Launch) -> Ride {
+  spec after = commute.after(launch)
+  claim result.launch == launch and result.cars == commute.cars
+  claim result.outcome == commute.circuit.outcome(commute.lead, launch)
+
+  // The route takes each car from where it stands to where the launch would leave it.
+  claim result.route.size == commute.cars + launch.strength
+  claim every car, office in commute.beside() { result.route[commute.cars - 1 - car] == office }
+  claim every distance in 0..=launch.strength {
+    result.route[commute.cars - 1 + distance]
+      == commute.circuit.office_ahead(commute.lead, distance, launch.branch)
+  }
+
+  claim if result.outcome is :stops(_) {
+    every car, office in after.beside() { result.route[result.route.size - 1 - car] == office }
+  }
+
+  claim result.doors.size == if result.outcome is :stops(_) { commute.cars } else { 0 }
+  claim every car, door in result.doors { tells_what_happens(door, car, commute, after) }
+
   var route = commute.beside().reversed()
   for distance in 1..=launch.strength {
     route.push(commute.circuit.office_ahead(commute.lead, distance, launch.branch))
@@ -31,6 +78,15 @@ pub fn Ride.new(commute: Commute, launch: Launch) -> Ride {
 
 // The forecast comes from making the launch on a copy, so it can't have rules of its own.
 fn compare(before: Commute, after: Commute) -> List<Door> {
+  proved require before.workers.size == after.workers.size
+  proved require every i, worker in before.workers {
+    follows_the_rules(worker, after.workers[i], after.beside())
+  }
+
+  proved require nobody_is_passed_over(after.workers, after.beside())
+  claim result.size == after.cars
+  claim every car, door in result { tells_what_happens(door, car, before, after) }
+
   var doors = List<Door>()
   for car, office in after.beside() {
     (rider, next_rider) = (before.rider(car), after.rider(car))
