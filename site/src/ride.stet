@@ -1,6 +1,6 @@
 // What a launch would do: the track that it covers, and whom it serves.
 import math { pi }
-import ./circuit { Launch, Outcome }
+import ./circuit { Hill, Launch, Outcome }
 import ./commute { Commute }
 import ./doors { follows_the_rules, nobody_is_passed_over }
 
@@ -46,6 +46,17 @@ spec fn tells_what_happens(door: Door, car: Int, before: Commute, after: Commute
     and (still_waiting == 0 or is_full)
 }
 
+// The train climbs the hill that the forecast names, and goes over none that's too steep for it.
+spec fn stalls_at(ride: Ride, named: Hill, hills: [Hill]) -> Bool {
+  gaps = ride.gaps_to(named) else return false
+  ahead = ride.route[ride.cars - 1..]
+  0 <= gaps < ride.launch.strength and ahead[gaps] == named.foot and every passed in 0..gaps {
+    every hill in hills {
+      hill.foot != ahead[passed] or hill.needs <= ride.launch.strength
+    }
+  }
+}
+
 pub fn Ride.new(commute: Commute, launch: Launch) -> Ride {
   spec after = commute.after(launch)
   claim result.launch == launch and result.cars == commute.cars
@@ -63,6 +74,7 @@ pub fn Ride.new(commute: Commute, launch: Launch) -> Ride {
     every car, office in after.beside() { result.route[result.route.size - 1 - car] == office }
   }
 
+  claim if result.outcome is :rolls_back(hill) { stalls_at(result, hill, commute.circuit.hills) }
   claim result.doors.size == if result.outcome is :stops(_) { commute.cars } else { 0 }
   claim every car, door in result.doors { tells_what_happens(door, car, commute, after) }
 
@@ -105,8 +117,11 @@ pub fn Ride.place_of(self, car: Int, distance: F64) -> F64 { F64(@cars - 1 - car
 // a gap past the hill's foot.
 pub fn Ride.reach(self) -> F64 {
   :rolls_back(hill) = @outcome else return F64(@launch.strength)
-  F64(@route[@cars - 1..].find(hill.foot) else panic("the hill is on the route")) + 0.4
+  F64(@gaps_to(hill) else panic("the hill is on the route")) + 0.4
 }
+
+// How far the lead car has to go to a hill's foot.
+fn Ride.gaps_to(self, hill: Hill) -> Int? { @route[@cars - 1..].find(hill.foot) }
 
 // How far the train has gone when `part` of the ride's time is over.
 pub fn Ride.distance_at(self, part: F64) -> F64 {
