@@ -10,9 +10,13 @@ pub fn open_game() -> BrowserTab {
   tab
 }
 
-pub fn launch(tab: BrowserTab, strength: Int, branch: Str = "Express") {
+pub fn aim(tab: BrowserTab, strength: Int, branch: Str = "Express") {
   tab.click("Strength {strength}")
   tab.click(branch)
+}
+
+pub fn launch(tab: BrowserTab, strength: Int, branch: Str = "Express") {
+  aim(tab, strength, branch: branch)
   tab.click(css("#launch"))
   wait(5s)
 }

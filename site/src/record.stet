@@ -12,6 +12,9 @@ pub fn Record.add(edit self, title: Str, launches: Int) {
   // Playing again never loses a result, or makes one worse.
   claim every other, before in old @best { @best.get(other) is some(now) and now <= before }
 
+  // No other morning's result is improved, and none is made up.
+  claim every other: Text { other == title or @best.get(other) == (old @best).get(other) }
+
   @best[title] = min(launches, @best.get(title) else launches)
 }
 

@@ -9,3 +9,7 @@ test "once every morning is finished, play picks up at one that could be better"
 
   expect record.next_to_play(mornings.all) == 4
 }
+
+test "no two mornings share a title, and so a result" {
+  expect Set.of(mornings.all.map(morning => morning.title)).size == mornings.all.size
+}

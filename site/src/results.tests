@@ -1,5 +1,5 @@
 import test_tabs { BrowserTab, css, wait }
-import ./driver { launch, open_game, pick_morning, score }
+import ./driver { aim, launch, open_game, pick_morning, score }
 
 with test_tabs
 
@@ -12,6 +12,19 @@ fn finish_in_three(tab: BrowserTab) {
   launch(tab, 4)
   launch(tab, 1)
   launch(tab, 6, branch: "Scenic")
+}
+
+// What the list of mornings shows after a reload, for those that have a result.
+fn saved_results(tab: BrowserTab) -> List<Text> {
+  tab.reload()
+  tab.click(css("#mornings"))
+  titles = tab.texts(css(".morning strong"))
+  var results = List<Text>()
+  for number, note in tab.texts(css(".morning small")) {
+    if note.contains("best") { results.push("{titles[number]}: {note}") }
+  }
+
+  results
 }
 
 test "finishing at par earns three stars, and leads to the next morning" {
@@ -75,4 +88,34 @@ test "the game can be finished with storage that's damaged and full" {
   tab.set_storage_full(true)
   finish_at_par(tab)
   expect tab.is_visible("A perfect commute!")
+}
+
+test "a morning gets no result if its last ride is called off, and nor does any other" {
+  tab = open_game()
+  launch(tab, 4)
+  aim(tab, 7, branch: "Scenic")
+  tab.click("Launch")
+  wait(500ms)
+  match each("Undo", "Restart", "2. Musical Chairs") {
+    "2. Musical Chairs" => pick_morning(tab, "2. Musical Chairs")
+    button => tab.click(button)
+  }
+
+  wait(5s)
+  expect saved_results(tab).is_empty()
+}
+
+test "two tabs that finish different mornings together each save their own result alone" {
+  (tab, other) = (open_game(), open_game())
+  launch(tab, 4)
+  aim(tab, 7, branch: "Scenic")
+  pick_morning(other, "2. Musical Chairs")
+  launch(other, 7)
+  launch(other, 1, branch: "Scenic")
+  aim(other, 2)
+  tab.click("Launch")
+  other.click("Launch")
+  wait(5s)
+  expect saved_results(tab)
+    == ["1. First Day: Par 2, your best 2", "2. Musical Chairs: Par 3, your best 3"]
 }
