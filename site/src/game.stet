@@ -1,9 +1,9 @@
 // The game that's being played.
 import storage
+import ./advice
 import ./circuit { Branch, Launch, Strength }
 import ./commute { Commute }
 import ./mornings
-import ./planner
 import ./record { Record }
 import ./ride { Ride }
 import ./sound
@@ -28,6 +28,9 @@ pub var hint: Text? = none
 
 // The launches that have counted. Everything about the train and the workers follows from these.
 var history = List<Launch>()
+
+// The whole morning's launches, as the last hint planned them.
+var advised = List<Launch>()
 
 pub live morning = mornings.all[@number]
 pub live commute = replay(@history)
@@ -60,13 +63,15 @@ fn choose(chosen: Launch) {
 
 pub fn ask_for_hint() {
   if not @is_aiming { return }
-  plan = planner.plan(@commute) else {
+  promised = @advised[min(@history.size, @advised.size)..]
+  plan = advice.best_plan(@commute, promised) else {
     @hint = "There's no hint from here."
     return
   }
 
   @choice = plan[0]
-  @hint = "Try this, to finish in {@commute.launches + plan.size} launches in all."
+  @advised = @history + plan
+  @hint = "Try this, to finish in {@advised.size} launches in all."
 }
 
 pub fn prefers_stillness() -> Bool { Window.matches_media("(prefers-reduced-motion: reduce)") }

@@ -80,3 +80,18 @@ test "a hint sets the controls, counts the launches already made, and doesn't go
   tab.click(each("Strength 2", "Express", "Launch", "Undo", "Restart"))
   expect tab.count(css(".hint")) == 0
 }
+
+test "a hint that's followed isn't taken back by the next one, even after an undo" {
+  set_time_limit(180s)
+  tab = open_game()
+  driver.pick_morning(tab, "12. Rush Hour")
+  for strength in [2, 8, 4, 6, 4, 8] { driver.launch(tab, strength, branch: "Scenic") }
+
+  // A search by itself needs 19 after the first of these launches.
+  for button in ["Launch", "Launch", "Undo", "Launch"] {
+    tab.click("Hint")
+    expect tab.texts(css(".hint")) == ["Try this, to finish in 18 launches in all."]
+    tab.click(button)
+    wait(5s)
+  }
+}

@@ -2,7 +2,7 @@ import random
 import ./circuit { Branch }
 import ./mornings
 
-test "asking for a hint before every launch finishes each morning at par" {
+test "searching afresh before every launch finishes each morning at par" {
   morning = mornings.all[each(0..mornings.all.size)]
   var commute = morning.start()
   for _ in 0..morning.par { commute.launch((plan(commute) else panic("no plan"))[0]) }
