@@ -1,3 +1,4 @@
+import ./model { Exchange, Model }
 import ./mornings
 
 const in_the_loop = mornings.all[6]
@@ -20,4 +21,23 @@ test "a weak ride passes the hill's foot, stalls before its crest, and comes all
   expect moved[0] == 0.0 and 1.0 < moved[50] < 1.5 and moved[100].is_near(0.0, 1e-9)
   for step in 1..=50 { expect moved[step - 1] < moved[step] }
   for step in 51..=100 { expect moved[step - 1] > moved[step] }
+}
+
+test "every morning's forecasts and stops agree with the plain model" (launches: List<Launch>) {
+  for morning in mornings.all {
+    var commute = morning.start(), model = Model(morning)
+    for launch in launches {
+      ride = Ride(commute, launch)
+      if model.hill_in_the_way(launch) is some(hill) { expect ride.outcome == :rolls_back(hill) }
+      foretold = ride.doors.map(door => {
+        Exchange { left: door.leaving, boarded: door.boarding, turned_away: door.left_waiting }
+      })
+
+      expect foretold == model.launch(launch)
+      commute.launch(launch)
+      expect commute.beside() == model.train
+      expect List.filled_by(commute.cars, car => commute.rider(car)) == model.seats
+      expect commute.delivered() == model.at_work and commute.launches == model.launches
+    }
+  }
 }
