@@ -1,5 +1,6 @@
 // Steps and questions that the page tests share.
 import test_tabs { BrowserTab, css, open_tab, wait }
+import ./line { Line }
 import ./lines
 
 // Tests run much faster with fewer frames, and without sound, which needs a real browser.
@@ -36,10 +37,14 @@ pub fn car_position(tab: BrowserTab, car: Int) -> Text? {
   tab.attribute(css(".scene > .train [data-car='{car}']"), "transform")
 }
 
+pub fn ghost_position(tab: BrowserTab, car: Int) -> Text? {
+  tab.attribute(css(".ghost [data-car='{car}']"), "transform")
+}
+
 pub fn forecast(tab: BrowserTab) -> Text { tab.texts(css(".forecast")).join("") }
 
-// Where a car is drawn when it's beside an office in the Old Town.
-pub fn halt_position(office: Int) -> Text { "translate({lines.old_town.halts[office].at.svg()})" }
+// Where a car is drawn when it's beside an office.
+pub fn halt_position(office: Int, line: Line = lines.old_town) -> Text { "translate({line.halts[office].at.svg()})" }
 
 pub fn pick_morning(tab: BrowserTab, title: Str) {
   tab.click(css("#mornings"))
