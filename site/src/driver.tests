@@ -2,6 +2,7 @@
 import test_tabs { BrowserTab, css, open_tab, wait }
 import ./line { Line }
 import ./lines
+import ./point { Point }
 
 // Tests run much faster with fewer frames, and without sound, which needs a real browser.
 pub fn open_game() -> BrowserTab {
@@ -39,6 +40,14 @@ pub fn car_position(tab: BrowserTab, car: Int) -> Text? {
 
 pub fn ghost_position(tab: BrowserTab, car: Int) -> Text? {
   tab.attribute(css(".ghost [data-car='{car}']"), "transform")
+}
+
+// The place in the picture that a position's text stands for.
+pub fn to_point(position: Text?) -> Point {
+  transform = position else panic("it isn't drawn")
+  inside = transform.replace("translate(", "").replace(")", "")
+  numbers = inside.split(' ').list().filter_map(word => word.to_float())
+  Point { x: numbers[0], y: numbers[1] }
 }
 
 pub fn forecast(tab: BrowserTab) -> Text { tab.texts(css(".forecast")).join("") }

@@ -6,12 +6,7 @@ import ./point { Point }
 with test_tabs
 
 // Where the ghost's lead car is in the picture.
-fn ghost_lead(tab: BrowserTab) -> Point {
-  transform = tab.attribute(css(".ghost [data-car='0']"), "transform") else panic("no ghost")
-  inside = transform.replace("translate(", "").replace(")", "")
-  numbers = inside.split(' ').list().filter_map(word => word.to_float())
-  Point { x: numbers[0], y: numbers[1] }
-}
+fn ghost_lead(tab: BrowserTab) -> Point { driver.to_point(driver.ghost_position(tab, 0)) }
 
 test "the preview shows where each car would stop, and who would get on and off" {
   tab = open_game()
