@@ -44,6 +44,21 @@ test "par can be met, and can't be beaten" {
   expect not can_finish(morning.start(), morning.par - 1)
 }
 
+// A count that's 0 at the end, and falls by at most 1 for each launch, is never too high.
+test "the search for par gives up on no game that could still finish" (launches: List<Launch>) {
+  for morning in all {
+    var commute = morning.start()
+    for launch in launches {
+      for next in every_launch().map(choice => commute.after(choice)) {
+        expect fewest_conceivable(commute) <= fewest_conceivable(next) + 1
+        expect (fewest_conceivable(next) == 0) == next.is_over()
+      }
+
+      commute.launch(launch)
+    }
+  }
+}
+
 test "there are no dead ends, since the train can get from any stop to any other" {
   track = all[each(0..all.size)].line.circuit
   for branch in Branch.all {
