@@ -58,7 +58,12 @@ pub fn Commute.beside(self) -> List<Int> {
   offices_beside(@circuit, @lead, @cars)
 }
 
-pub fn Commute.outcome(self, launch: Launch) -> Outcome { @circuit.outcome(@lead, launch) }
+pub fn Commute.outcome(self, launch: Launch) -> Outcome {
+  // A launch and its claims both go by this, so it's what ties them to the circuit's rules.
+  claim result == @circuit.outcome(@lead, launch)
+
+  @circuit.outcome(@lead, launch)
+}
 
 pub fn Commute.launch(edit self, launch: Launch) {
   claim match old @outcome(launch) {
