@@ -58,21 +58,17 @@ pub fn Commute.beside(self) -> List<Int> {
   offices_beside(@circuit, @lead, @cars)
 }
 
-pub fn Commute.outcome(self, launch: Launch) -> Outcome {
-  // A launch and its claims both go by this, so it's what ties them to the circuit's rules.
-  claim result == @circuit.outcome(@lead, launch)
-
-  @circuit.outcome(@lead, launch)
-}
+pub fn Commute.outcome(self, launch: Launch) -> Outcome { @circuit.outcome(@lead, launch) }
 
 pub fn Commute.launch(edit self, launch: Launch) {
-  claim match old @outcome(launch) {
+  spec outcome = old @circuit.outcome(@lead, launch)
+  claim match outcome {
     :stops(end) => @lead == end and @launches == old @launches + 1
     :rolls_back(_) => identical(self, old self)
   }
 
   claim @circuit == old @circuit and @cars == old @cars and @workers.size == old @workers.size
-  claim if old @outcome(launch) is :stops(_) {
+  claim if outcome is :stops(_) {
     nobody_is_passed_over(@workers, @beside())
       and every i, before in old @workers { follows_the_rules(before, @workers[i], @beside()) }
   }
