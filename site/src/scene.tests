@@ -79,6 +79,10 @@ fn expect_markers(tab: BrowserTab, model: Model, branch: Branch) {
 }
 
 fn expect_preview(tab: BrowserTab, take model: Model, launch: Launch) {
+  for car, rider in model.seats {
+    expect person_in(tab, ".ghost [data-car='{car}']") == company(model, rider)
+  }
+
   if model.hill_in_the_way(launch) is some(hill) {
     expect forecast(tab)
       == "Too weak: it would roll back. That hill needs strength {hill.needs} or more."
