@@ -28,24 +28,31 @@ These are **proved**, for any circuit and any workers, of the code that makes ev
 - A launch takes the train one office for each unit of strength, by the chosen branch if it passes the junction.
 - The cars keep their order, each exactly one office behind the next, and no two halt beside the same office. Switching the junction never splits the train.
 - A rider steps out exactly when their car stops beside their own office, and never changes car. Nobody is lost, and nobody who's at work leaves it.
-- A waiting worker boards only the car that's directly beside them, no car holds two people, and no stop leaves someone waiting beside an empty car.
-- A launch rolls back exactly when it would take the lead car over a hill that needs more strength. It then changes nothing, not even the count of launches. Full strength always gets through.
-- Adding a result to the record never loses one or makes one worse.
+- A waiting worker boards only the car that's directly beside them, and only if they're first in line. No car holds two people, and no stop leaves someone waiting beside an empty car.
+- A launch rolls back exactly when it would take the lead car over a hill that needs more strength, and it does so at the first such hill. It then changes nothing, not even the count of launches. Full strength always gets through.
+- A morning starts with the lead car at the depot, no launches counted, and one worker for each trip. The doors open there by the same rules as at any stop. It's over exactly when nobody is waiting or riding.
+- Looking ahead, as the preview, the hints and the check of par do, gives exactly what making the launch would.
+- A forecast has the office where each car would stop, who would step out, who would board and how many would find the car full, or else the hill where the train would stall. Putting that into words and pictures is only tested.
+- A hint's plan delivers everybody in just the launches that it has, and none of them rolls back. That's because each plan is checked on every call, and not because the search is proved. If a hint is followed, and the rest of its plan is handed on, there's always a next hint, with a shorter plan.
+- Adding a result to the record keeps the better of that morning's two. It never loses, changes or invents another morning's.
 
-These are **only tested**.
+The proofs stop at the page, so these are **only tested**.
 
-- Everything that's drawn or said, including the preview, and that a weak launch is shown rolling back before it's made. Along the rails, the cars are drawn evenly spaced to within 2%.
-- Each par can be met and can't be beaten, by a search of every way to play. The train can get from any stop to any other.
-- Hints followed from the start reach par. From elsewhere, a hint may not be the very shortest way.
-- How a morning starts and when it's over, who is first in a queue, the stars, undo, the keys and saving.
+- What's drawn and said. All twelve mornings are played on the page beside a plain model of the game, comparing the cars, riders, queues and score, and the preview's outline, sentence and OUT, IN and FULL. One morning on each track also previews all sixteen choices at every stop. Along the rails, the cars are drawn evenly spaced to within 2%.
+- A weak launch is shown rolling back before it's made. That's tested at each of the eight hills, along with its sign, with and without reduced motion.
+- Each par can be met and can't be beaten, by a search of every way to play. The train can get from any stop to any other. Each trip joins two different offices, and no two mornings share a title, by which their results are saved.
+- There's a first hint wherever the player has got to, and the page hands each hint's plan on to the next. Hints followed from the start reach par. From elsewhere, a hint may not be the very shortest way.
+- The page makes the launch that was chosen, and saves a result only for the morning that was finished. The stars, undo and the keys are only tested too.
 
-How the sounds sound isn't checked at all.
+How the sounds sound isn't checked at all, and nor are the colors or the way that people walk through the doors.
 
 ## Where the brief was silent
 
 - A hill has a sign with the least strength that clears it, however far off the launch begins. A launch that ends before the crest just stops there, since the halts have brakes.
 - A weak launch can be tried anyway, to watch it roll back. That's free.
-- A car seats one. Riders step out first, so a seat can be left and taken at one stop. Of two who wait together, the one on the right boards first.
+- With reduced motion, the train arrives without travelling. A weak launch's outline stands still where it would stall, and trying it moves nothing.
+- A car seats one. Riders step out first, so a seat can be left and taken at one stop. Of two who wait together, the one on the right boards first. The preview then tags that door IN, and its sentence counts the other as finding the car full.
+- A hint says how many launches the morning will take in all. While hints are followed, that number may fall, but never rises.
 - Every morning is open from the start. The page opens at the first that's unfinished.
 
 ## The code
@@ -55,10 +62,12 @@ It's all in site/src.
 | | Files |
 |-|-|
 | The rules, with their claims | circuit, doors, commute, record |
-| Forecasts and hints | ride, planner |
+| Forecasts and hints, with their claims | ride, advice |
+| The search for a plan | planner |
 | Tracks and puzzles | line, lines, morning, mornings, company, skyline, point |
 | The page's state | game, keys, sound |
 | The picture | stage, scene, city, track, offices, train, person, preview |
 | The rest of the page | app, console, results, help |
+| What the tests share | driver.tests, and the plain model in model.tests |
 
 The page uses Stet's look, icons, dialog, shortcuts, tooltips and zoomable. It leaves out toasts, because the forecast has to stay in one place beside the controls, and tabs, because all twelve mornings fit in one dialog. It also leaves out extra/undo, because the game is replayed from its list of launches, so undoing is just dropping the last.
