@@ -53,7 +53,9 @@ pub fn to_point(position: Text?) -> Point {
 pub fn forecast(tab: BrowserTab) -> Text { tab.texts(css(".forecast")).join("") }
 
 // Where a car is drawn when it's beside an office.
-pub fn halt_position(office: Int, line: Line = lines.old_town) -> Text { "translate({line.halts[office].at.svg()})" }
+pub fn halt_position(office: Int, line: Line = lines.old_town) -> Text {
+  "translate({line.halts[office].at.svg()})"
+}
 
 pub fn pick_morning(tab: BrowserTab, title: Str) {
   tab.click(css("#mornings"))
