@@ -1,5 +1,10 @@
+import json
 import test_tabs { BrowserTab, css, open_blank_tab, wait }
+import ./circuit { Branch, Launch }
 import ./driver { open_game, pick_morning }
+import ./model { Model }
+import ./mornings
+import ./record { Record }
 
 with test_tabs
 
@@ -56,4 +61,56 @@ test "on a small phone, the longest train is seen to stall at its hill" {
   tab.click("Strength 5")
   wait(1s)
   expect is_in_frame(tab, css(".turn-back")) and is_in_frame(tab, css(".hill", text: "6+"))
+}
+
+// The outline's lead car shows, along with its office and tags, or the hill that turns it back.
+fn expect_preview_in_frame(tab: BrowserTab, take model: Model, launch: Launch) {
+  wait(100ms)
+  expect is_in_frame(tab, css(".ghost [data-car='0']"))
+  if model.hill_in_the_way(launch) is some(hill) {
+    expect is_in_frame(tab, css(".turn-back"))
+    expect is_in_frame(tab, css(".hill", text: "{hill.needs}+"))
+  } else {
+    _ = model.launch(launch)
+    expect is_in_frame(tab, css(".stop[data-office='{model.train[0]}']"))
+  }
+}
+
+// The page opens at the first morning that has no result.
+fn reload_at(tab: BrowserTab, number: Int) {
+  record = Record { best: Map.of(mornings.all[..number], morning => (morning.title, morning.par)) }
+  tab.store(:local, "office-roller-coaster", json.encode(record))
+  tab.reload()
+}
+
+// At these sizes, the frame is as low as it ever gets.
+test "on a small phone, either way up, the front of every preview is in view all the way round" {
+  set_time_limit(300s)
+
+  // These mornings have the longest train on each track.
+  number = each(2, 5, 8, 11)
+  var model = Model(mornings.all[number])
+  tab = open_on_phone(320, 568)
+  reload_at(tab, number)
+  expect_preview_in_frame(tab, model, Launch { strength: 1, branch: :express })
+  for branch in Branch.all {
+    tab.click(branch.label)
+    for _ in 0..model.morning.line.circuit.lap(branch).ceil_div(8) {
+      for strength in 1..=8 {
+        tab.press("{strength}")
+        expect_preview_in_frame(tab, model, Launch { strength, branch })
+      }
+
+      for (width, height) in [(568, 320), (320, 568)] {
+        tab.resize(width, height)
+        expect_preview_in_frame(tab, model, Launch { strength: 8, branch })
+      }
+
+      tab.press("l")
+      _ = model.launch(Launch { strength: 8, branch })
+      wait(100ms)
+      expect is_in_frame(tab, css(".train.open [data-car='0']"))
+      wait(2s)
+    }
+  }
 }
