@@ -7,23 +7,33 @@ import ./point { Point }
 import ./ride { Ride }
 import ./scene { Scene }
 
+// A car's office, that office's tags, and the sign of a hill that it's on are all this near it.
+const surroundings = 150.0
+
+// Where the train's first and last cars are.
+data Ends { lead: Point, tail: Point }
+
 pub view Stage() {
   // On an upright phone, the whole city is too small to read the logos.
   var zoom = Zoom(scale: if Window.size().0 < 600 { 2.0 } else { 1.0 })
 
   live subject = match game.phase {
-    :standing if game.is_aiming => middle(game.ride, game.ride.reach())
-    :standing => middle(game.ride, 0.0)
-    :rolling(ride) => middle(ride, ride.distance_at(game.elapsed))
-    :doors_open(ride) => middle(ride, ride.reach())
+    :standing if game.is_aiming => ends(game.ride, game.ride.reach())
+    :standing => ends(game.ride, 0.0)
+    :rolling(ride) => ends(ride, ride.distance_at(game.elapsed))
+    :doors_open(ride) => ends(ride, ride.reach())
   }
 
   task follow {
     restart on @subject
 
     if @zoom.scale == 1.0 { return }
-    frame = page.rect("#stage") else return
-    @zoom = looking_at(@subject, @zoom.scale, Point { x: frame.width, y: frame.height })
+
+    // The frame isn't there until the page is drawn, and it changes when a phone is turned.
+    await page.watch_rect("#stage", rect => {
+      frame = rect else return
+      @zoom = looking_at(@subject, @zoom.scale, Point { x: frame.width, y: frame.height })
+    })
   }
 
   <div id="stage">
@@ -34,23 +44,27 @@ pub view Stage() {
   </div>
 }
 
-// The middle of the train, once it has gone `distance` gaps.
-fn middle(ride: Ride, distance: F64) -> Point {
+// The train's ends, once it has gone `distance` gaps.
+fn ends(ride: Ride, distance: F64) -> Ends {
   lead = game.morning.line.pose(ride.route, ride.place_of(0, distance))
   tail = game.morning.line.pose(ride.route, ride.place_of(ride.cars - 1, distance))
-  lead.at.mix(tail.at, 0.5)
+  Ends { lead: lead.at, tail: tail.at }
 }
 
-// Puts `subject` as near the frame's middle as it can go without showing past the picture's edge.
-fn looking_at(subject: Point, scale: F64, frame: Point) -> Zoom {
+// Puts the train as near the frame's middle as it can go without losing the lead car's
+// surroundings, or showing past the picture's edge.
+fn looking_at(train: Ends, scale: F64, frame: Point) -> Zoom {
   shown = frame / (scale * min(frame.x / line.width, frame.y / line.height))
   Zoom(
     scale: scale,
-    x: along_axis(subject.x, shown.x, line.width),
-    y: along_axis(subject.y, shown.y, line.height),
+    x: along_axis(train.lead.x, train.tail.x, shown.x, line.width),
+    y: along_axis(train.lead.y, train.tail.y, shown.y, line.height),
   )
 }
 
-fn along_axis(subject: F64, shown: F64, whole: F64) -> F64 {
-  if shown < whole { subject.clamp(shown / 2.0, whole - shown / 2.0) / whole } else { 0.5 }
+fn along_axis(lead: F64, tail: F64, shown: F64, whole: F64) -> F64 {
+  if not (shown < whole) { return 0.5 }  // A frame with no size makes `shown` NaN.
+  slack = max(shown / 2.0 - surroundings, 0.0)
+  middle = ((lead + tail) / 2.0).clamp(lead - slack, lead + slack)
+  middle.clamp(shown / 2.0, whole - shown / 2.0) / whole
 }
