@@ -66,3 +66,11 @@ test "a ghost steps aside only where a real car is standing" {
   expect tab.count(css(".aside")) == 1 and tab.count(css("[data-car='3'] .aside")) == 1
   expect tab.count(css(".gangway.next")) == 4
 }
+
+test "the junction's arrow can be clicked when the train has stopped right before it" {
+  tab = open_game()
+  launch(tab, 7)
+  expect tab.bounding_box(css(".switch")).overlaps(tab.bounding_box(css(".car[data-car='0']")))
+  tab.click(css(".switch"))
+  expect tab.attribute("Scenic", "aria-pressed") == "true"
+}
