@@ -18,9 +18,9 @@ pub view Scene() {
     <offices.Gangways/>
     <track.Track line={game.morning.line} chosen={@branch}/>
     <track.HillSigns line={game.morning.line}/>
-    <track.Switch line={game.morning.line} chosen={@branch} on.switch={game.switch_branch()}/>
     <offices.Offices/>
     <Train/>
+    <track.Switch line={game.morning.line} chosen={@branch} on.switch={game.switch_branch()}/>
     if game.is_aiming { <preview.Preview/> }
   </svg>
 }
