@@ -1,4 +1,5 @@
-.forecast { margin: 0; padding: 2px 12px 6px; font-weight: 700; text-align: center; }
+/* The padding leaves room for the zoom buttons. */
+.forecast { flex: none; margin: 0; padding: 2px 120px 6px; font-weight: 700; text-align: center; }
 .hint { color: var(--gold); }
 .serves { color: var(--good); }
 .rolls-back { color: var(--bad); }
