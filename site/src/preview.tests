@@ -74,3 +74,12 @@ test "the junction's arrow can be clicked when the train has stopped right befor
   tab.click(css(".switch"))
   expect tab.attribute("Scenic", "aria-pressed") == "true"
 }
+
+test "where two wait and only one can board, the other is tagged FULL" {
+  tab = open_game()
+  driver.pick_morning(tab, "7. In the Loop")
+  tab.click("Strength 7")
+  expect forecast(tab) == "At this stop, 2 workers board, 2 find their cars full."
+  expect tab.texts(css(".stop[data-office='9'] text")) == ["FULL"]
+  expect tab.texts(css(".stop[data-office='11'] text")) == ["IN", "FULL"]
+}
