@@ -25,12 +25,13 @@ fn at_room(model: Model, office: Int) -> Text {
   "[transform='translate({model.morning.line.halts[office].room.svg()})']"
 }
 
-table tags(someone_left: Bool, someone_boarded: Bool, turned_away: Int) -> Str {
-  true  | true  | _ => "OUT IN"
-  true  | false | _ => "OUT"
-  false | true  | _ => "IN"
-  false | false | 0 => ""
-  false | false | _ => "FULL"
+// Each person whom the sentence counts has a tag.
+fn tags(door: Exchange) -> List<Text> {
+  var words = List<Text>()
+  if door.left is not none { words.push("OUT") }
+  if door.boarded is not none { words.push("IN") }
+  for _ in 0..door.turned_away { words.push("FULL") }
+  words
 }
 
 fn sentence(exchanges: [Exchange]) -> Text {
@@ -97,8 +98,11 @@ fn expect_preview(tab: BrowserTab, take model: Model, launch: Launch) {
   for car, office in model.train {
     door = exchanges[car]
     expect ghost_position(tab, car) == halt_position(office, line: model.morning.line)
-    expect tab.texts(css(".stop{at_room(model, office)} text")).join(" ")
-      == tags(door.left is not none, door.boarded is not none, door.turned_away)
+    stop = ".stop{at_room(model, office)}"
+    expect tab.texts(css("{stop} text")) == tags(door)
+
+    // No tag hides another.
+    expect [-24, 24].count(x => tab.count(css("{stop} text[x='{x}']")) == 1) == tags(door).size
   }
 }
 
