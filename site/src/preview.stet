@@ -77,6 +77,7 @@ view Markers() {
   }
 }
 
+// Each person at a door gets a tag. There are at most two, as only one ever waits at a workplace.
 view DoorTags(door: Door) {
   live halt = game.morning.line.halts[door.office]
 
@@ -93,10 +94,11 @@ view DoorTags(door: Door) {
     // The tags go on the side of the room that's away from the car.
     <g transform="translate(0 {if @halt.room.y > @halt.at.y + 30.0 { 40 } else { -40 }})">
       if door.leaving is not none { <Tag x={-24} word="OUT"/> }
-      if door.boarding is not none {
-        <Tag x={24} word="IN"/>
-      } else if door.left_waiting > 0 {
-        <g class="refused"><Tag x={24} word="FULL"/></g>
+      for turn, id in game.commute.queue_at(door.office) key id {
+        is_boarding = door.boarding == id
+        <g class.refused={not is_boarding}>
+          <Tag x={24 - 48 * turn} word={if is_boarding { "IN" } else { "FULL" }}/>
+        </g>
       }
     </g>
   </g>
