@@ -68,6 +68,16 @@ test "with reduced motion, the train arrives without travelling" {
   expect car_position(tab, 0) == halt_position(7)
 }
 
+test "with reduced motion, trying a weak launch anyway is seen to do something" {
+  tab = open_game()
+  tab.set_reduced_motion(true)
+  driver.launch(tab, 7)
+  driver.aim(tab, 4, branch: "Scenic")
+  tab.click("Try anyway")
+  wait(500ms)
+  expect driver.forecast(tab) == "Up, up… and back again. That one doesn't count."
+}
+
 test "a hint sets the controls, counts the launches already made, and doesn't go stale" {
   set_time_limit(120s)
   tab = open_game()
