@@ -79,6 +79,17 @@ fn expect_warnings(tab: BrowserTab, climb: Climb) {
   }
 }
 
+fn expect_trying_rolls_back(tab: BrowserTab, climb: Climb) {
+  before = (score(tab), driver.riders(tab))
+  tab.click("Try anyway")
+  wait(1200ms)
+  expect_stalled(climb, car => car_position(tab, car))
+  expect forecast(tab) == "Up, up… and back again. That one doesn't count."
+  wait(1300ms)
+  expect_at_start(climb, car => car_position(tab, car))
+  expect (score(tab), driver.riders(tab)) == before and tab.count(css(".train.open")) == 0
+}
+
 test "each track has a sign for each of its hills, and no others" {
   tab = open_game()
   for (title, signs) in [
@@ -106,16 +117,10 @@ test "at every hill, a weak launch's outline stalls and rolls back, and so does 
     expect_at_start(climb, car => ghost_position(tab, car))
   }
 
-  before = (score(tab), driver.riders(tab))
-  tab.click("Try anyway")
-  wait(1200ms)
-  expect_stalled(climb, car => car_position(tab, car))
-  wait(1300ms)
-  expect_at_start(climb, car => car_position(tab, car))
-  expect (score(tab), driver.riders(tab)) == before and tab.count(css(".train.open")) == 0
+  expect_trying_rolls_back(tab, climb)
 }
 
-test "with reduced motion, the outline stands where it would stall, and trying moves nothing" {
+test "with reduced motion, the outline stands where it would stall, and so does the train" {
   set_time_limit(180s)
   climb = climbs[each(0..climbs.size)]
   tab = open_game()
@@ -127,10 +132,7 @@ test "with reduced motion, the outline stands where it would stall, and trying m
   wait(700ms)
   expect ghost_position(tab, 0) == stall
 
-  before = score(tab)
-  tab.click("Try anyway")
-  wait(300ms)
-  expect_at_start(climb, car => car_position(tab, car))
+  expect_trying_rolls_back(tab, climb)
   expect_warnings(tab, climb)
-  expect score(tab) == before and ghost_position(tab, 0) == stall
+  expect ghost_position(tab, 0) == stall
 }
