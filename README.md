@@ -50,7 +50,7 @@ How the sounds sound isn't checked at all, and nor are the colors or the way tha
 
 - A hill has a sign with the least strength that clears it, however far off the launch begins. A launch that ends before the crest just stops there, since the halts have brakes.
 - A weak launch can be tried anyway, to watch it roll back. That's free.
-- With reduced motion, the train arrives without travelling. A weak launch's outline stands still where it would stall, and trying it moves nothing.
+- With reduced motion, the train arrives without travelling. A weak launch's outline stands still where it would stall. If it's tried, the train stands there for a moment, and is then back.
 - A car seats one. Riders step out first, so a seat can be left and taken at one stop. Of two who wait together, the one on the right boards first. The preview tags that one IN, and the other FULL.
 - A hint says how many launches the morning will take in all. While hints are followed, that number may fall, but never rises.
 - Every morning is open from the start. The page opens at the first that's unfinished.

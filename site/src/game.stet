@@ -104,7 +104,16 @@ fn save_result() {
 
 fn roll(launched: Ride) {
   @elapsed = 0.0
-  if prefers_stillness() { return }
+  if prefers_stillness() {
+    // A weak launch ends where it began, so it has to pause at the top of its climb to be seen.
+    if launched.outcome is :rolls_back(_) {
+      @elapsed = 0.5
+      await sleep(2s)
+    }
+
+    return
+  }
+
   start = await Window.next_frame()
   var joints_crossed = 0.0
   while @elapsed < 1.0 {
