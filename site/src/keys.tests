@@ -1,4 +1,4 @@
-import test_tabs { css, wait }
+import test_tabs { BrowserTab, css, wait }
 import ./driver { open_game, score }
 
 with test_tabs
@@ -35,4 +35,22 @@ test "the keys don't reach the game while the help is open" {
   wait(5s)
   tab.click("All aboard")
   expect score(tab) == ["0 of 5", "0", "2"] and tab.count(css("dialog")) == 0
+}
+
+// Holds a key down, while it repeats, for longer than a ride takes.
+fn hold(tab: BrowserTab, key: Str) {
+  tab.key_down(key)
+  for _ in 0..7 {
+    wait(500ms)
+    tab.key_repeat(key)
+  }
+
+  tab.key_up(key)
+  wait(5s)
+}
+
+test "holding L launches once" {
+  tab = open_game()
+  hold(tab, "l")
+  expect score(tab) == ["0 of 5", "1", "2"]
 }
