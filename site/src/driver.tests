@@ -5,8 +5,8 @@ import ./lines
 import ./point { Point }
 
 // Tests run much faster with fewer frames, and without sound, which needs a real browser.
-pub fn open_game() -> BrowserTab {
-  tab = open_tab("/")
+pub fn open_game(browser: Str = "tab") -> BrowserTab {
+  tab = open_tab("/", browser: browser)
   tab.set_frame_rate(20)
   tab.click("Sound")
   tab

@@ -54,3 +54,19 @@ test "holding L launches once" {
   hold(tab, "l")
   expect score(tab) == ["0 of 5", "1", "2"]
 }
+
+test "holding a key does what one press does, but a held arrow keeps going" {
+  set_time_limit(120s)
+  held = all.map(command => Text(command.keys)) + ["space", "enter"]
+  key = held[each(0..held.size)]
+  (holder, presser) = (open_game(), open_game(browser: "other"))
+  for tab in [holder, presser] {
+    for strength in [1, 2] { driver.launch(tab, strength) }
+    tab.press("4")
+  }
+
+  hold(holder, key)
+  for _ in 0..if key is "left" | "right" { 8 } else { 1 } { presser.press(key) }
+  wait(5s)
+  expect holder.screen() == presser.screen()
+}
