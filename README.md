@@ -19,6 +19,8 @@ Each worker wears their office's logo. Pick a strength and a branch, and an outl
 | L, or Space after any of these keys | Launch |
 | Z, R, H | Undo, restart, hint |
 
+Only the arrows repeat when they're held. While the picture is zoomed in and has the focus, they move it instead.
+
 Par is the fewest launches possible, and earns three stars. Up to twice par earns two. Undo and hints are free. Your best results are kept in the browser, but a morning that's half played isn't.
 
 ## The rules

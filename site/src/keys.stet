@@ -20,7 +20,8 @@ pub const all: List<Command<Action>> = named + List.filled_by(max_strength, i =>
   Command { id: Action.strength(i + 1), label: "Strength {i + 1}", keys: "{i + 1}" }
 })
 
-pub fn run(action: Action) {
+pub fn run(action: Action, is_repeat: Bool) {
+  if is_repeat and not (action is :weaker | :stronger) { return }
   match action {
     :strength(strength) => game.set_strength(strength)
     :weaker => game.set_strength(max(game.choice.strength - 1, 1))
