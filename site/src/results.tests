@@ -119,3 +119,12 @@ test "two tabs that finish different mornings together each save their own resul
   expect saved_results(tab)
     == ["1. First Day: Par 2, your best 2", "2. Musical Chairs: Par 3, your best 3"]
 }
+
+test "a result that's been dismissed doesn't come back after the help" {
+  tab = open_game()
+  finish_at_par(tab)
+  tab.press("escape")
+  tab.click("How to play")
+  tab.click("All aboard")
+  expect tab.count(css("dialog")) == 0
+}
