@@ -128,3 +128,24 @@ test "a result that's been dismissed doesn't come back after the help" {
   tab.click("All aboard")
   expect tab.count(css("dialog")) == 0
 }
+
+test "each finish shows its result once, whichever dialog is opened during it or afterward" {
+  set_time_limit(120s)
+  opener = each(Text("How to play"), css("#mornings"))
+  tab = open_game()
+  launch(tab, 4)
+  aim(tab, 7, branch: "Scenic")
+  for _ in 0..2 {
+    tab.click("Launch")
+    for results_due in [1, 0] {
+      tab.click(opener)
+      wait(5s)
+      expect tab.count(css("dialog")) == 1 and tab.count(css(".result")) == 0
+      tab.press("escape")
+      expect tab.count(css(".result")) == results_due
+      tab.press("escape")
+    }
+
+    tab.click("Undo")
+  }
+}
