@@ -21,12 +21,10 @@ view Page() {
     <Stage/>
     <Forecast/>
     <Controls/>
-    match @overlay {
-      some(:mornings) => <MorningPicker on.close={@overlay = none}/>
-      some(:help) => <Help on.close={@overlay = none}/>
-      none => if game.commute.is_over() and game.phase is :standing {
-        <Result on.browse={@overlay = :mornings}/>
-      }
+    if @overlay is some(:mornings) { <MorningPicker on.close={@overlay = none}/> }
+    if @overlay is some(:help) { <Help on.close={@overlay = none}/> }
+    if game.commute.is_over() and game.phase is :standing {
+      <Result is_covered={@overlay is not none} on.browse={@overlay = :mornings}/>
     }
     <Tooltips/>
   </main>

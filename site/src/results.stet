@@ -7,12 +7,13 @@ import ./line { Line }
 import ./mornings
 import ./record
 
-pub view Result(on.browse) {
+// This stays on the page while another dialog covers it, and so remembers having been dismissed.
+pub view Result(is_covered: Bool, on.browse) {
   var is_dismissed = false
   live launches = game.commute.launches
   live par = game.morning.par
 
-  if not @is_dismissed {
+  if not @is_dismissed and not is_covered {
     <Dialog class="result" aria-label="Result" on.close={@is_dismissed = true}>
       <Stars count={record.stars(@launches, @par)}/>
       <h2>
