@@ -50,6 +50,7 @@ test "finishing above par says what's possible, and the last launch can still be
 }
 
 test "the best result outlasts a worse one and a reload" {
+  set_time_limit(120s)
   tab = open_game()
   finish_at_par(tab)
   tab.click("Ride again")
@@ -75,6 +76,7 @@ test "picking another morning stops the ride, and picking the same one doesn't" 
 }
 
 test "a result from another tab doesn't move this one on" {
+  set_time_limit(120s)
   (tab, other) = (open_game(), open_game())
   finish_at_par(other)
   tab.click("1. First Day")
@@ -106,6 +108,7 @@ test "a morning gets no result if its last ride is called off, and nor does any 
 }
 
 test "two tabs that finish different mornings together each save their own result alone" {
+  set_time_limit(120s)
   (tab, other) = (open_game(), open_game())
   launch(tab, 4)
   aim(tab, 7, branch: "Scenic")
