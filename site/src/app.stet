@@ -16,7 +16,10 @@ var overlay: Overlay? = none
 view Page() {
   var listener = shortcuts.Listener()
 
-  <main class="dark" on.keydown={if @listener.press(event, keys.all) is some(id) { keys.run(id, event.repeat) }}>
+  <main
+    class="dark"
+    on.keydown={if @listener.press(event, keys.all) is some(id) { keys.run(id, event.repeat) }}
+  >
     <Header/>
     <Stage/>
     <Forecast/>
