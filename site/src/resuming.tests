@@ -1,5 +1,9 @@
-import test_tabs
-import ./driver { launch, open_game, pick_morning, score }
+import random
+import test_tabs { css }
+import ./circuit { Branch, Launch }
+import ./driver { car_position, halt_position, launch, open_game, pick_morning, score }
+import ./model { Model }
+import ./mornings
 
 with test_tabs
 
@@ -11,4 +15,50 @@ test "a morning that's half played is still there after a reload, and can still 
   expect score(tab) == ["1 of 16", "1", "7"]
   tab.click("Undo")
   expect score(tab) == ["0 of 16", "0", "7"]
+}
+
+type Step = launch | undo | restart | pick | reload
+
+const steps: List<Step> = [:launch, :launch, :launch, :undo, :restart, :pick, :pick, :reload]
+
+fn heading(number: Int) -> Text { "{number + 1}. {mornings.all[number].title}" }
+
+test "whatever the player does, only Undo and Restart take a launch away" {
+  set_time_limit(300s)
+  var dice = random.new(each(0..4))
+  var made = List.filled(3, List<Launch>()), number = 0
+  tab = open_game()
+  tab.set_frame_rate(2)
+  for _ in 0..40 {
+    match steps[dice.below(steps.size)] {
+      :launch => {
+        // Nothing this strong rolls back in the first three mornings.
+        next = Launch { strength: 5 + dice.below(4), branch: Branch.all[dice.below(2)] }
+        launch(tab, next.strength, branch: next.branch.label)
+        made[number].push(next)
+      }
+      :undo => {
+        tab.press("z")
+        _ = made[number].pop()
+      }
+      :restart => {
+        tab.press("r")
+        made[number].clear()
+      }
+      :pick => {
+        number = dice.below(made.size)
+        pick_morning(tab, heading(number))
+      }
+      :reload => {
+        tab.reload()
+        if made[number].is_empty() { number = 0 }
+      }
+    }
+
+    var model = Model(mornings.all[number])
+    for past in made[number] { _ = model.launch(past) }
+    expect tab.texts(css("#mornings")) == [heading(number)]
+    expect score(tab)[..2] == ["{model.at_work} of {model.morning.trips.size}", "{model.launches}"]
+    expect car_position(tab, 0) == halt_position(model.train[0])
+  }
 }
