@@ -21,7 +21,7 @@ Each worker wears their office's logo. Pick a strength and a branch, and an outl
 
 Only the arrows repeat when they're held. While the picture is zoomed in and has the focus, they move it instead.
 
-Par is the fewest launches possible, and earns three stars. Up to twice par earns two. Undo and hints are free. Your best results are kept in the browser, but a morning that's half played isn't.
+Par is the fewest launches possible, and earns three stars. Up to twice par earns two. Undo and hints are free. The browser keeps your best results, and the launches of each morning that's half played.
 
 ## The rules
 
@@ -55,7 +55,8 @@ How the sounds sound isn't checked at all, and nor are the colors or the way tha
 - With reduced motion, the train arrives without travelling. A weak launch's outline stands still where it would stall. If it's tried, the train stands there for a moment, and is then back.
 - A car seats one. Riders step out first, so a seat can be left and taken at one stop. Of two who wait together, the one on the right boards first. The preview tags that one IN, and the other FULL.
 - A hint says how many launches the morning will take in all. While hints are followed, that number may fall, but never rises.
-- Every morning is open from the start. The page opens at the first that's unfinished.
+- Every morning is open from the start. The page opens at the one that you were last on if it's half played, and otherwise at the first that's unfinished, or else the first that's above par.
+- A launch is saved when the train stops. If two tabs play the same morning, the one that moved last is kept.
 
 ## The code
 

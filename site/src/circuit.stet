@@ -3,6 +3,7 @@
 // A main line ends at the junction, where two branches part. Both lead back to the start of the
 // main line. Offices are numbered from 0 along the main line, then along the express branch, and
 // then along the scenic one.
+import json { Json }
 
 pub const max_strength = 8
 
@@ -13,7 +14,10 @@ pub table Branch | label: Str {
   scenic         | "Scenic"
 }
 
+pub Branch is Json
+
 pub data Launch { strength: Strength, branch: Branch }
+pub Launch is Json
 
 // The crest is between the office `foot` and the one after it.
 pub data Hill { foot: Int, needs: Strength }

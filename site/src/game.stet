@@ -4,6 +4,7 @@ import ./advice
 import ./circuit { Branch, Launch, Strength }
 import ./commute { Commute }
 import ./mornings
+import ./progress { Progress }
 import ./record { Record }
 import ./ride { Ride }
 import ./sound
@@ -16,7 +17,10 @@ pub type Phase = standing | rolling(Ride) | doors_open(Ride)
 live saved = storage.slot("office-roller-coaster", Record {})
 pub live results = @saved.value
 
-pub var number = @results.next_to_play(mornings.all)
+// A tab reads this only as it opens a morning, so another tab can't move its train.
+live kept = storage.slot("office-roller-coaster-progress", Progress {})
+
+pub var number = @kept.value.under_way(mornings.all) else @results.next_to_play(mornings.all)
 pub var choice = gentlest
 pub var phase = Phase.standing
 
@@ -27,22 +31,16 @@ pub var elapsed = 0.0
 pub var hint: Text? = none
 
 // The launches that have counted. Everything about the train and the workers follows from these.
-var history = List<Launch>()
+var history = @kept.value.resume(mornings.all[@number])
 
 // The whole morning's launches, as the last hint planned them.
 var advised = List<Launch>()
 
 pub live morning = mornings.all[@number]
-pub live commute = replay(@history)
+pub live commute = @morning.after(@history)
 pub live ride = Ride(@commute, @choice)
 pub live is_aiming = @phase is :standing and not @commute.is_over()
 pub live can_undo = @phase is :rolling(_) or not @history.is_empty()
-
-fn replay(launches: [Launch]) -> Commute {
-  var replayed = @morning.start()
-  for past in launches { replayed.launch(past) }
-  replayed
-}
 
 pub fn is_too_weak(strength: Strength) -> Bool {
   @commute.outcome(Launch { ..@choice, strength }) is :rolls_back(_)
@@ -86,6 +84,7 @@ pub action launch() {
   await roll(launched)
   if launched.outcome is :stops(_) {
     @history.push(launched.launch)
+    save_history()
     @phase = :doors_open(launched)
     if @commute.is_over() { save_result() }
     sound.chime(launched)
@@ -95,6 +94,11 @@ pub action launch() {
   }
 
   @phase = :standing
+}
+
+fn save_history() {
+  (title, launches) = (copy @morning.title, copy @history)
+  @kept.change(it => it.keep(title, launches))
 }
 
 fn save_result() {
@@ -131,6 +135,7 @@ pub fn undo() {
     @choice = called_off.launch
   } else if @history.pop() is some(last) {
     @choice = last
+    save_history()
   }
 
   stand_still()
@@ -138,13 +143,20 @@ pub fn undo() {
 
 pub fn restart() {
   stand_still()
-  @history.clear()
   @choice = gentlest
+
+  // With nothing to take back, saving could only erase another tab's launches.
+  if @history.is_empty() { return }
+  @history.clear()
+  save_history()
 }
 
 pub fn open(morning_number: Int) {
-  restart()
+  stand_still()
+  @choice = gentlest
   @number = morning_number
+  @history = @kept.value.resume(@morning)
+  @kept.change(it => it.latest = mornings.all[morning_number].title)
 }
 
 fn stand_still() {

@@ -1,4 +1,5 @@
 // One puzzle.
+import ./circuit { Launch }
 import ./commute { Commute }
 import ./company { Company }
 import ./line { Line }
@@ -16,6 +17,12 @@ pub data Morning {
 }
 
 pub fn Morning.start(self) -> Commute { Commute(@line.circuit, @cars, @depot, @trips) }
+
+pub fn Morning.after(self, launches: [Launch]) -> Commute {
+  var commute = @start()
+  for launch in launches { commute.launch(launch) }
+  commute
+}
 
 // The company in an office, if anyone is going there this morning.
 pub fn Morning.company_at(self, office: Int) -> Company? {

@@ -1,5 +1,5 @@
 import random
-import test_tabs { css }
+import test_tabs { css, wait }
 import ./circuit { Branch, Launch }
 import ./driver { car_position, halt_position, launch, open_game, pick_morning, score }
 import ./model { Model }
@@ -61,4 +61,29 @@ test "whatever the player does, only Undo and Restart take a launch away" {
     expect score(tab)[..2] == ["{model.at_work} of {model.morning.trips.size}", "{model.launches}"]
     expect car_position(tab, 0) == halt_position(model.train[0])
   }
+}
+
+test "two tabs that launch together each keep their own morning, and an idle one erases neither" {
+  set_time_limit(120s)
+  (tab, other, idle) = (open_game(), open_game(), open_game())
+  pick_morning(other, heading(2))
+  tab.click("Launch")
+  other.click("Launch")
+  wait(5s)
+  for key in ["z", "r"] { idle.press(key) }
+  expect score(idle)[1] == "0"
+  for number in [2, 0] {
+    pick_morning(idle, heading(number))
+    expect score(idle)[1] == "1"
+  }
+}
+
+test "with storage that's damaged and full, a morning can be played, left and picked up again" {
+  tab = open_game()
+  tab.store(:local, "office-roller-coaster-progress", "nonsense")
+  tab.reload()
+  tab.set_storage_full(true)
+  launch(tab, 4)
+  for number in [1, 0] { pick_morning(tab, heading(number)) }
+  expect score(tab) == ["3 of 5", "1", "2"]
 }
