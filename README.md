@@ -8,6 +8,14 @@ It's a page of HTML and SVG, written in Stet. Stet's pages are experimental, and
     stet prove          # proves the claims
     stet test           # runs the tests, some of them in Chromium
 
+## Questions for the owner
+
+- Should a hill go by the launch's strength alone? Today a launch that meets the sign clears the hill from any distance, and only the lead car has to get over. Or the train could lose speed on the way, which would mean working out every par again.
+- Should a weak launch that ends before the crest roll back too? Today it just stops there.
+- With reduced motion, is a still picture of the stall enough to count as "shown rolling back"? Or the outline could jump between the stall and the start.
+- Should Undo take back a Restart? Today one press of R drops the morning's launches for good.
+- Should a phone zoom out to fit the whole preview? Today it keeps the logos large and the lead car in view, so the back of a long train may be out of the frame.
+
 ## How to play
 
 Each worker wears their office's logo. Pick a strength and a branch, and an outline of the train shows where it would stop and who would get on and off. Then press Launch. You can also click a numbered halt, or the arrow at the junction.
@@ -25,7 +33,7 @@ Par is the fewest launches possible, and earns three stars. Up to twice par earn
 
 ## The rules
 
-These are **proved**, for any circuit and any workers, of the code that makes every move. The proofs cover calls that return, and don't show that nothing panics.
+These are **proved**, for any workers and any circuit whose main line is as long as the train and the strongest launch, of the code that makes every move. The proofs cover calls that return, and don't show that nothing panics.
 
 - A launch takes the train one office for each unit of strength, by the chosen branch if it passes the junction.
 - The cars keep their order, each exactly one office behind the next, and no two halt beside the same office. Switching the junction never splits the train.
@@ -37,6 +45,7 @@ These are **proved**, for any circuit and any workers, of the code that makes ev
 - A forecast has the office where each car would stop, who would step out, who would board and how many would find the car full, or else the hill where the train would stall. Putting that into words and pictures is only tested.
 - A hint's plan delivers everybody in just the launches that it has, and none of them rolls back. That's because each plan is checked on every call, and not because the search is proved. If a hint is followed, and the rest of its plan is handed on, there's always a next hint, with a shorter plan.
 - Adding a result to the record keeps the better of that morning's two. It never loses, changes or invents another morning's.
+- Keeping a morning's launches keeps just those, and touches no other morning's.
 
 The proofs stop at the page, so these are **only tested**.
 
@@ -45,6 +54,8 @@ The proofs stop at the page, so these are **only tested**.
 - Each par can be met and can't be beaten, by a search of every way to play. The train can get from any stop to any other. Each trip joins two different offices, and no two mornings share a title, by which their results are saved.
 - There's a first hint wherever the player has got to, and the page hands each hint's plan on to the next. Hints followed from the start reach par. From elsewhere, a hint may not be the very shortest way.
 - The page makes the launch that was chosen, and saves a result only for the morning that was finished. The stars, undo and the keys are only tested too.
+- A half-played morning is saved after each move, and picked up again after a reload or a change of morning.
+- On a small phone, the lead car is in view, with its office or its hill, all the way round each track. The junction's arrow can be clicked from every stop, and no control covers the forecast.
 
 How the sounds sound isn't checked at all, and nor are the colors or the way that people walk through the doors.
 
@@ -64,7 +75,7 @@ It's all in site/src.
 
 | | Files |
 |-|-|
-| The rules, with their claims | circuit, doors, commute, record |
+| The rules, with their claims | circuit, doors, commute, record, progress |
 | Forecasts and hints, with their claims | ride, advice |
 | The search for a plan | planner |
 | Tracks and puzzles | line, lines, morning, mornings, company, skyline, point |
