@@ -8,14 +8,6 @@ It's a page of HTML and SVG, written in Stet. Stet's pages are experimental, and
     stet prove          # proves the claims
     stet test           # runs the tests, some of them in Chromium
 
-## Questions for the owner
-
-- Should a hill go by the launch's strength alone? Today a launch that meets the sign clears the hill from any distance, and only the lead car has to get over. Or the train could lose speed on the way, which would mean working out every par again.
-- Should a weak launch that ends before the crest roll back too? Today it just stops there.
-- With reduced motion, is a still picture of the stall enough to count as "shown rolling back"? Or the outline could jump between the stall and the start.
-- Should Undo take back a Restart? Today one press of R drops the morning's launches for good.
-- Should a phone zoom out to fit the whole preview? Today it keeps the logos large and the lead car in view, so the back of a long train may be out of the frame.
-
 ## How to play
 
 Each worker wears their office's logo. Pick a strength and a branch, and an outline of the train shows where it would stop and who would get on and off. Then press Launch. You can also click a numbered halt, or the arrow at the junction.
@@ -59,11 +51,19 @@ The proofs stop at the page, so these are **only tested**.
 
 How the sounds sound isn't checked at all, and nor are the colors or the way that people walk through the doors.
 
+## What the owner has decided
+
+- A hill goes by the launch's strength alone, and only the lead car has to get over. Its sign gives the least strength that clears it, however far off the launch begins.
+- A launch that ends before the crest just stops.
+- With reduced motion, a still picture of the stall is enough. A weak launch's outline stands where it would stall. If it's tried, the train stands there for a moment, and is then back.
+- Undo takes back a Restart. It brings back all the launches that were dropped, and the browser keeps them again. Further Undos take them back one at a time.
+- That chance lasts until a new launch counts, a morning is picked, or the page is reloaded. Aiming, a hint, a second Restart, and a launch that rolls back or is called off don't end it.
+- Restarting a finished morning leaves nothing to undo, as its result is already recorded.
+
 ## Where the brief was silent
 
-- A hill has a sign with the least strength that clears it, however far off the launch begins. A launch that ends before the crest just stops there, since the halts have brakes.
 - A weak launch can be tried anyway, to watch it roll back. That's free.
-- With reduced motion, the train arrives without travelling. A weak launch's outline stands still where it would stall. If it's tried, the train stands there for a moment, and is then back.
+- With reduced motion, the train arrives without travelling.
 - A car seats one. Riders step out first, so a seat can be left and taken at one stop. Of two who wait together, the one on the right boards first. The preview tags that one IN, and the other FULL.
 - A hint says how many launches the morning will take in all. While hints are followed, that number may fall, but never rises.
 - Every morning is open from the start. The page opens at the one that you were last on if it's half played, and otherwise at the first that's unfinished, or else the first that's above par.
