@@ -1,5 +1,5 @@
 // Steps and questions that the page tests share.
-import test_tabs { BrowserTab, css, open_tab, wait }
+import test_tabs { BoundingBox, BrowserTab, css, open_tab, wait }
 import ./line { Line }
 import ./lines
 import ./point { Point }
@@ -60,4 +60,9 @@ pub fn halt_position(office: Int, line: Line = lines.old_town) -> Text {
 pub fn pick_morning(tab: BrowserTab, title: Str) {
   tab.click(css("#mornings"))
   tab.click(css(".morning strong", text: title))
+}
+
+pub fn is_inside(box: BoundingBox, outer: BoundingBox) -> Bool {
+  outer.x <= box.x <= outer.x + outer.width - box.width
+    and outer.y <= box.y <= outer.y + outer.height - box.height
 }

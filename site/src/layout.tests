@@ -1,6 +1,7 @@
 // How the page's parts share the window.
-import test_tabs { css }
-import ./driver { open_game, pick_morning }
+import test_tabs { BoundingBox, BrowserTab, css }
+import ./driver { is_inside, open_game, pick_morning }
+import ./mornings
 
 with test_tabs
 
@@ -12,4 +13,56 @@ test "on the smallest phone, either way up, Rush Hour shows the picture and Laun
   button = tab.bounding_box("Launch")
   expect tab.bounding_box(css("#stage")).y >= 0.0
   expect button.y + button.height <= F64(height)
+}
+
+// These are phones, with and without a browser's bars, and each side of the styles' breakpoints.
+const windows: List<(Int, Int)> = [
+  (320, 454), (320, 481), (320, 568), (360, 640), (360, 741), (390, 800), (601, 481), (780, 481),
+  (781, 481), (480, 320), (568, 270), (568, 320), (667, 375), (780, 360), (781, 360), (844, 390),
+  (800, 1100), (1280, 720),
+]
+
+fn expect_fit(tab: BrowserTab) {
+  for (width, height) in windows {
+    tab.resize(width, height)
+    window = BoundingBox { x: 0.0, y: 0.0, width: F64(width), height: F64(height) }
+
+    // Nothing can scroll if all of the page is in the window.
+    for box in tab.bounding_boxes(css("html, button, main :not(#stage *)")) {
+      expect is_inside(box, window)
+    }
+
+    parts = tab.bounding_boxes(css("button, .tip, .score div, .forecast span:last-child"))
+    for i, part in parts {
+      expect (window, parts[..i].count(other => other.overlaps(part))) == (window, 0)
+    }
+
+    // The fit isn't won by squeezing the picture or the buttons.
+    expect tab.bounding_box(css("#stage")).height >= 0.3 * window.height
+    for button in tab.bounding_boxes(css("button")) {
+      expect (window, min(button.width, button.height) >= 24.0) == (window, true)
+    }
+  }
+}
+
+test "in every morning, the picture, a long forecast, the score and every control fit together" {
+  set_time_limit(300s)
+  tab = open_game()
+  for number, morning in mornings.all {
+    pick_morning(tab, "{number + 1}. {morning.title}")
+    tab.click("Hint")
+    expect_fit(tab)
+  }
+}
+
+test "they also fit with a weak launch chosen, and with the widest score" {
+  set_time_limit(120s)
+  tab = open_game()
+  tab.set_reduced_motion(true)
+  pick_morning(tab, "12. Rush Hour")
+  tab.click("Strength 5")
+  expect_fit(tab)
+  for strength in [6, 1, 3, 6, 1, 8] { driver.launch(tab, strength, branch: "Scenic") }
+  expect driver.score(tab)[0].size == "10 of 16".size
+  expect_fit(tab)
 }
