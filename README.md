@@ -48,6 +48,7 @@ The proofs stop at the page, so these are **only tested**.
 - The page makes the launch that was chosen, and saves a result only for the morning that was finished. The stars, undo and the keys are only tested too.
 - A half-played morning is saved after each move, and picked up again after a reload or a change of morning.
 - On a small phone, the lead car is in view, with its office or its hill, all the way round each track. The junction's arrow can be clicked from every stop, and no control covers the forecast.
+- The picture, the forecast, the score and every control fit together without scrolling. That's tested in every morning, at 18 sizes of window, down to 320×454 and 568×270.
 
 How the sounds sound isn't checked at all, and nor are the colors or the way that people walk through the doors.
 
@@ -56,6 +57,7 @@ How the sounds sound isn't checked at all, and nor are the colors or the way tha
 - A hill goes by the launch's strength alone, and only the lead car has to get over. Its sign gives the least strength that clears it, however far off the launch begins.
 - A launch that ends before the crest just stops.
 - With reduced motion, a still picture of the stall is enough. A weak launch's outline stands where it would stall. If it's tried, the train stands there for a moment, and is then back.
+- On a short screen, the title and the headings give their room to the picture.
 - Undo takes back a Restart. It brings back all the launches that were dropped, and the browser keeps them again. Further Undos take them back one at a time.
 - That chance lasts until a new launch counts, a morning is picked, or the page is reloaded. Aiming, a hint, a second Restart, and a launch that rolls back or is called off don't end it.
 - Restarting a finished morning leaves nothing to undo, as its result is already recorded.

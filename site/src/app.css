@@ -20,7 +20,26 @@ header button:hover { filter: brightness(1.15); }
   #mornings, .score { order: 2; }
 }
 
+/* A short phone leaves the title to screen readers, and gives its room to the picture. */
+@media (max-width: 780px) and (max-height: 780px) {
+  header { gap: 2px 8px; padding-block: 4px; }
+  h1 { position: absolute; width: 1px; height: 1px; overflow: hidden; clip-path: inset(50%); }
+  #mornings { flex: 1 1 0; max-width: max-content; padding: 0 8px; line-height: 1.1; white-space: normal; }
+  .tip { flex-basis: calc(100% - 110px); font-size: 0.85rem; line-height: 1.15; }
+  header .row { order: 4; }
+  .score { gap: 8px; }
+  .score dt { font-size: 0.72rem; letter-spacing: 0; text-transform: none; }
+  .score dd { font-size: 1.05rem; }
+}
+
 @media (max-height: 480px) {
   header { padding-block: 2px; }
+  header button { min-height: 36px; max-height: 36px; }
   .tip { display: none; }
+}
+
+/* A small phone on its side has the controls beside the picture. */
+@media (min-width: 480px) and (max-width: 780px) and (max-height: 480px) {
+  main { display: grid; grid-template: auto minmax(0, 1fr) auto / minmax(0, 1fr) 176px; }
+  header { grid-column: 1 / -1; }
 }

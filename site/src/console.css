@@ -74,12 +74,27 @@ button:hover { filter: brightness(1.15); }
   .junction button { padding-inline: 0; }
 }
 
-@media (max-height: 480px) and (min-width: 601px) {
+@media (max-width: 780px) and (max-height: 780px), (max-height: 480px) {
   h2 { display: none; }
-  .forecast { min-height: 0; padding: 0 120px; text-align: center; }
-  .console { display: flex; padding-bottom: 4px; }
-  .console button { max-height: 42px; padding: 0 8px; line-height: 1.1; }
+  .forecast { font-size: 0.875rem; line-height: 1.15; }
+  .console { gap: 6px 10px; padding-block: 2px 6px; }
+  .console button { min-height: 42px; max-height: 42px; line-height: 1.1; }
+  .tools button { width: 48px; padding: 0; }
+  .junction button { font-size: 0.95rem; }
+}
+
+/* A small phone on its side has the controls in a column, beside the picture and the forecast. */
+@media (min-width: 480px) and (max-width: 780px) and (max-height: 480px) {
+  .forecast { min-height: 3em; }
+  .console { grid-area: 2 / 2 / 4; grid-template-columns: 1fr; align-content: end; padding-inline: 8px; }
+  .console button { min-height: min(14dvh, 44px); max-height: min(14dvh, 44px); }
+  .strengths .choices { display: grid; grid-template-columns: repeat(4, 1fr); }
+  .tools button { flex: 1; }
+}
+
+@media (min-width: 781px) and (max-height: 480px) {
+  .forecast { min-height: 36px; padding-block: 0; align-content: center; line-height: 1.2; }
+  .junction button { padding: 0 8px; }
   .strengths { flex: 1; }
-  .strengths button { min-width: 0; padding: 0; }
-  .launch { width: 100px; font-size: 1rem; }
+  .launch { width: 100px; padding: 0; font-size: 1rem; }
 }

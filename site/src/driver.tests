@@ -1,12 +1,14 @@
 // Steps and questions that the page tests share.
-import test_tabs { BoundingBox, BrowserTab, css, open_tab, wait }
+import test_tabs { BoundingBox, BrowserTab, css, open_blank_tab, wait }
 import ./line { Line }
 import ./lines
 import ./point { Point }
 
 // Tests run much faster with fewer frames, and without sound, which needs a real browser.
-pub fn open_game(browser: Str = "tab") -> BrowserTab {
-  tab = open_tab("/", browser: browser)
+pub fn open_game(browser: Str = "tab", has_touch: Bool = false) -> BrowserTab {
+  tab = open_blank_tab(browser: browser)
+  if has_touch { tab.add_touch_screen() }
+  tab.visit("/")
   tab.set_frame_rate(20)
   tab.click("Sound")
   tab

@@ -17,7 +17,7 @@ test "on the smallest phone, either way up, Rush Hour shows the picture and Laun
 
 // These are phones, with and without a browser's bars, and each side of the styles' breakpoints.
 const windows: List<(Int, Int)> = [
-  (320, 454), (320, 481), (320, 568), (360, 640), (360, 741), (390, 800), (601, 481), (780, 481),
+  (320, 454), (320, 481), (320, 568), (360, 640), (360, 781), (390, 800), (601, 481), (780, 481),
   (781, 481), (480, 320), (568, 270), (568, 320), (667, 375), (780, 360), (781, 360), (844, 390),
   (800, 1100), (1280, 720),
 ]
@@ -47,17 +47,18 @@ fn expect_fit(tab: BrowserTab) {
 
 test "in every morning, the picture, a long forecast, the score and every control fit together" {
   set_time_limit(300s)
-  tab = open_game()
-  for number, morning in mornings.all {
-    pick_morning(tab, "{number + 1}. {morning.title}")
-    tab.click("Hint")
-    expect_fit(tab)
-  }
+  number = each(0..mornings.all.size)
+
+  // A touch screen has larger text and buttons.
+  tab = open_game(has_touch: true)
+  pick_morning(tab, "{number + 1}. {mornings.all[number].title}")
+  tab.click("Hint")
+  expect_fit(tab)
 }
 
 test "they also fit with a weak launch chosen, and with the widest score" {
   set_time_limit(120s)
-  tab = open_game()
+  tab = open_game(has_touch: each(false, true))
   tab.set_reduced_motion(true)
   pick_morning(tab, "12. Rush Hour")
   tab.click("Strength 5")

@@ -1,11 +1,15 @@
-#stage { position: relative; flex: 1; min-height: 180px; }
+#stage { position: relative; flex: 1; min-height: 100px; }
 
 /* The zoom buttons sit under the street, where they can't cover an office. */
 #stage :global(.zoomable-buttons) { bottom: -24px; }
 #stage :global(button) { background: var(--panel); }
 
-@media (max-width: 780px) and (min-height: 481px) {
+@media (max-width: 780px) {
   #stage :global(.zoomable-buttons) { bottom: -40px; }
+}
+
+@media (max-height: 480px) {
+  #stage :global(.zoomable-buttons) { bottom: -34px; }
 }
 
 .cheer {
