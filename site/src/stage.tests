@@ -1,7 +1,7 @@
 import json
 import test_tabs { BrowserTab, css, open_blank_tab, wait }
 import ./circuit { Branch, Launch }
-import ./driver { open_game, pick_morning }
+import ./driver { forecast, is_inside, open_game, pick_morning }
 import ./model { Model }
 import ./mornings
 import ./record { Record }
@@ -50,17 +50,50 @@ fn open_on_phone(width: Int, height: Int) -> BrowserTab {
 }
 
 fn is_in_frame(tab: BrowserTab, target: Str) -> Bool {
-  (frame, box) = (tab.bounding_box(css("#stage")), tab.bounding_box(target))
-  frame.x <= box.x <= frame.x + frame.width - box.width
-    and frame.y <= box.y <= frame.y + frame.height - box.height
+  frame = tab.bounding_box(css("#stage"))
+  tab.bounding_boxes(target).all(box => is_inside(box, frame))
 }
 
-test "on a small phone, the longest train is seen to stall at its hill" {
-  tab = open_on_phone(360, 640)
+const phones: List<(Int, Int)> = [(320, 568), (360, 640), (390, 800), (568, 320)]
+
+test "a phone shows the whole of Rush Hour's first stop" {
+  set_time_limit(120s)
+  (width, height) = phones[each(0..phones.size)]
+  tab = open_on_phone(width, height)
+  pick_morning(tab, "12. Rush Hour")
+  tab.click("Strength 6")
+  wait(1s)
+  expect forecast(tab)
+    == "At this stop, 1 rider steps out, 2 workers board, 2 find their cars full."
+  expect tab.texts(css(".tag")).sorted() == ["FULL", "FULL", "IN", "IN", "OUT"]
+  expect tab.count(css(".ghost-car")) == 7 and tab.count(css(".stop")) == 7
+  expect is_in_frame(tab, css(".ghost-car, .stop"))
+}
+
+test "a phone shows all of Rush Hour's train stalling at its hill" {
+  set_time_limit(120s)
+  (width, height) = phones[each(0..phones.size)]
+  tab = open_on_phone(width, height)
+  tab.set_reduced_motion(each(true, false))
   pick_morning(tab, "12. Rush Hour")
   tab.click("Strength 5")
-  wait(1s)
+  wait(1200ms)
   expect is_in_frame(tab, css(".turn-back")) and is_in_frame(tab, css(".hill", text: "6+"))
+  expect tab.count(css(".ghost-car")) == 7 and is_in_frame(tab, css(".ghost-car"))
+}
+
+test "Rush Hour looks the same on a phone that's been turned upright as on one that began so" {
+  set_time_limit(120s)
+  pictures = [(844, 390), (390, 844)].map(((width, height)) => {
+    tab = open_on_phone(width, height)
+    pick_morning(tab, "12. Rush Hour")
+    tab.click("Strength 6")
+    tab.resize(390, 844)
+    wait(1s)
+    tab.bounding_box(css(".scene"))
+  })
+
+  expect pictures[0] == pictures[1]
 }
 
 // The outline's lead car shows, along with its office and tags, or the hill that turns it back.
