@@ -1,9 +1,10 @@
 import json
-import test_tabs { BrowserTab, css, open_blank_tab, wait }
+import test_tabs { BoundingBox, BrowserTab, css, open_blank_tab, wait }
 import ./circuit { Branch, Launch }
 import ./driver { forecast, is_inside, open_game, pick_morning }
 import ./model { Model }
 import ./mornings
+import ./planner
 import ./record { Record }
 
 with test_tabs
@@ -96,17 +97,36 @@ test "Rush Hour looks the same on a phone that's been turned upright as on one t
   expect pictures[0] == pictures[1]
 }
 
-// The outline's lead car shows, along with its office and tags, or the hill that turns it back.
-fn expect_preview_in_frame(tab: BrowserTab, take model: Model, launch: Launch) {
-  wait(100ms)
-  expect is_in_frame(tab, css(".ghost [data-car='0']"))
-  if model.hill_in_the_way(launch) is some(hill) {
-    expect is_in_frame(tab, css(".turn-back"))
-    expect is_in_frame(tab, css(".hill", text: "{hill.needs}+"))
-  } else {
-    _ = model.launch(launch)
-    expect is_in_frame(tab, css(".stop[data-office='{model.train[0]}']"))
+// The box round everything that matches.
+fn box_around(tab: BrowserTab, selector: Str) -> BoundingBox {
+  boxes = tab.bounding_boxes(css(selector))
+  var left = boxes[0].x, right = boxes[0].x, top = boxes[0].y, bottom = boxes[0].y
+  for box in boxes {
+    (left, right) = (min(left, box.x), max(right, box.x + box.width))
+    (top, bottom) = (min(top, box.y), max(bottom, box.y + box.height))
   }
+
+  BoundingBox { x: left, y: top, width: right - left, height: bottom - top }
+}
+
+// The whole outline shows, along with its offices and tags, or the hill that turns it back.
+fn expect_preview_in_frame(tab: BrowserTab, model: Model, launch: Launch) {
+  var selector = ".ghost-car, .stop, .turn-back"
+  if model.hill_in_the_way(launch) is some(hill) {
+    sign = ".hill[transform='translate({model.morning.line.crest(hill).svg()})']"
+    expect tab.count(css(sign)) == 1
+    selector.add(", {sign}")
+  }
+
+  wait(100ms)
+  [frame, city] = tab.bounding_boxes(css("#stage, .scene")) else panic("there's one of each")
+  preview = box_around(tab, selector)
+  expect is_inside(preview, frame)
+
+  // The city is at twice its size, or else there's less room to spare than one car takes.
+  spare = min(frame.width - preview.width, frame.height - preview.height)
+  car = 58.0 * min(city.width / line.width, city.height / line.height)
+  expect city.width.is_near(2.0 * frame.width, 0.1) or spare < car
 }
 
 // The page opens at the first morning that has no result.
@@ -116,8 +136,7 @@ fn reload_at(tab: BrowserTab, number: Int) {
   tab.reload()
 }
 
-// At these sizes, the frame is as low as it ever gets.
-test "on a small phone, either way up, the front of every preview is in view all the way round" {
+test "on a small phone, either way up, the whole of every preview is in view all the way round" {
   set_time_limit(300s)
 
   // These mornings have the longest train on each track.
@@ -142,8 +161,28 @@ test "on a small phone, either way up, the front of every preview is in view all
       tab.press("l")
       _ = model.launch(Launch { strength: 8, branch })
       wait(100ms)
-      expect is_in_frame(tab, css(".train.open [data-car='0']"))
+      expect is_in_frame(tab, css(".train.open [data-car='0'], .train.open .seat"))
       wait(2s)
     }
+  }
+}
+
+test "each preview on the way to par is whole, and as large as it can be, on phones of each shape" {
+  set_time_limit(300s)
+  number = each(0..mornings.all.size)
+  var model = Model(mornings.all[number])
+  tab = open_on_phone(844, 390)
+  reload_at(tab, number)
+  plan = planner.plan(model.morning.start()) else panic("no plan")
+  for launch in plan {
+    driver.aim(tab, launch.strength, branch: launch.branch.label)
+    for (width, height) in [(360, 640), (390, 800), (568, 320), (844, 390)] {
+      tab.resize(width, height)
+      expect_preview_in_frame(tab, model, launch)
+    }
+
+    tab.press("l")
+    _ = model.launch(launch)
+    wait(2s)
   }
 }
