@@ -47,7 +47,8 @@ The proofs stop at the page, so these are **only tested**.
 - There's a first hint wherever the player has got to, and the page hands each hint's plan on to the next. Hints followed from the start reach par. From elsewhere, a hint may not be the very shortest way.
 - The page makes the launch that was chosen, and saves a result only for the morning that was finished. The stars, undo and the keys are only tested too.
 - A half-played morning is saved after each move, and picked up again after a reload or a change of morning.
-- On a small phone, the lead car is in view, with its office or its hill, all the way round each track. The junction's arrow can be clicked from every stop, and no control covers the forecast.
+- A phone shows the whole of every preview. That's worked out for every launch from every stop in 20 sizes of frame, and measured in Chromium all the way round each track, and along each morning's way to par. The lead car stays in view during every ride.
+- The junction's arrow can be clicked from every stop, and no control covers the forecast.
 - The picture, the forecast, the score and every control fit together without scrolling. That's tested in every morning, at 18 sizes of window, down to 320×454 and 568×270.
 
 How the sounds sound isn't checked at all, and nor are the colors or the way that people walk through the doors.
@@ -57,6 +58,8 @@ How the sounds sound isn't checked at all, and nor are the colors or the way tha
 - A hill goes by the launch's strength alone, and only the lead car has to get over. Its sign gives the least strength that clears it, however far off the launch begins.
 - A launch that ends before the crest just stops.
 - With reduced motion, a still picture of the stall is enough. A weak launch's outline stands where it would stall. If it's tried, the train stands there for a moment, and is then back.
+- A phone, either way up, zooms out just far enough to show every outlined car, its office and its tags. For a weak launch, it shows the whole outline where it stalls, and the hill's sign. A laptop shows the whole city.
+- Once you zoom by hand, your zoom stands, following the lead car, until you pick a morning or reload.
 - On a short screen, the title and the headings give their room to the picture.
 - Undo takes back a Restart. It brings back all the launches that were dropped, and the browser keeps them again. Further Undos take them back one at a time.
 - That chance lasts until a new launch counts, a morning is picked, or the page is reloaded. Aiming, a hint, a second Restart, and a launch that rolls back or is called off don't end it.
@@ -69,6 +72,8 @@ How the sounds sound isn't checked at all, and nor are the colors or the way tha
 - A car seats one. Riders step out first, so a seat can be left and taken at one stop. Of two who wait together, the one on the right boards first. The preview tags that one IN, and the other FULL.
 - A hint says how many launches the morning will take in all. While hints are followed, that number may fall, but never rises.
 - Every morning is open from the start. The page opens at the one that you were last on if it's half played, and otherwise at the first that's unfinished, or else the first that's above par.
+- A phone is a window under 600 pixels wide, or one that's at most 980 by 480. It draws the city at up to twice the size that would show all of it. Dragging the picture without zooming lasts only until the preview or the frame changes.
+- Picking the morning that's already under way doesn't interrupt it, but does count as picking a morning.
 - A launch is saved when the train stops. If two tabs play the same morning, the one that moved last is kept.
 
 ## The code
@@ -82,7 +87,7 @@ It's all in site/src.
 | The search for a plan | planner |
 | Tracks and puzzles | line, lines, morning, mornings, company, skyline, point |
 | The page's state | game, keys, sound |
-| The picture | stage, scene, city, track, offices, train, person, preview |
+| The picture | stage, camera, scene, city, track, offices, train, person, preview |
 | The rest of the page | app, console, results, help |
 | What the tests share | driver.tests, and the plain model in model.tests |
 

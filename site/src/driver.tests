@@ -68,3 +68,8 @@ pub fn is_inside(box: BoundingBox, outer: BoundingBox) -> Bool {
   outer.x <= box.x <= outer.x + outer.width - box.width
     and outer.y <= box.y <= outer.y + outer.height - box.height
 }
+
+// How many times larger the city is drawn than when all of it shows.
+pub fn scale(tab: BrowserTab) -> F64 {
+  tab.bounding_box(css(".scene")).width / tab.bounding_box(css("#stage")).width
+}

@@ -21,6 +21,10 @@ pub live results = @saved.value
 live kept = storage.slot("office-roller-coaster-progress", Progress {})
 
 pub var number = @kept.value.under_way(mornings.all) else @results.next_to_play(mornings.all)
+
+// How many times a morning has been picked, even the one that was already open.
+pub var picks = 0
+
 pub var choice = gentlest
 pub var phase = Phase.standing
 
@@ -152,6 +156,10 @@ pub fn restart() {
 }
 
 pub fn open(morning_number: Int) {
+  @picks += 1
+
+  // Picking the morning that's under way shouldn't interrupt it.
+  if morning_number == @number and not @commute.is_over() { return }
   stand_still()
   @choice = gentlest
   @number = morning_number

@@ -18,6 +18,11 @@ pub fn Halt.new(x: F64, y: F64, heading: F64, across: F64, down: F64) -> Halt {
   Halt { at: Point { x, y }, heading, room: Point { x: x + across, y: y + down } }
 }
 
+// From the middle of the room to its tags, which go on the side that's away from the car.
+pub fn Halt.to_tags(self) -> Point {
+  Point { y: if @room.y > @at.y + 30.0 { 40.0 } else { -40.0 } }
+}
+
 // There's a halt for each office, in the circuit's order.
 pub data Line { name: Text, circuit: Circuit, halts: List<Halt> }
 

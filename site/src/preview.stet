@@ -91,8 +91,7 @@ view DoorTags(door: Door) {
       height="66"
       rx="9"
     />
-    // The tags go on the side of the room that's away from the car.
-    <g transform="translate(0 {if @halt.room.y > @halt.at.y + 30.0 { 40 } else { -40 }})">
+    <g transform="translate({@halt.to_tags().svg()})">
       if door.leaving is not none { <Tag x={-24} word="OUT"/> }
       for turn, id in game.commute.queue_at(door.office) key id {
         is_boarding = door.boarding == id

@@ -39,8 +39,7 @@ pub view Result(is_covered: Bool, on.browse) {
 
 pub view MorningPicker(on.close) {
   fn pick(number: Int) {
-    // Picking the morning that's under way shouldn't interrupt it.
-    if number != game.number or game.commute.is_over() { game.open(number) }
+    game.open(number)
     on.close()
   }
 
