@@ -12,7 +12,6 @@ fn expect_arrow_works(tab: BrowserTab) {
   for branch in ["Scenic", "Express"] {
     tab.click(css(".switch"))
     expect tab.attribute(branch, "aria-pressed") == "true"
-    wait(500ms)  // A double click would zoom in.
   }
 }
 
