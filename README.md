@@ -10,7 +10,7 @@ It's a page of HTML and SVG, written in Stet. Stet's pages are experimental, and
 
 ## How to play
 
-Each worker wears their office's logo. Pick a strength and a branch, and an outline of the train shows where it would stop and who would get on and off. Then press Launch. You can also click a numbered halt, or the arrow at the junction.
+Each worker wears their office's logo. Pick a strength and a branch, and an outline of the train shows where it would stop and who would get on and off. Then press Launch. You can also click a numbered halt, or the arrow at the junction. Each click or tap on those does its own job, however quick, and never zooms. A double click anywhere else zooms.
 
 | Key | |
 |-|-|
@@ -48,7 +48,7 @@ The proofs stop at the page, so these are **only tested**.
 - The page makes the launch that was chosen, and saves a result only for the morning that was finished. The stars, undo and the keys are only tested too.
 - A half-played morning is saved after each move, and picked up again after a reload or a change of morning.
 - A phone shows the whole of every preview. That's worked out for every launch from every stop in 20 sizes of frame, and measured in Chromium all the way round each track, and along each morning's way to par. The lead car stays in view during every ride.
-- The junction's arrow can be clicked from every stop, and no control covers the forecast.
+- The junction's arrow can be clicked from every stop. On each track, quick clicks and taps on it or on a halt do just what the buttons do. No control covers the forecast.
 - The picture, the forecast, the score and every control fit together without scrolling. That's tested in every morning, at 18 sizes of window, down to 320×454 and 568×270.
 
 How the sounds sound isn't checked at all, and nor are the colors or the way that people walk through the doors.
@@ -73,6 +73,7 @@ How the sounds sound isn't checked at all, and nor are the colors or the way tha
 - A hint says how many launches the morning will take in all. While hints are followed, that number may fall, but never rises.
 - Every morning is open from the start. The page opens at the one that you were last on if it's half played, and otherwise at the first that's unfinished, or else the first that's above par.
 - A phone is a window under 600 pixels wide, or one that's at most 980 by 480. It draws the city at up to twice the size that would show all of it. Dragging the picture without zooming lasts only until the preview or the frame changes.
+- After a tap on a halt or the arrow, the picture waits 0.4 seconds before it follows, so that a second tap lands on the same one.
 - Picking the morning that's already under way doesn't interrupt it, but does count as picking a morning.
 - A launch is saved when the train stops. If two tabs play the same morning, the one that moved last is kept.
 

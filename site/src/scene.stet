@@ -7,7 +7,8 @@ import ./preview
 import ./track
 import ./train { Train }
 
-pub view Scene() {
+// `on.press_control` is called as a pointer comes down on the junction's arrow or a numbered halt.
+pub view Scene(on.press_control) {
   // The junction isn't switched under a moving train.
   live branch = if game.phase is :rolling(ride) { ride.launch.branch } else { game.choice.branch }
 
@@ -20,7 +21,9 @@ pub view Scene() {
     <track.HillSigns line={game.morning.line}/>
     <offices.Offices/>
     <Train/>
-    <track.Switch line={game.morning.line} chosen={@branch} on.switch={game.switch_branch()}/>
-    if game.is_aiming { <preview.Preview/> }
+    <g on.pointerdown={on.press_control()}>
+      <track.Switch line={game.morning.line} chosen={@branch} on.switch={game.switch_branch()}/>
+      if game.is_aiming { <preview.Preview/> }
+    </g>
   </svg>
 }

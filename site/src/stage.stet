@@ -17,6 +17,9 @@ pub view Stage() {
   var last_zoom = Zoom()
   var is_zoomed_by_hand = false
 
+  // How many of the lifts to come could end a double click that has a press on a control in it.
+  var lifts_to_ignore = 0
+
   live subject = match game.phase {
     :standing if game.is_aiming => Subject.outlined(game.morning.line, game.ride)
     :standing => Subject.parked(game.morning.line, game.commute.beside())
@@ -27,6 +30,22 @@ pub view Stage() {
   fn show(next: Zoom) {
     @zoom = next
     @last_zoom = next
+  }
+
+  // Zoomable has to hear a press on a control, which may begin a drag or a pinch. So when it takes
+  // one for half of a double click, its zoom is put back before anything is drawn.
+  fn after_lift() {
+    if @lifts_to_ignore == 0 { return }
+    if @lifts_to_ignore == 2 { hold_still() }
+    @lifts_to_ignore -= 1
+    @zoom = @last_zoom
+  }
+
+  // Keeps a control under the finger for as long as a second tap may be on its way.
+  action hold_still() {
+    restart if running
+
+    await sleep(400ms)
   }
 
   task notice_zooming {
@@ -50,6 +69,8 @@ pub view Stage() {
       return
     }
 
+    await until not hold_still.running
+
     // The frame isn't there until the page is drawn, and it changes when a phone is turned.
     await page.watch_rect("#stage", rect => {
       box = rect else return
@@ -62,8 +83,10 @@ pub view Stage() {
     })
   }
 
-  <div id="stage">
-    <Zoomable label="The city" zoom={edit @zoom} most={4.0} fills={true}><Scene/></Zoomable>
+  <div id="stage" on.pointerup={after_lift()}>
+    <Zoomable label="The city" zoom={edit @zoom} most={4.0} fills={true}>
+      <Scene on.press_control={@lifts_to_ignore = 2}/>
+    </Zoomable>
     if game.phase is :doors_open(ride) and ride.served() >= 3 {
       <p class="cheer">"{ride.served()} at once!"</p>
     }

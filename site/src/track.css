@@ -14,9 +14,11 @@ path { fill: none; }
 .posts { stroke-width: 1.5; }
 .rungs { stroke-width: 9; stroke-dasharray: 1.5 14; }
 
-.switch { stroke: var(--night); stroke-width: 3; stroke-linejoin: round; cursor: pointer; }
+.points { stroke-width: 3; stroke-linejoin: round; cursor: pointer; }
+.reach { pointer-events: all; }
+.switch { stroke: var(--night); }
 .switch .plate { fill: currentColor; }
-.switch:hover .plate { stroke: #fff; }
+.points:hover .plate { stroke: #fff; }
 
 .hill { color: var(--night); }
 .hill > path { stroke: var(--night); stroke-width: 4; }

@@ -35,19 +35,25 @@ view Trestles(line: Line, route: [Int]) {
   }
 }
 
+const arrow = "M -20 -16 h 26 l 17 16 l -17 16 h -26 l 9 -16 Z"
+
+fn arrow_place(line: Line, branch: Branch) -> Text {
+  pose = line.pose(line.branch_route(branch), 0.48)
+  "translate({pose.at.svg()}) rotate({pose.heading})"
+}
+
 // An arrow just past the junction, which points along the chosen branch.
 pub view Switch(line: Line, chosen: Branch, on.switch) {
-  live pose = line.pose(line.branch_route(chosen), 0.48)
-
-  <g
-    class="switch {chosen.name}"
-    transform="translate({@pose.at.svg()}) rotate({@pose.heading})"
-    role="presentation"
-    on.click={on.switch()}
-  >
+  <g class="points" role="presentation" on.click={on.switch()}>
     <title>"The junction is set to {chosen.label}. Click to switch it."</title>
-    <path class="plate" d="M -20 -16 h 26 l 17 16 l -17 16 h -26 l 9 -16 Z"/>
-    <path d="M 0 -7 l 7 7 l -7 7"/>
+    // A click moves the arrow, so a second one has to work where it was.
+    for branch in Branch.all {
+      <path class="reach" d={arrow} transform={arrow_place(line, branch)}/>
+    }
+    <g class="switch {chosen.name}" transform={arrow_place(line, chosen)}>
+      <path class="plate" d={arrow}/>
+      <path d="M 0 -7 l 7 7 l -7 7"/>
+    </g>
   </g>
 }
 
