@@ -38,6 +38,7 @@ These are **proved**, for any workers and any circuit whose main line is as long
 - A hint's plan delivers everybody in just the launches that it has, and none of them rolls back. That's because each plan is checked on every call, and not because the search is proved. If a hint is followed, and the rest of its plan is handed on, there's always a next hint, with a shorter plan.
 - Adding a result to the record keeps the better of that morning's two. It never loses, changes or invents another morning's.
 - Keeping a morning's launches keeps just those, and touches no other morning's.
+- Restarting a half-played morning, once or more, and then undoing gives back exactly its launches. Once a new launch is added, or if the morning was finished, there's nothing to bring back. Any other undo takes off just the last launch.
 
 The proofs stop at the page, so these are **only tested**.
 
@@ -45,7 +46,7 @@ The proofs stop at the page, so these are **only tested**.
 - A weak launch is shown rolling back before it's made. That's tested at each of the eight hills, along with its sign, with and without reduced motion.
 - Each par can be met and can't be beaten, by a search of every way to play. The train can get from any stop to any other. Each trip joins two different offices, and no two mornings share a title, by which their results are saved.
 - There's a first hint wherever the player has got to, and the page hands each hint's plan on to the next. Hints followed from the start reach par. From elsewhere, a hint may not be the very shortest way.
-- The page makes the launch that was chosen, and saves a result only for the morning that was finished. The stars, undo and the keys are only tested too.
+- The page makes the launch that was chosen, and saves a result only for the morning that was finished. The stars and the keys are only tested too. So is the page's part in Undo and Restart: calling off a ride, saying whether the morning is finished, and ending the chance when a morning is picked.
 - A half-played morning is saved after each move, and picked up again after a reload or a change of morning.
 - A phone shows the whole of every preview. That's worked out for every launch from every stop in 20 sizes of frame, and measured in Chromium all the way round each track, and along each morning's way to par. The lead car stays in view during every ride.
 - The junction's arrow can be clicked from every stop. On each track, quick clicks and taps on it or on a halt do just what the buttons do. No control covers the forecast.
@@ -83,7 +84,7 @@ It's all in site/src.
 
 | | Files |
 |-|-|
-| The rules, with their claims | circuit, doors, commute, record, progress |
+| The rules, with their claims | circuit, doors, commute, history, record, progress |
 | Forecasts and hints, with their claims | ride, advice |
 | The search for a plan | planner |
 | Tracks and puzzles | line, lines, morning, mornings, company, skyline, point |
@@ -92,4 +93,4 @@ It's all in site/src.
 | The rest of the page | app, console, results, help |
 | What the tests share | driver.tests, and the plain model in model.tests |
 
-The page uses Stet's look, icons, dialog, shortcuts, tooltips and zoomable. It leaves out toasts, because the forecast has to stay in one place beside the controls, and tabs, because all twelve mornings fit in one dialog. It also leaves out extra/undo, because the game is replayed from its list of launches, so undoing is just dropping the last.
+The page uses Stet's look, icons, dialog, shortcuts, tooltips and zoomable. It leaves out toasts, because the forecast has to stay in one place beside the controls, and tabs, because all twelve mornings fit in one dialog. It also leaves out extra/undo, because the game is replayed from its list of launches, so undoing is just dropping the last, or putting the list back.

@@ -38,7 +38,7 @@ view Tools() {
     <button disabled={not game.can_undo} on.click={game.undo()}>
       <Icon name={icons.step_back}/>"Undo"
     </button>
-    <button disabled={not game.can_undo} on.click={game.restart()}>
+    <button disabled={not game.can_restart} on.click={game.restart()}>
       <Icon name={icons.rotate_ccw}/>"Restart"
     </button>
     <button aria-disabled={not game.is_aiming} on.click={game.ask_for_hint()}>

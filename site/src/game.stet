@@ -3,6 +3,7 @@ import storage
 import ./advice
 import ./circuit { Branch, Launch, Strength }
 import ./commute { Commute }
+import ./history { History }
 import ./mornings
 import ./progress { Progress }
 import ./record { Record }
@@ -35,16 +36,17 @@ pub var elapsed = 0.0
 pub var hint: Text? = none
 
 // The launches that have counted. Everything about the train and the workers follows from these.
-var history = @kept.value.resume(mornings.all[@number])
+var history = History(@kept.value.resume(mornings.all[@number]))
 
 // The whole morning's launches, as the last hint planned them.
 var advised = List<Launch>()
 
 pub live morning = mornings.all[@number]
-pub live commute = @morning.after(@history)
+pub live commute = @morning.after(@history.launches)
 pub live ride = Ride(@commute, @choice)
 pub live is_aiming = @phase is :standing and not @commute.is_over()
-pub live can_undo = @phase is :rolling(_) or not @history.is_empty()
+pub live can_restart = @phase is :rolling(_) or not @history.launches.is_empty()
+pub live can_undo = @can_restart or not @history.dropped.is_empty()
 
 pub fn is_too_weak(strength: Strength) -> Bool {
   @commute.outcome(Launch { ..@choice, strength }) is :rolls_back(_)
@@ -65,14 +67,14 @@ fn choose(chosen: Launch) {
 
 pub fn ask_for_hint() {
   if not @is_aiming { return }
-  promised = @advised[min(@history.size, @advised.size)..]
+  promised = @advised[min(@history.launches.size, @advised.size)..]
   plan = advice.best_plan(@commute, promised) else {
     @hint = "There's no hint from here."
     return
   }
 
   @choice = plan[0]
-  @advised = @history + plan
+  @advised = @history.launches + plan
   @hint = "Try this, to finish in {@advised.size} launches in all."
 }
 
@@ -87,7 +89,7 @@ pub action launch() {
   @phase = :rolling(launched)
   await roll(launched)
   if launched.outcome is :stops(_) {
-    @history.push(launched.launch)
+    @history.add(launched.launch)
     save_history()
     @phase = :doors_open(launched)
     if @commute.is_over() { save_result() }
@@ -101,7 +103,7 @@ pub action launch() {
 }
 
 fn save_history() {
-  (title, launches) = (copy @morning.title, copy @history)
+  (title, launches) = (copy @morning.title, copy @history.launches)
   @kept.change(it => it.keep(title, launches))
 }
 
@@ -137,8 +139,8 @@ fn roll(launched: Ride) {
 pub fn undo() {
   if @phase is :rolling(called_off) {
     @choice = called_off.launch
-  } else if @history.pop() is some(last) {
-    @choice = last
+  } else if @can_undo {
+    if @history.undo() is some(last) { @choice = last }
     save_history()
   }
 
@@ -150,20 +152,21 @@ pub fn restart() {
   @choice = gentlest
 
   // With nothing to take back, saving could only erase another tab's launches.
-  if @history.is_empty() { return }
-  @history.clear()
+  if @history.launches.is_empty() { return }
+  @history.restart(@commute.is_over())
   save_history()
 }
 
 pub fn open(morning_number: Int) {
   @picks += 1
+  @history = History(@history.launches)  // It's now too late to undo a Restart.
 
   // Picking the morning that's under way shouldn't interrupt it.
   if morning_number == @number and not @commute.is_over() { return }
   stand_still()
   @choice = gentlest
   @number = morning_number
-  @history = @kept.value.resume(@morning)
+  @history = History(@kept.value.resume(@morning))
   @kept.change(it => it.latest = mornings.all[morning_number].title)
 }
 

@@ -19,7 +19,9 @@ test "a morning that's half played is still there after a reload, and can still 
 
 type Step = launch | undo | restart | pick | reload
 
-const steps: List<Step> = [:launch, :launch, :launch, :undo, :restart, :pick, :pick, :reload]
+const steps: List<Step> = [
+  :launch, :launch, :launch, :undo, :undo, :restart, :restart, :pick, :pick, :reload,
+]
 
 fn heading(number: Int) -> Text { "{number + 1}. {mornings.all[number].title}" }
 
@@ -27,31 +29,39 @@ test "whatever the player does, only Undo and Restart take a launch away" {
   set_time_limit(300s)
   var dice = random.new(each(0..4))
   var made = List.filled(3, List<Launch>()), number = 0
+
+  // What Undo would bring back.
+  var dropped = List<Launch>()
   tab = open_game()
   tab.set_frame_rate(2)
-  for _ in 0..40 {
+  for _ in 0..60 {
     match steps[dice.below(steps.size)] {
       :launch => {
         // Nothing this strong rolls back in the first three mornings.
         next = Launch { strength: 5 + dice.below(4), branch: Branch.all[dice.below(2)] }
         launch(tab, next.strength, branch: next.branch.label)
         made[number].push(next)
+        dropped.clear()
       }
       :undo => {
         tab.press("z")
-        _ = made[number].pop()
+        if made[number].pop() is none { made[number] = dropped }
+        dropped.clear()
       }
       :restart => {
         tab.press("r")
+        if not made[number].is_empty() { dropped = made[number] }
         made[number].clear()
       }
       :pick => {
         number = dice.below(made.size)
         pick_morning(tab, heading(number))
+        dropped.clear()
       }
       :reload => {
         tab.reload()
         if made[number].is_empty() { number = 0 }
+        dropped.clear()
       }
     }
 

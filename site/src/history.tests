@@ -1,0 +1,99 @@
+import test_tabs { BrowserTab, css, wait }
+import ./driver { car_position, launch, open_game, pick_morning, riders, score }
+
+with test_tabs
+
+fn half_play_rush_hour() -> BrowserTab {
+  tab = open_game()
+  pick_morning(tab, "12. Rush Hour")
+  launch(tab, 6)
+  launch(tab, 1)
+  launch(tab, 3, branch: "Scenic")
+  expect score(tab) == ["8 of 16", "3", "7"]
+  tab
+}
+
+// Where the cars are, who's in each, and how many wait at each office.
+fn whereabouts(tab: BrowserTab) -> (List<Text?>, List<Text>, List<Int>) {
+  queues = List.filled_by(27, office => tab.count(css(".room[data-office='{office}'] .waiting")))
+  (List.filled_by(7, car => car_position(tab, car)), riders(tab), queues)
+}
+
+test "Undo takes back two presses of Restart, and the browser keeps the launches again" {
+  set_time_limit(120s)
+  tab = half_play_rush_hour()
+  before = whereabouts(tab)
+  for _ in 0..2 { tab.press("r") }
+  expect score(tab) == ["0 of 16", "0", "7"]
+  expect tab.is_enabled("Undo") and tab.is_disabled("Restart")
+  tab.press("z")
+  expect score(tab) == ["8 of 16", "3", "7"] and whereabouts(tab) == before
+  tab.reload()
+  expect score(tab) == ["8 of 16", "3", "7"] and whereabouts(tab) == before
+  tab.press("z")
+  expect score(tab) == ["4 of 16", "2", "7"]
+}
+
+test "a Restart can still be undone after a launch that rolls back, and a hint" {
+  set_time_limit(120s)
+  tab = half_play_rush_hour()
+  tab.click("Restart")
+  launch(tab, 5)
+  tab.click("Hint")
+  tab.click("Undo")
+  expect score(tab) == ["8 of 16", "3", "7"] and tab.count(css(".hint")) == 0
+}
+
+test "a Restart can still be undone after a launch that's called off" {
+  set_time_limit(120s)
+  tab = half_play_rush_hour()
+
+  // The first of these cuts off a fourth ride, which never counted.
+  for button in ["Restart", each("Undo", "Restart")] {
+    tab.click(css("#launch"))
+    wait(300ms)
+    tab.click(button)
+    wait(5s)
+    expect score(tab) == ["0 of 16", "0", "7"]
+  }
+
+  tab.click("Undo")
+  expect score(tab) == ["8 of 16", "3", "7"]
+}
+
+test "a Restart can't be undone once a new launch has counted" {
+  set_time_limit(120s)
+  tab = half_play_rush_hour()
+  tab.click("Restart")
+  launch(tab, 2)
+  tab.click("Undo")
+  expect score(tab) == ["0 of 16", "0", "7"] and tab.is_disabled("Undo")
+}
+
+test "a Restart can't be undone once a morning has been picked, or the page reloaded" {
+  set_time_limit(120s)
+  tab = half_play_rush_hour()
+  tab.click("Restart")
+  match each("1. First Day", "12. Rush Hour", "reload") {
+    "reload" => tab.reload()
+    title => pick_morning(tab, title)
+  }
+
+  expect tab.is_disabled("Undo")
+  tab.press("z")
+  expect score(tab)[1] == "0"
+  pick_morning(tab, "12. Rush Hour")
+  expect score(tab) == ["0 of 16", "0", "7"] and tab.is_disabled("Undo")
+}
+
+test "restarting a finished morning leaves nothing to undo, and keeps its stars" {
+  set_time_limit(120s)
+  tab = open_game()
+  launch(tab, 4)
+  launch(tab, 7, branch: "Scenic")
+  tab.press("escape")
+  tab.click("Restart")
+  expect score(tab) == ["0 of 5", "0", "2"] and tab.is_disabled("Undo")
+  tab.click(css("#mornings"))
+  expect tab.count(css(".morning:first-child .earned")) == 3
+}
