@@ -16,12 +16,27 @@ Each worker wears their office's logo. Pick a strength and a branch, and an outl
 |-|-|
 | 1 to 8, ← and → | Set the strength |
 | B | Switch the branch |
-| L, or Space after any of these keys | Launch |
+| L, or Space after any of these keys | Launch, or run the plan |
+| P | Pencil in the chosen launch |
+| Delete or Backspace | Remove the selected entry |
+| Tab from Launch, then Enter | Select an entry of the timetable |
 | Z, R, H | Undo, restart, hint |
 
 Only the arrows repeat when they're held. While the picture is zoomed in and has the focus, they move it instead.
 
-Par is the fewest launches possible, and earns three stars. Up to twice par earns two. Undo and hints are free. The browser keeps your best results, and the launches of each morning that's half played.
+Par is the fewest launches possible, and earns three stars. Up to twice par earns two. Undo and hints are free. The browser keeps your best results, and the launches and plan of each morning that's half played.
+
+## Planning
+
+The timetable lists the launches made, and then those pencilled in, which are dashed. Each entry shows its strength, its branch, and how many step out and board. With anything pencilled, it sums up as far as the plan gets. A pencilled launch never counts: only those really ridden change the score, finish a morning or earn stars.
+
+- **Pencil** adds the chosen launch at the end, without a ride. Aiming carries on from that stop, and the city is drawn as a blueprint of how things would stand. Pencil refuses, and says why, a launch that would roll back, and anything after a plan that's blocked or delivers everybody.
+- **Select an entry** to preview it from the stop before. A strength, a branch or a hint then changes it in place, even to a weak one, and Remove takes it out. After Remove or Pencil, aiming returns to where the plan ends. Selecting a made launch first takes it and all later ones back into pencil, even in a finished morning. Best results stay.
+- **Later entries** keep their strength, branch and order, and are worked out afresh. The first that would roll back is marked, and blocks the plan. Those after a block, or after everybody's at work, are greyed.
+- **Run plan** takes the place of Launch. It rides the entries from the first, and each counts as it stops. It halts before a block, and selects that entry. When the morning ends, leftover entries go.
+- **During a ride or a run,** the timetable can't be edited. Undo ends a run and calls off any ride, whose entry stays pencilled. Restart, another morning or a reload ends it too.
+- **Otherwise, Undo** removes the last entry, pencilled or made. Restart drops the plan too, and Undo brings back both parts.
+- **A hint** advises from the stop being aimed from, and its total includes the entries before.
 
 ## The rules
 
@@ -63,7 +78,7 @@ How the sounds sound isn't checked at all, and nor are the colors or the way tha
 - Once you zoom by hand, your zoom stands, following the lead car, until you pick a morning or reload.
 - On a short screen, the title and the headings give their room to the picture.
 - Undo takes back a Restart. It brings back all the launches that were dropped, and the browser keeps them again. Further Undos take them back one at a time.
-- That chance lasts until a new launch counts, a morning is picked, or the page is reloaded. Aiming, a hint, a second Restart, and a launch that rolls back or is called off don't end it.
+- That chance lasts until a new launch counts or is pencilled, a morning is picked, or the page is reloaded. Aiming, a hint, a second Restart, and a launch that rolls back, is refused or is called off don't end it.
 - Restarting a finished morning leaves nothing to undo, as its result is already recorded.
 
 ## Where the brief was silent
@@ -77,6 +92,11 @@ How the sounds sound isn't checked at all, and nor are the colors or the way tha
 - After a tap on a halt or the arrow, the picture waits 0.4 seconds before it follows, so that a second tap lands on the same one.
 - Picking the morning that's already under way doesn't interrupt it, but does count as picking a morning.
 - A launch is saved when the train stops. If two tabs play the same morning, the one that moved last is kept.
+- When Undo ends a run, the next entry is selected, as at a block, so the picture stays with the train. A run lasts until its last doors close, and Undo takes nothing back before then.
+- A greyed entry can be selected, changed and removed. It has no stop before it, so it has no preview, weak strengths or hint.
+- A blocked plan ends at the stop before its block, so that's where aiming returns to.
+- Undo, Restart, a run, another morning and a reload each let go of the selected entry. Selecting it again doesn't.
+- After a short hop, some cars would stop where others stand now. Each outline is drawn full size at its own halt, and the car under it fades, with its rider shown only in their own outline.
 
 ## The code
 
