@@ -18,7 +18,15 @@ pub data Morning {
 
 pub fn Morning.start(self) -> Commute { Commute(@line.circuit, @cars, @depot, @trips) }
 
+// How things stand once these launches have been made, one after another.
+pub spec fn replayed(start: Commute, launches: [Launch]) -> Commute {
+  last = launches.last() else return start
+  replayed(start, launches[..launches.size - 1]).after(last)
+}
+
 pub fn Morning.after(self, launches: [Launch]) -> Commute {
+  claim identical(result, replayed(@start(), launches))
+
   var commute = @start()
   for launch in launches { commute.launch(launch) }
   commute

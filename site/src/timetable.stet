@@ -1,0 +1,50 @@
+// What a morning's launches come to, whether they're made or only pencilled in.
+import ./circuit { Launch }
+import ./commute { Commute }
+import ./morning { Morning, replayed }
+import ./ride { Ride }
+
+// `rides` has one for each entry that's reached, and `end` is how things stand after them.
+pub type Timetable {
+  pub readonly entries: List<Launch>,
+  pub readonly rides: List<Ride>,
+  pub readonly end: Commute,
+}
+  claim @rides.size <= @entries.size
+  // Nothing that's to be ridden rolls back.
+  claim every ride in @rides { ride.outcome is :stops(_) }
+  // It gets as far as it can: only a hill or the end of the morning cuts it short.
+  claim if @entries.get(@rides.size) is some(next) {
+    @end.is_over() or @end.outcome(next) is :rolls_back(_)
+  }
+
+pub fn Timetable.new(morning: Morning, entries: [Launch]) -> Timetable {
+  claim result.entries == entries
+  claim identical(result.end, replayed(morning.start(), entries[..result.rides.size]))
+
+  // Each ride is the forecast for its entry, from where those before it leave a morning that isn't
+  // over.
+  claim every turn, ride in result.rides {
+    before = replayed(morning.start(), entries[..turn])
+    not before.is_over() and ride == Ride(before, entries[turn])
+  }
+
+  var rides = List<Ride>(), end = morning.start()
+  for launch in entries {
+    if end.is_over() or end.outcome(launch) is :rolls_back(_) { break }
+    rides.push(Ride(end, launch))
+    end.launch(launch)
+  }
+
+  Timetable { entries, rides, end }
+}
+
+// The first entry that would roll back.
+pub fn Timetable.block(self) -> Int? {
+  claim (result is none) == (@rides.size == @entries.size or @end.is_over())
+  claim if result is some(turn) {
+    turn == @rides.size and @end.outcome(@entries[turn]) is :rolls_back(_)
+  }
+
+  if @rides.size == @entries.size or @end.is_over() { none } else { @rides.size }
+}
