@@ -32,14 +32,27 @@ header button:hover { filter: brightness(1.15); }
   .score dd { font-size: 1.05rem; }
 }
 
+@media (max-width: 479px) and (max-height: 600px) {
+  header button { min-height: 34px; max-height: 34px; }
+  .tip { font-size: 0.75rem; }
+}
+
 @media (max-height: 480px) {
   header { padding-block: 2px; }
   header button { min-height: 36px; max-height: 36px; }
   .tip { display: none; }
 }
 
+/* With no tip, even the narrowest header has just one line. */
+@media (max-width: 479px) and (max-height: 480px) {
+  header { flex-wrap: nowrap; gap: 6px; padding-inline: 6px; }
+  header .row { flex: none; gap: 2px; }
+  header .row button { width: 30px; min-width: 0; }
+  #mornings { min-width: 0; padding: 0 4px; gap: 2px; font-size: 0.8rem; }
+}
+
 /* A small phone on its side has the controls beside the picture. */
 @media (min-width: 480px) and (max-width: 780px) and (max-height: 480px) {
-  main { display: grid; grid-template: auto minmax(0, 1fr) auto / minmax(0, 1fr) 176px; }
+  main { display: grid; grid-template: auto minmax(0, 1fr) auto auto / minmax(0, 1fr) 176px; }
   header { grid-column: 1 / -1; }
 }

@@ -2,6 +2,7 @@ import icons { Icon }
 import widgets/shortcuts
 import widgets/tooltips { Tooltips }
 import ./console { Controls, Forecast }
+import ./entries { Entries }
 import ./game
 import ./help { Help }
 import ./keys
@@ -24,6 +25,7 @@ view Page() {
     <Stage/>
     <Forecast/>
     <Controls/>
+    <Entries/>
     if @overlay is some(:mornings) { <MorningPicker on.close={@overlay = none}/> }
     if @overlay is some(:help) { <Help on.close={@overlay = none}/> }
     if game.commute.is_over() and game.phase is :standing {

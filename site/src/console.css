@@ -6,6 +6,7 @@
 
 .console {
   display: flex;
+  order: 1;
   align-items: end;
   justify-content: center;
   gap: 12px 24px;
@@ -74,7 +75,7 @@ button:hover { filter: brightness(1.15); }
   .junction button { padding-inline: 0; }
 }
 
-@media (max-width: 780px) and (max-height: 780px), (max-height: 480px) {
+@media (max-width: 780px) and (max-height: 860px), (max-height: 480px) {
   h2 { display: none; }
   .forecast { font-size: 0.875rem; line-height: 1.15; }
   .console { gap: 6px 10px; padding-block: 2px 6px; }
@@ -83,10 +84,19 @@ button:hover { filter: brightness(1.15); }
   .junction button { font-size: 0.95rem; }
 }
 
+@media (max-width: 780px) and (max-height: 600px) {
+  .forecast { min-height: 3.5em; padding-right: 4px; font-size: 0.8rem; }
+  .console { gap: 4px 10px; }
+  .console button { min-height: 35px; max-height: 35px; }
+  .tools button { gap: 0; }
+
+  /* A long forecast runs on under the zoom buttons. */
+  .forecast::before { float: right; width: 118px; height: 40px; content: ""; }
+}
+
 /* A small phone on its side has the controls in a column, beside the picture and the forecast. */
 @media (min-width: 480px) and (max-width: 780px) and (max-height: 480px) {
-  .forecast { min-height: 3em; }
-  .console { grid-area: 2 / 2 / 4; grid-template-columns: 1fr; align-content: end; padding-inline: 8px; }
+  .console { grid-area: 2 / 2 / 5; grid-template-columns: 1fr; align-content: end; padding-inline: 8px; }
   .console button { min-height: min(14dvh, 44px); max-height: min(14dvh, 44px); }
   .strengths .choices { display: grid; grid-template-columns: repeat(4, 1fr); }
   .tools button { flex: 1; }

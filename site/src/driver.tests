@@ -54,6 +54,9 @@ pub fn to_point(position: Text?) -> Point {
 
 pub fn forecast(tab: BrowserTab) -> Text { tab.texts(css(".forecast")).join("") }
 
+// What each of the timetable's entries shows.
+pub fn entries(tab: BrowserTab) -> List<Text> { tab.texts(css(".entry")) }
+
 // Where a car is drawn when it's beside an office.
 pub fn halt_position(office: Int, line: Line = lines.old_town) -> Text {
   "translate({line.halts[office].at.svg()})"

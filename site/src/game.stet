@@ -9,6 +9,7 @@ import ./progress { Progress }
 import ./record { Record }
 import ./ride { Ride }
 import ./sound
+import ./timetable { Timetable }
 
 const joints_in_a_gap = 2.0
 const gentlest = Launch { strength: 1, branch: :express }
@@ -43,6 +44,7 @@ var advised = List<Launch>()
 
 pub live morning = mornings.all[@number]
 pub live commute = @morning.after(@history.launches)
+pub live timetable = Timetable(@morning, @history.launches)
 pub live ride = Ride(@commute, @choice)
 pub live is_aiming = @phase is :standing and not @commute.is_over()
 pub live can_restart = @phase is :rolling(_) or not @history.launches.is_empty()

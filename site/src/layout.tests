@@ -19,7 +19,7 @@ test "on the smallest phone, either way up, Rush Hour shows the picture and Laun
 const windows: List<(Int, Int)> = [
   (320, 454), (320, 481), (320, 568), (360, 640), (360, 781), (390, 800), (601, 481), (780, 481),
   (781, 481), (480, 320), (568, 270), (568, 320), (667, 375), (780, 360), (781, 360), (844, 390),
-  (800, 1100), (1280, 720),
+  (800, 1100), (1280, 720), (320, 601), (360, 861), (1101, 600),
 ]
 
 fn expect_fit(tab: BrowserTab) {
@@ -27,12 +27,16 @@ fn expect_fit(tab: BrowserTab) {
     tab.resize(width, height)
     window = BoundingBox { x: 0.0, y: 0.0, width: F64(width), height: F64(height) }
 
-    // Nothing can scroll if all of the page is in the window.
-    for box in tab.bounding_boxes(css("html, button, main :not(#stage *)")) {
+    // Only the timetable's entries can scroll, if all of the rest is in the window.
+    for box in tab.bounding_boxes(css("html, #stage button, main :not(#stage *, .entries *)")) {
       expect is_inside(box, window)
     }
 
-    parts = tab.bounding_boxes(css("button, .tip, .score div, .forecast span:last-child"))
+    parts = tab.bounding_boxes(
+      css(
+        "button:not(.entry), .tip, .score div, .forecast span:last-child, .timetable > :not(button)"
+      )
+    )
     for i, part in parts {
       expect (window, parts[..i].count(other => other.overlaps(part))) == (window, 0)
     }

@@ -1,0 +1,72 @@
+/* It comes after Launch for the keyboard, but is drawn above the controls. */
+.timetable {
+  display: grid;
+  flex: none;
+  grid-template: 46px / 170px minmax(0, 1fr) auto;
+  align-items: center;
+  gap: 0 10px;
+  width: min(100%, 1100px);
+  margin: 4px auto 6px;
+  padding: 0 20px;
+}
+
+h2, p { margin: 0; color: var(--dim); font-size: 0.85rem; line-height: 1.15; }
+h2 { font-size: 0.72rem; letter-spacing: 0.1em; text-transform: uppercase; }
+
+.entries {
+  display: flex;
+  align-self: stretch;
+  gap: 4px;
+  margin: 0;
+  padding: 0;
+  overflow: auto hidden;
+  list-style: none;
+  scroll-padding-inline: 24px;
+  scrollbar-color: var(--dim) transparent;
+  scrollbar-width: thin;
+}
+
+li { display: flex; flex: none; }
+
+.entry {
+  display: grid;
+  place-content: center;
+  gap: 0;
+  min-width: 88px;
+  height: auto;
+  min-height: 0;
+  padding: 0 3px;
+  border: 2px solid transparent;
+  border-radius: 9px;
+  background: var(--panel);
+  color: var(--cream);
+  font-size: 0.85rem;
+  line-height: 1.1;
+  text-align: center;
+  white-space: nowrap;
+}
+
+.entry strong { color: var(--branch); font-weight: 800; }
+.entry small { color: inherit; font-size: 0.9em; font-weight: 500; }
+.express { --branch: var(--express); }
+.scenic { --branch: var(--scenic); }
+
+@media (max-width: 1100px) {
+  .timetable { padding: 0 12px; }
+}
+
+@media (max-width: 780px), (max-height: 480px) {
+  .timetable { grid-template-rows: 38px; gap: 0 6px; margin-block: 2px; }
+  .entry { min-width: 70px; font-size: 0.75rem; }
+}
+
+/* Where it's narrow, the entries have a line to themselves. */
+@media (max-width: 600px), (max-width: 780px) and (max-height: 480px) {
+  .timetable { grid-template: 16px 36px / minmax(0, 1fr) auto; }
+  .timetable > :first-child { grid-column: 1 / -1; }
+  p { font-size: 0.8rem; }
+}
+
+@media (min-width: 480px) and (max-width: 780px) and (max-height: 480px) {
+  .timetable { grid-area: 4 / 1; margin-top: 0; padding-right: 0; }
+}

@@ -1,0 +1,30 @@
+import test_tabs { css }
+import ./driver { entries, is_inside, launch, open_game, pick_morning }
+
+with test_tabs
+
+test "the timetable lists each launch that counts, with how many stepped out and boarded" {
+  set_time_limit(120s)
+  tab = open_game()
+  pick_morning(tab, "12. Rush Hour")
+  expect entries(tab).is_empty()
+  for strength in [5, 6, 1] { launch(tab, strength) }
+  launch(tab, 3, branch: "Scenic")
+  expect entries(tab) == ["6 Express 1 out, 2 in", "1 Express 3 out, 2 in", "3 Scenic 4 out, 3 in"]
+  tab.click("Undo")
+  expect entries(tab) == ["6 Express 1 out, 2 in", "1 Express 3 out, 2 in"]
+}
+
+test "a long timetable scrolls to its latest launch" {
+  set_time_limit(120s)
+  tab = open_game()
+  tab.set_reduced_motion(true)
+  tab.resize(320, 568)
+  for _ in 0..7 {
+    launch(tab, 8)
+    expect is_inside(
+      tab.bounding_box(css(".entries li:last-child")),
+      tab.bounding_box(css(".entries")),
+    )
+  }
+}
