@@ -11,6 +11,7 @@
   --coaster: #e5383b;
   --express: #4fe0d2;
   --scenic: #ff9ccb;
+  --pencil: #a9d6ff;
   --good: #7bf0a2;
   --bad: #ff8b80;
   --radius: 12px;

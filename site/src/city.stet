@@ -58,3 +58,14 @@ pub view Towers(line: Line) {
   }
   <rect class="street" x="-2000" y={ground} width="5400" height="2000"/>
 }
+
+// Squared paper over the backdrop, which marks all that's drawn on it as only a plan.
+pub view Blueprint() {
+  <defs>
+    <pattern id="squares" width="50" height="50" patternUnits="userSpaceOnUse">
+      <rect class="paper" width="50" height="50"/>
+      <path class="ruling" d="M 0 25 h 50 M 25 0 v 50"/>
+    </pattern>
+  </defs>
+  <rect class="blueprint" x="-2000" y="-2000" width="5400" height={2000.0 + ground} fill="url(#squares)"/>
+}

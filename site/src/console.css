@@ -2,7 +2,8 @@
 .forecast { flex: none; margin: 0; padding: 2px 120px 6px; font-weight: 700; text-align: center; }
 .hint { color: var(--gold); }
 .serves { color: var(--good); }
-.rolls-back { color: var(--bad); }
+.rolls-back, .refusal { color: var(--bad); }
+.planning { color: var(--pencil); font-style: italic; }
 
 .console {
   display: flex;
@@ -33,7 +34,7 @@ button {
 
 button:hover { filter: brightness(1.15); }
 
-.tools button { flex-direction: column; gap: 3px; width: 62px; height: 60px; font-size: 0.78rem; }
+.tools button, .pencil { flex-direction: column; gap: 3px; width: 62px; height: 60px; font-size: 0.78rem; }
 
 .strengths button { flex: 1; min-width: 38px; padding: 0; color: var(--cream); }
 .strengths .charged { background: #6d5a35; }
@@ -46,6 +47,9 @@ button:hover { filter: brightness(1.15); }
 .junction button { flex: 1; flex-direction: column; gap: 0; height: 60px; color: var(--branch); }
 .junction small { color: inherit; font-size: 0.75rem; font-weight: 500; white-space: nowrap; }
 .junction [aria-pressed="true"] { background: var(--branch); color: var(--night); }
+
+.dispatch { display: flex; flex: none; align-items: end; gap: 6px; }
+.pencil { padding: 0; border: 2px dashed; color: var(--pencil); }
 
 .launch {
   flex: none;
@@ -60,18 +64,22 @@ button:hover { filter: brightness(1.15); }
 
 .launch:active { translate: 0 3px; box-shadow: 0 1px 0 #851723; }
 
-@media (max-width: 980px) {
+@media (max-width: 1100px) {
+  h2 { letter-spacing: 0; white-space: nowrap; }
   .console { gap: 10px; padding: 0 12px 12px; }
   .strengths button { min-width: 26px; }
-  .tools button { width: 52px; }
-  .launch { width: 120px; padding: 0; font-size: 1.1rem; }
+  .tools button, .pencil { width: 52px; }
+  .junction button { padding: 0 10px; }
+  .launch { width: 104px; padding: 0; font-size: 1.1rem; }
 }
 
 @media (max-width: 780px) {
   .forecast { min-height: 3.9em; padding: 2px 124px 0 12px; line-height: 1.2; text-align: start; }
   .console { display: grid; grid-template-columns: auto 1fr; }
   .strengths { order: -1; grid-column: 1 / -1; }
-  .launch { grid-column: 1 / -1; width: auto; height: 48px; font-size: 1.3rem; }
+  .dispatch { grid-column: 1 / -1; }
+  .pencil { flex: 0 1 33%; flex-direction: row; height: 52px; font-size: 1rem; }
+  .launch { flex: 1; width: auto; height: 48px; font-size: 1.3rem; }
   .junction button { padding-inline: 0; }
 }
 
@@ -81,6 +89,7 @@ button:hover { filter: brightness(1.15); }
   .console { gap: 6px 10px; padding-block: 2px 6px; }
   .console button { min-height: 42px; max-height: 42px; line-height: 1.1; }
   .tools button { width: 48px; padding: 0; }
+  .pencil { margin-bottom: 2px; }
   .junction button { font-size: 0.95rem; }
 }
 
@@ -100,11 +109,14 @@ button:hover { filter: brightness(1.15); }
   .console button { min-height: min(14dvh, 44px); max-height: min(14dvh, 44px); }
   .strengths .choices { display: grid; grid-template-columns: repeat(4, 1fr); }
   .tools button { flex: 1; }
+  .pencil { flex-direction: column; gap: 0; font-size: 0.78rem; }
+  .launch { font-size: 1.05rem; }
 }
 
 @media (min-width: 781px) and (max-height: 480px) {
   .forecast { min-height: 36px; padding-block: 0; align-content: center; line-height: 1.2; }
   .junction button { padding: 0 8px; }
   .strengths { flex: 1; }
+  .pencil { gap: 0; margin-bottom: 0; }
   .launch { width: 100px; padding: 0; font-size: 1rem; }
 }

@@ -5,9 +5,14 @@ import ./game
 
 pub view Forecast() {
   <p class="forecast" role="status">
-    if game.hint is some(hint) { <span class="hint">"{hint} "</span> }
+    match game.remark {
+      some(:refusal(_)) => <span class="refusal">"Can't pencil that in. "</span>
+      else => if game.is_planning { <span class="planning">"Planning: "</span> }
+    }
+    if game.remark is some(:hint(hint)) { <span class="hint">"{hint} "</span> }
     match game.phase {
       :standing if game.commute.is_over() => "Everybody is at work."
+      :standing if game.pictured.is_over() => "This plan gets everybody to work."
       :standing => <span
         class.serves={game.ride.served() > 0}
         class.rolls-back={game.ride.outcome is :rolls_back(_)}
@@ -26,11 +31,20 @@ pub view Controls() {
     <Tools/>
     <Strengths/>
     <Junction/>
-    // A button that's really disabled would lose the keyboard's focus on every ride.
-    <button id="launch" class="launch" aria-disabled={not game.is_aiming} on.click={game.launch()}>
+    <Dispatch/>
+  </section>
+}
+
+// A button that's really disabled would lose the keyboard's focus on every ride.
+view Dispatch() {
+  <div class="dispatch">
+    <button class="pencil" aria-disabled={game.phase is not :standing} on.click={game.pencil()}>
+      <Icon name={icons.pencil}/>"Pencil"
+    </button>
+    <button id="launch" class="launch" aria-disabled={not game.can_launch} on.click={game.launch()}>
       if game.is_aiming and game.ride.outcome is :rolls_back(_) { "Try anyway" } else { "Launch" }
     </button>
-  </section>
+  </div>
 }
 
 view Tools() {

@@ -25,6 +25,14 @@ pub fn launch(tab: BrowserTab, strength: Int, branch: Str = "Express") {
   wait(5s)
 }
 
+// Pencils in launches that are written as "6E 3S", for 6 by Express and then 3 by Scenic.
+pub fn pencil(tab: BrowserTab, launches: Str) {
+  for word in launches.words() {
+    aim(tab, Int(word[0] - '0'), branch: if word[1] == 'E' { "Express" } else { "Scenic" })
+    tab.click("Pencil")
+  }
+}
+
 // How many are at work, the launches, and par.
 pub fn score(tab: BrowserTab) -> List<Text> { tab.texts(css(".score dd")) }
 
@@ -56,6 +64,26 @@ pub fn forecast(tab: BrowserTab) -> Text { tab.texts(css(".forecast")).join("") 
 
 // What each of the timetable's entries shows.
 pub fn entries(tab: BrowserTab) -> List<Text> { tab.texts(css(".entry")) }
+
+// The timetable, written as "6E 1e", where a small letter means that it's pencilled.
+pub fn listed(tab: BrowserTab) -> Text {
+  made = tab.count(css(".entry:not(.pencilled)"))
+  var words = List<Text>()
+  for turn, entry in entries(tab) {
+    word = "{Char(entry[0])}{Char(entry[2])}"
+    words.push(if turn < made { word } else { word.lower_ascii() })
+  }
+
+  words.join(" ")
+}
+
+pub fn summary(tab: BrowserTab) -> Text { tab.texts(css(".summary")).join("") }
+
+pub fn open_rush_hour() -> BrowserTab {
+  tab = open_game()
+  pick_morning(tab, "12. Rush Hour")
+  tab
+}
 
 // Where a car is drawn when it's beside an office.
 pub fn halt_position(office: Int, line: Line = lines.old_town) -> Text {

@@ -12,6 +12,7 @@
 
 h2, p { margin: 0; color: var(--dim); font-size: 0.85rem; line-height: 1.15; }
 h2 { font-size: 0.72rem; letter-spacing: 0.1em; text-transform: uppercase; }
+.summary { color: var(--pencil); font-weight: 700; }
 
 .entries {
   display: flex;
@@ -48,6 +49,7 @@ li { display: flex; flex: none; }
 
 .entry strong { color: var(--branch); font-weight: 800; }
 .entry small { color: inherit; font-size: 0.9em; font-weight: 500; }
+.pencilled { border: 2px dashed var(--pencil); background: none; font-style: italic; }
 .express { --branch: var(--express); }
 .scenic { --branch: var(--scenic); }
 

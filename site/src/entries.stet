@@ -11,9 +11,11 @@ pub view Entries() {
   }
 
   <section class="timetable" aria-label="Timetable">
-    <h2>"Timetable"</h2>
+    <div aria-live="polite">
+      if game.has_plan { <p class="summary">{game.timetable.summary()}</p> } else { <h2>"Timetable"</h2> }
+    </div>
     if game.timetable.entries.is_empty() {
-      <p class="blank">"No launches yet."</p>
+      <p class="blank">"Launch, or pencil in a plan."</p>
     } else {
       <ol class="entries">
         for turn, launch in game.timetable.entries key turn {
@@ -27,7 +29,7 @@ pub view Entries() {
 view Entry(turn: Int, launch: Launch) {
   live ride = game.timetable.rides[turn]
 
-  <div class="entry {launch.branch.name}">
+  <div class="entry {launch.branch.name}" class.pencilled={turn >= game.made}>
     <strong>"{launch.strength} {launch.branch.label} "</strong>
     <small>"{@ride.deliveries()} out, {@ride.pickups()} in"</small>
   </div>

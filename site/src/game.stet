@@ -9,12 +9,13 @@ import ./progress { Progress }
 import ./record { Record }
 import ./ride { Ride }
 import ./sound
-import ./timetable { Timetable }
+import ./timetable { Refusal, Timetable }
 
 const joints_in_a_gap = 2.0
 const gentlest = Launch { strength: 1, branch: :express }
 
 pub type Phase = standing | rolling(Ride) | doors_open(Ride)
+pub type Remark = hint(Text) | refusal(Refusal)
 
 live saved = storage.slot("office-roller-coaster", Record {})
 pub live results = @saved.value
@@ -33,25 +34,35 @@ pub var phase = Phase.standing
 // While the train is rolling, this is the part of the ride's time that's over.
 pub var elapsed = 0.0
 
-// What the last hint said. It goes as soon as the choice or the game changes.
-pub var hint: Text? = none
+// What Hint or Pencil last said. It goes as soon as the choice or the game changes.
+pub var remark: Remark? = none
 
-// The launches that have counted. Everything about the train and the workers follows from these.
-var history = History(@kept.value.resume(mornings.all[@number]))
+// Everything about the train and the workers follows from this.
+var history = History(@kept.value.resume(mornings.all[@number]), [])
 
 // The whole morning's launches, as the last hint planned them.
 var advised = List<Launch>()
 
 pub live morning = mornings.all[@number]
+pub live timetable = Timetable(@morning, @history.entries())
+pub live made = @history.launches.size
+pub live has_plan = not @history.pencilled.is_empty()
+pub live is_planning = @has_plan and @phase is :standing
+
+// How things really stand. The score and the results go by this alone.
 pub live commute = @morning.after(@history.launches)
-pub live timetable = Timetable(@morning, @history.launches)
-pub live ride = Ride(@commute, @choice)
-pub live is_aiming = @phase is :standing and not @commute.is_over()
-pub live can_restart = @phase is :rolling(_) or not @history.launches.is_empty()
-pub live can_undo = @can_restart or not @history.dropped.is_empty()
+
+// How things stand in the picture, which is where the next launch is aimed from.
+pub live pictured = if @is_planning { @timetable.end } else { @commute }
+
+pub live ride = Ride(@pictured, @choice)
+pub live is_aiming = @phase is :standing and not @pictured.is_over()
+pub live can_launch = @is_aiming and not @has_plan
+pub live can_restart = @phase is :rolling(_) or not @history.is_empty()
+pub live can_undo = @can_restart or @history.has_dropped()
 
 pub fn is_too_weak(strength: Strength) -> Bool {
-  @commute.outcome(Launch { ..@choice, strength }) is :rolls_back(_)
+  @pictured.outcome(Launch { ..@choice, strength }) is :rolls_back(_)
 }
 
 pub fn set_strength(strength: Strength) { choose(Launch { ..@choice, strength }) }
@@ -64,20 +75,27 @@ pub fn switch_branch() {
 
 fn choose(chosen: Launch) {
   @choice = chosen
-  @hint = none
+  @remark = none
 }
 
 pub fn ask_for_hint() {
   if not @is_aiming { return }
-  promised = @advised[min(@history.launches.size, @advised.size)..]
-  plan = advice.best_plan(@commute, promised) else {
-    @hint = "There's no hint from here."
+  before = @timetable.entries[..@pictured.launches]
+  promised = @advised[min(before.size, @advised.size)..]
+  plan = advice.best_plan(@pictured, promised) else {
+    @remark = :hint("There's no hint from here.")
     return
   }
 
   @choice = plan[0]
-  @advised = @history.launches + plan
-  @hint = "Try this, to finish in {@advised.size} launches in all."
+  @advised = before + plan
+  @remark = :hint("Try this, to finish in {@advised.size} launches in all.")
+}
+
+pub fn pencil() {
+  if @phase is not :standing { return }
+  @remark = @timetable.refusal(@choice).map(refusal => Remark.refusal(refusal))
+  if @remark is none { @history.pencil(@choice) }
 }
 
 pub fn prefers_stillness() -> Bool { Window.matches_media("(prefers-reduced-motion: reduce)") }
@@ -85,9 +103,9 @@ pub fn prefers_stillness() -> Bool { Window.matches_media("(prefers-reduced-moti
 pub action launch() {
   skip if running
 
-  if not @is_aiming { return }
+  if not @can_launch { return }
   launched = copy @ride
-  @hint = none
+  @remark = none
   @phase = :rolling(launched)
   await roll(launched)
   if launched.outcome is :stops(_) {
@@ -154,26 +172,26 @@ pub fn restart() {
   @choice = gentlest
 
   // With nothing to take back, saving could only erase another tab's launches.
-  if @history.launches.is_empty() { return }
+  if @history.is_empty() { return }
   @history.restart(@commute.is_over())
   save_history()
 }
 
 pub fn open(morning_number: Int) {
   @picks += 1
-  @history = History(@history.launches)  // It's now too late to undo a Restart.
+  @history.forget_dropped()  // It's now too late to undo a Restart.
 
   // Picking the morning that's under way shouldn't interrupt it.
   if morning_number == @number and not @commute.is_over() { return }
   stand_still()
   @choice = gentlest
   @number = morning_number
-  @history = History(@kept.value.resume(@morning))
+  @history = History(@kept.value.resume(@morning), [])
   @kept.change(it => it.latest = mornings.all[morning_number].title)
 }
 
 fn stand_still() {
   launch.stop()
-  @hint = none
+  @remark = none
   @phase = :standing
 }

@@ -1,48 +1,97 @@
-// A morning's launches, and what Undo and Restart do to them.
+// A morning's launches, made and pencilled in, and all that can change them.
 import ./circuit { Launch }
 
-// `dropped` has what Restart took away, for as long as Undo can bring it back.
-pub type History { pub readonly launches: List<Launch>, pub readonly dropped: List<Launch> }
-  // Bringing those back never costs a launch that's been made since.
-  claim @launches.is_empty() or @dropped.is_empty()
+// Only `launches` count. The last two have what Restart took away, for as long as Undo can bring it
+// back.
+pub type History {
+  pub readonly launches: List<Launch>,
+  pub readonly pencilled: List<Launch>,
+  dropped_launches: List<Launch> = [],
+  dropped_pencilled: List<Launch> = [],
+}
+  // Bringing those back never costs an entry that's been added since.
+  claim @launches.size + @pencilled.size == 0
+    or @dropped_launches.size + @dropped_pencilled.size == 0
 
-pub fn History.new(launches: [Launch]) -> History {
-  claim result.launches == launches and result.dropped.is_empty()
+pub fn History.new(launches: [Launch], pencilled: [Launch]) -> History {
+  claim result.launches == launches and result.pencilled == pencilled and not result.has_dropped()
 
-  History { launches, dropped: [] }
+  History { launches, pencilled }
+}
+
+// What the timetable lists. An entry's place in this is its turn.
+pub fn History.entries(self) -> List<Launch> { @launches + @pencilled }
+
+pub fn History.is_empty(self) -> Bool { @launches.is_empty() and @pencilled.is_empty() }
+
+pub fn History.has_dropped(self) -> Bool {
+  not @dropped_launches.is_empty() or not @dropped_pencilled.is_empty()
+}
+
+pub fn History.forget_dropped(edit self) {
+  claim @launches == old @launches and @pencilled == old @pencilled and not @has_dropped()
+
+  @dropped_launches.clear()
+  @dropped_pencilled.clear()
 }
 
 pub fn History.add(edit self, launch: Launch) {
-  claim @launches == old @launches + [launch] and @dropped.is_empty()
+  require @pencilled.is_empty()
+  claim @launches == old @launches + [launch] and @pencilled.is_empty() and not @has_dropped()
 
+  @forget_dropped()
   @launches.push(launch)
-  @dropped.clear()
+}
+
+pub fn History.pencil(edit self, launch: Launch) {
+  claim @pencilled == old @pencilled + [launch] and not @has_dropped()
+  claim @launches == old @launches
+
+  @forget_dropped()
+  @pencilled.push(launch)
 }
 
 // A finished morning's result is already recorded, so its launches aren't worth bringing back.
 pub fn History.restart(edit self, is_finished: Bool) {
-  claim @launches.is_empty()
-  claim if is_finished { @dropped.is_empty() }
+  claim @launches.is_empty() and @pencilled.is_empty()
+  claim if is_finished { not @has_dropped() }
 
-  if not @launches.is_empty() { @dropped = replace(edit @launches, []) }
-  if is_finished { @dropped.clear() }
+  if not @is_empty() {
+    @dropped_launches = replace(edit @launches, [])
+    @dropped_pencilled = replace(edit @pencilled, [])
+  }
+
+  if is_finished { @forget_dropped() }
 }
 
-// Returns the launch that was taken back, if it was a launch.
+// Returns the entry that was removed, if it was an entry.
 pub fn History.undo(edit self) -> Launch? {
-  claim result == old @launches.last() and @dropped.is_empty()
-  claim if result is some(last) { @launches + [last] == old @launches }
-  claim if result is none { @launches == old @dropped }
+  claim result == (old @launches + old @pencilled).last() and not @has_dropped()
+  claim if result is some(last) {
+    if old @pencilled.is_empty() {
+      @launches + [last] == old @launches and @pencilled.is_empty()
+    } else {
+      @launches == old @launches and @pencilled + [last] == old @pencilled
+    }
+  }
 
-  if @dropped.is_empty() { return @launches.pop() }
-  @launches = replace(edit @dropped, [])
+  claim if result is none {
+    @launches == old @dropped_launches and @pencilled == old @dropped_pencilled
+  }
+
+  if not @is_empty() {
+    return if @pencilled.is_empty() { @launches.pop() } else { @pencilled.pop() }
+  }
+
+  @launches = replace(edit @dropped_launches, [])
+  @pencilled = replace(edit @dropped_pencilled, [])
   none
 }
 
 // A slip onto Restart costs a half-played morning nothing, and a second slip changes nothing.
 pub proof fn undo_takes_back_a_restart(before: History) {
   claim restarted(restarted(before)) == restarted(before)
-  claim if not before.launches.is_empty() { undone(restarted(before)) == before }
+  claim if not before.is_empty() { undone(restarted(before)) == before }
 }
 
 fn restarted(take history: History) -> History {

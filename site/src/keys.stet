@@ -3,7 +3,16 @@ import widgets/shortcuts { Command }
 import ./circuit { Strength, max_strength }
 import ./game
 
-pub type Action = strength(Strength) | weaker | stronger | switch | launch | undo | restart | hint
+pub type Action =
+  | strength(Strength)
+  | weaker
+  | stronger
+  | switch
+  | launch
+  | pencil
+  | undo
+  | restart
+  | hint
 
 // These are the ones that the help lists.
 pub const named: List<Command<Action>> = [
@@ -11,6 +20,7 @@ pub const named: List<Command<Action>> = [
   Command { id: Action.stronger, label: "Stronger", keys: "right" },
   Command { id: Action.switch, label: "Switch branch", keys: "b" },
   Command { id: Action.launch, label: "Launch", keys: "l" },
+  Command { id: Action.pencil, label: "Pencil", keys: "p" },
   Command { id: Action.undo, label: "Undo", keys: "z" },
   Command { id: Action.restart, label: "Restart", keys: "r" },
   Command { id: Action.hint, label: "Hint", keys: "h" },
@@ -28,6 +38,7 @@ pub fn run(action: Action, is_repeat: Bool) {
     :stronger => game.set_strength(min(game.choice.strength + 1, max_strength))
     :switch => game.switch_branch()
     :launch => game.launch()
+    :pencil => game.pencil()
     :undo => game.undo()
     :restart => game.restart()
     :hint => game.ask_for_hint()

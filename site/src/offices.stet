@@ -20,14 +20,14 @@ pub view Gangways() {
 
 pub view Offices() {
   for office, halt in game.morning.line.halts key office {
-    <g class.day-begun={game.commute.is_over()} transform="translate({halt.room.svg()})">
+    <g class.day-begun={game.pictured.is_over()} transform="translate({halt.room.svg()})">
       <Room office={office}/>
     </g>
   }
 }
 
 view Room(office: Int) {
-  live queue = game.commute.queue_at(office)
+  live queue = game.pictured.queue_at(office)
 
   <g class="room" class.occupied={not @queue.is_empty()} data-office={office}>
     <rect
@@ -59,7 +59,7 @@ view Room(office: Int) {
 
 // A company's office has a dot for each of its workers, and fades once they've all arrived.
 view Workplace(office: Int, company: Company, has_visitor: Bool) {
-  live staff = game.commute.workers.filter(worker => worker.office == office)
+  live staff = game.pictured.workers.filter(worker => worker.office == office)
   live present = @staff.count(worker => worker.place == :at_work)
 
   <g class="workplace" class.full={@present == @staff.size}>

@@ -32,7 +32,7 @@ view Ghost(distance: F64) {
 view GhostCar(car: Int) {
   <g class="ghost-car" class.aside={game.ride.outcome is :stops(_) and car >= game.choice.strength}>
     <rect x="-29" y="-29" width="58" height="58" rx="15"/>
-    if game.commute.rider(car) is some(id) {
+    if game.pictured.rider(car) is some(id) {
       <g class="rider"><Person id={id} company={game.morning.employer(id)}/></g>
     }
   </g>
@@ -58,7 +58,7 @@ view RollingBack() {
 // repeat the strength buttons, so the keyboard and screen readers can skip them.
 view Markers() {
   for strength in 1..=max_strength {
-    office = game.commute.circuit.office_ahead(game.commute.lead, strength, game.choice.branch)
+    office = game.pictured.circuit.office_ahead(game.pictured.lead, strength, game.choice.branch)
     is_under_ghost = game.ride.doors.any(door => door.office == office)
     <g transform="translate({game.morning.line.halts[office].at.svg()})">
       <g
@@ -93,7 +93,7 @@ view DoorTags(door: Door) {
     />
     <g transform="translate({@halt.to_tags().svg()})">
       if door.leaving is not none { <Tag x={-24} word="OUT"/> }
-      for turn, id in game.commute.queue_at(door.office) key id {
+      for turn, id in game.pictured.queue_at(door.office) key id {
         is_boarding = door.boarding == id
         <g class.refused={not is_boarding}>
           <Tag x={24 - 48 * turn} word={if is_boarding { "IN" } else { "FULL" }}/>

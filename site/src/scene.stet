@@ -12,9 +12,10 @@ pub view Scene(on.press_control) {
   // The junction isn't switched under a moving train.
   live branch = if game.phase is :rolling(ride) { ride.launch.branch } else { game.choice.branch }
 
-  <svg class="scene" viewBox="0 0 {line.width} {line.height}" role="img" aria-label="The city">
-    <city.Sky daylight={F64(game.commute.delivered()) / F64(game.commute.workers.size)}/>
+  <svg class="scene" viewBox="0 0 {line.width} {line.height}" role="img" aria-label={if game.is_planning { "The city, as planned" } else { "The city" }}>
+    <city.Sky daylight={F64(game.pictured.delivered()) / F64(game.pictured.workers.size)}/>
     <city.Towers line={game.morning.line}/>
+    if game.is_planning { <city.Blueprint/> }
     <track.Supports line={game.morning.line}/>
     <offices.Gangways/>
     <track.Track line={game.morning.line} chosen={@branch}/>

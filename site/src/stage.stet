@@ -22,7 +22,7 @@ pub view Stage() {
 
   live subject = match game.phase {
     :standing if game.is_aiming => Subject.outlined(game.morning.line, game.ride)
-    :standing => Subject.parked(game.morning.line, game.commute.beside())
+    :standing => Subject.parked(game.morning.line, game.pictured.beside())
     :rolling(ride) => Subject.riding(game.morning.line, ride, ride.distance_at(game.elapsed))
     :doors_open(ride) => Subject.riding(game.morning.line, ride, ride.reach())
   }

@@ -4,6 +4,8 @@ import ./commute { Commute }
 import ./morning { Morning, replayed }
 import ./ride { Ride }
 
+pub type Refusal = too_weak | blocked | finished
+
 // `rides` has one for each entry that's reached, and `end` is how things stand after them.
 pub type Timetable {
   pub readonly entries: List<Launch>,
@@ -47,4 +49,20 @@ pub fn Timetable.block(self) -> Int? {
   }
 
   if @rides.size == @entries.size or @end.is_over() { none } else { @rides.size }
+}
+
+// Why a launch can't be pencilled in at the end.
+pub fn Timetable.refusal(self, launch: Launch) -> Refusal? {
+  claim (result is none)
+    == (@rides.size == @entries.size and not @end.is_over() and @end.outcome(launch) is :stops(_))
+
+  if @end.is_over() { return :finished }
+  if @block() is not none { return :blocked }
+  if @end.outcome(launch) is :rolls_back(_) { return :too_weak }
+  none
+}
+
+pub fn Timetable.summary(self) -> Text {
+  launches = @rides.size.with_noun("launch", "launches")
+  "Plan: {@end.delivered()} of {@end.workers.size} at work after {launches}."
 }

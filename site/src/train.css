@@ -8,6 +8,12 @@
 .seat { fill: #5d1424; stroke: #ff8a7d; }
 .chevrons { fill: none; stroke: var(--cream); stroke-width: 4; stroke-linecap: round; }
 
+/* A train that's only where the plan would leave it is drawn in pencil. */
+.planned :is(.body, .wheel, .door) { fill: var(--pencil); }
+.planned .coupling { stroke: var(--pencil); }
+.planned .seat { fill: #17468f; stroke: var(--pencil); }
+.planned .chevrons { stroke: var(--night); }
+
 .leaving { animation: step-out 1.05s 0.15s both; }
 .boarding { animation: step-in 0.55s 0.6s both; }
 

@@ -18,7 +18,7 @@ view Cars(ride: Ride, distance: F64) {
   live sway = if game.phase is :rolling(_) { -16.0 * (game.elapsed * 2.0 * pi).sin() } else { 0.0 }
   live path = game.morning.line.path(ride.route)
 
-  <g class="train" class.open={game.phase is :doors_open(_)}>
+  <g class="train" class.planned={game.is_planning} class.open={game.phase is :doors_open(_)}>
     // The couplings are one long dash of the route, so they bend with the track.
     <g stroke-dasharray="{(ride.cars - 1) * 100} 9999" stroke-dashoffset={-100.0 * distance}>
       <path class="coupling-edge" d={@path} pathLength={(ride.route.size - 1) * 100}/>
@@ -63,7 +63,7 @@ view Cabin(car: Int) {
 view Occupants(car: Int) {
   if game.phase is :doors_open(ride) and ride.doors[car].is_used() {
     <Exchange door={ride.doors[car]}/>
-  } else if game.commute.rider(car) is some(id) {
+  } else if game.pictured.rider(car) is some(id) {
     <Person id={id} company={game.morning.employer(id)} is_cheering={game.phase is :rolling(_)}/>
   }
 }
