@@ -3,7 +3,6 @@ import storage
 import ./advice
 import ./circuit { Branch, Launch, Strength }
 import ./commute { Commute }
-import ./history { History }
 import ./mornings
 import ./progress { Progress }
 import ./record { Record }
@@ -38,7 +37,7 @@ pub var elapsed = 0.0
 pub var remark: Remark? = none
 
 // Everything about the train and the workers follows from this.
-var history = History(@kept.value.resume(mornings.all[@number]), [])
+var history = @kept.value.resume(mornings.all[@number])
 
 // The whole morning's launches, as the last hint planned them.
 var advised = List<Launch>()
@@ -95,7 +94,9 @@ pub fn ask_for_hint() {
 pub fn pencil() {
   if @phase is not :standing { return }
   @remark = @timetable.refusal(@choice).map(refusal => Remark.refusal(refusal))
-  if @remark is none { @history.pencil(@choice) }
+  if @remark is not none { return }
+  @history.pencil(@choice)
+  save_history()
 }
 
 pub fn prefers_stillness() -> Bool { Window.matches_media("(prefers-reduced-motion: reduce)") }
@@ -123,8 +124,8 @@ pub action launch() {
 }
 
 fn save_history() {
-  (title, launches) = (copy @morning.title, copy @history.launches)
-  @kept.change(it => it.keep(title, launches))
+  (title, latest) = (copy @morning.title, copy @history)
+  @kept.change(it => it.keep(title, latest.launches, latest.pencilled))
 }
 
 fn save_result() {
@@ -186,7 +187,7 @@ pub fn open(morning_number: Int) {
   stand_still()
   @choice = gentlest
   @number = morning_number
-  @history = History(@kept.value.resume(@morning), [])
+  @history = @kept.value.resume(@morning)
   @kept.change(it => it.latest = mornings.all[morning_number].title)
 }
 

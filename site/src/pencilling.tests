@@ -20,6 +20,10 @@ test "a weak launch is refused, and three others are pencilled in without counti
   aim(tab, 6)
   expect forecast(tab)
     == "Planning: At this stop, 2 riders step out, 3 workers board, 1 finds the car full."
+
+  tab.reload()
+  expect tab.texts(css("#mornings")) == ["12. Rush Hour"] and score(tab) == ["0 of 16", "0", "7"]
+  expect listed(tab) == "6e 1e 3s" and summary(tab) == "Plan: 8 of 16 at work after 3 launches."
 }
 
 test "the picture is as if the plan had been ridden, but is marked as a plan" {
@@ -81,7 +85,7 @@ test "Undo brings back a plan that Restart dropped, unless another launch has be
   expect listed(tab) == "" and tab.is_disabled("Undo")
 }
 
-test "seven hints that are pencilled in make a plan at par" {
+test "seven hints that are pencilled in make a plan at par, which stays with its morning" {
   set_time_limit(180s)
   tab = open_rush_hour()
   for _ in 0..7 {
@@ -92,4 +96,9 @@ test "seven hints that are pencilled in make a plan at par" {
 
   expect summary(tab) == "Plan: 16 of 16 at work after 7 launches."
   expect score(tab) == ["0 of 16", "0", "7"]
+  plan = listed(tab)
+  driver.pick_morning(tab, "1. First Day")
+  expect listed(tab) == ""
+  driver.pick_morning(tab, "12. Rush Hour")
+  expect listed(tab) == plan and tab.count(css(".pencilled")) == 7
 }

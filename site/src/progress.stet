@@ -1,31 +1,46 @@
 // How far the player has got with each morning, which is kept in the browser.
 import json { Json }
 import ./circuit { Launch }
+import ./history { History }
 import ./morning { Morning }
 
 // Mornings go by their titles. `latest` is the one that was last picked or played.
-pub data Progress { launches: Map<Text, List<Launch>> = Map(), latest: Text? = none }
+pub data Progress {
+  launches: Map<Text, List<Launch>> = Map(),
+  plans: Map<Text, List<Launch>> = Map(),
+  latest: Text? = none,
+}
+
 pub Progress is Json
 
-pub fn Progress.keep(edit self, title: Str, launches: [Launch]) {
+pub fn Progress.keep(edit self, title: Str, launches: [Launch], plan: [Launch]) {
   claim @latest == title and @launches.get(title) is some(kept) and kept == launches
+  claim @plans.get(title) is some(kept) and kept == plan
 
   // Playing one morning never costs the player a launch of another.
   claim every other: Text {
     other == title or @launches.get(other) == (old @launches).get(other)
   }
 
+  claim every other: Text {
+    other == title or @plans.get(other) == (old @plans).get(other)
+  }
+
   @launches[title] = launches
+  @plans[title] = plan
   @latest = title
 }
 
-// The launches to carry on from. A morning starts afresh if they finish it, or if one rolls back,
-// which means that they were saved for another version of it.
-pub fn Progress.resume(self, morning: Morning) -> List<Launch> {
-  launches = @launches.get(morning.title) else return []
+// The launches and the plan to carry on from. A morning starts afresh if its launches finish it, or
+// if one rolls back, which means that they were saved for another version of it.
+pub fn Progress.resume(self, morning: Morning) -> History {
+  // A reload never turns a pencilled launch into one that counts.
+  claim result.launches.is_empty() or @launches.get(morning.title) == result.launches
+
+  launches = @launches.get(morning.title) else return History([], [])
   commute = morning.after(launches)
-  if commute.is_over() or commute.launches != launches.size { return [] }
-  launches
+  if commute.is_over() or commute.launches != launches.size { return History([], []) }
+  History(launches, @plans.get(morning.title) else [])
 }
 
 // The latest morning, if it's half played.

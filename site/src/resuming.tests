@@ -97,3 +97,24 @@ test "with storage that's damaged and full, a morning can be played, left and pi
   for number in [1, 0] { pick_morning(tab, heading(number)) }
   expect score(tab) == ["3 of 5", "1", "2"]
 }
+
+test "launches that were saved before there were plans still load" {
+  tab = open_game()
+  old_save = `{"launches":{"Rush Hour":[{"strength":6,"branch":"express"}]},"latest":"Rush Hour"}`
+  tab.store(:local, "office-roller-coaster-progress", old_save)
+  tab.reload()
+  expect score(tab) == ["1 of 16", "1", "7"] and driver.listed(tab) == "6E"
+}
+
+test "two tabs that pencil in different mornings each keep their own plan" {
+  (tab, other) = (open_game(), open_game())
+  pick_morning(other, heading(2))
+  for strength in [5, 6] {
+    driver.pencil(tab, "{strength}E")
+    driver.pencil(other, "{strength + 2}S")
+  }
+
+  pick_morning(tab, heading(2))
+  pick_morning(other, heading(0))
+  expect driver.listed(tab) == "7s 8s" and driver.listed(other) == "5e 6e"
+}
