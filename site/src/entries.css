@@ -50,8 +50,29 @@ li { display: flex; flex: none; }
 .entry strong { color: var(--branch); font-weight: 800; }
 .entry small { color: inherit; font-size: 0.9em; font-weight: 500; }
 .pencilled { border: 2px dashed var(--pencil); background: none; font-style: italic; }
+.entry:hover { filter: brightness(1.2); }
+.entry:focus-visible { outline: 2px solid #fff; outline-offset: -5px; }
+.entry[aria-disabled="true"] { opacity: 1; }
+.entry.blocks { border-color: var(--bad); background: #4b2440; color: var(--bad); }
+.entry.unreached { --branch: #9794ab; border-color: #5d5a75; color: #9794ab; }
+.entry[aria-pressed="true"] { border-color: var(--gold); background: #54452c; box-shadow: inset 0 0 0 1px var(--gold); }
 .express { --branch: var(--express); }
 .scenic { --branch: var(--scenic); }
+
+.remove {
+  flex-direction: column;
+  gap: 0;
+  width: 58px;
+  height: 100%;
+  min-height: 0;
+  padding: 0;
+  border: 0;
+  border-radius: 9px;
+  background: var(--panel);
+  font-size: 0.75rem;
+  font-weight: 800;
+  line-height: 1.1;
+}
 
 @media (max-width: 1100px) {
   .timetable { padding: 0 12px; }

@@ -1,18 +1,26 @@
 // The timetable, as it's listed beside the controls.
+import icons { Icon }
 import viewport
 import ./circuit { Launch }
 import ./game
 
 pub view Entries() {
-  task keep_in_view {
-    restart on game.timetable.entries, viewport.width, viewport.height
+  // The entry that's being changed, or else the one where the plan ends.
+  live current = game.selected else game.timetable.block() else game.timetable.rides.size - 1
 
-    Window.scroll_into_view("entry-{game.timetable.entries.size - 1}")
+  task keep_in_view {
+    restart on @current, game.timetable.entries, viewport.width, viewport.height
+
+    Window.scroll_into_view("entry-{@current}")
   }
 
   <section class="timetable" aria-label="Timetable">
     <div aria-live="polite">
-      if game.has_plan { <p class="summary">{game.timetable.summary()}</p> } else { <h2>"Timetable"</h2> }
+      if game.has_plan {
+        <p class="summary">{game.timetable.summary()}</p>
+      } else {
+        <h2>"Timetable"</h2>
+      }
     </div>
     if game.timetable.entries.is_empty() {
       <p class="blank">"Launch, or pencil in a plan."</p>
@@ -23,14 +31,33 @@ pub view Entries() {
         }
       </ol>
     }
+    <button class="remove" aria-disabled={game.selected is none} on.click={game.remove()}>
+      <Icon name={icons.eraser}/>"Remove"
+    </button>
   </section>
 }
 
 view Entry(turn: Int, launch: Launch) {
-  live ride = game.timetable.rides[turn]
+  live status = game.timetable.status(turn)
+  live is_pencilled = turn >= game.made
+  live kind = if @is_pencilled { "pencilled" } else { "made" }
+  live (shown, aside) = match @status {
+    :stops(out, boarding) => ("{out} out, {boarding} in", "")
+    :blocks => ("rolls back", ", and blocks the plan")
+    :unreached => ("not reached", "")
+  }
 
-  <div class="entry {launch.branch.name}" class.pencilled={turn >= game.made}>
+  <button
+    class="plain entry {launch.branch.name}"
+    class.pencilled={@is_pencilled}
+    class.blocks={@status is :blocks}
+    class.unreached={@status is :unreached}
+    aria-label="Launch {turn + 1}, {@kind}: strength {launch.strength} {launch.branch.label}, {@shown}{@aside}"
+    aria-pressed={game.selected == turn}
+    aria-disabled={game.phase is not :standing}
+    on.click={game.select(turn)}
+  >
     <strong>"{launch.strength} {launch.branch.label} "</strong>
-    <small>"{@ride.deliveries()} out, {@ride.pickups()} in"</small>
-  </div>
+    <small>{@shown}</small>
+  </button>
 }

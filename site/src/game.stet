@@ -30,6 +30,12 @@ pub var picks = 0
 pub var choice = gentlest
 pub var phase = Phase.standing
 
+// The turn of the pencilled entry that's being changed, which is always what the controls show.
+pub var selected: Int? = none
+tested claim if @selected is some(turn) {
+  turn >= @made and @timetable.entries.get(turn) == @choice and @phase is :standing
+}
+
 // While the train is rolling, this is the part of the ride's time that's over.
 pub var elapsed = 0.0
 
@@ -52,16 +58,22 @@ pub live is_planning = @has_plan and @phase is :standing
 pub live commute = @morning.after(@history.launches)
 
 // How things stand in the picture, which is where the next launch is aimed from.
-pub live pictured = if @is_planning { @timetable.end } else { @commute }
+pub live pictured = match @selected {
+  some(turn) if not @is_out_of_reach => @morning.after(@timetable.entries[..turn])
+  else => if @is_planning { @timetable.end } else { @commute }
+}
+
+// The plan never gets to a greyed entry, so there's no stop to aim one from.
+pub live is_out_of_reach = @selected is some(turn) and @timetable.status(turn) is :unreached
 
 pub live ride = Ride(@pictured, @choice)
-pub live is_aiming = @phase is :standing and not @pictured.is_over()
+pub live is_aiming = @phase is :standing and not @pictured.is_over() and not @is_out_of_reach
 pub live can_launch = @is_aiming and not @has_plan
 pub live can_restart = @phase is :rolling(_) or not @history.is_empty()
 pub live can_undo = @can_restart or @history.has_dropped()
 
 pub fn is_too_weak(strength: Strength) -> Bool {
-  @pictured.outcome(Launch { ..@choice, strength }) is :rolls_back(_)
+  not @is_out_of_reach and @pictured.outcome(Launch { ..@choice, strength }) is :rolls_back(_)
 }
 
 pub fn set_strength(strength: Strength) { choose(Launch { ..@choice, strength }) }
@@ -75,6 +87,29 @@ pub fn switch_branch() {
 fn choose(chosen: Launch) {
   @choice = chosen
   @remark = none
+  if @selected is some(turn) {
+    @history.change(turn, chosen)
+    save_history()
+  }
+}
+
+pub fn select(turn: Int) {
+  if @phase is not :standing { return }
+  if turn < @made {
+    @history.take_back(turn)
+    save_history()
+  }
+
+  @selected = turn
+  @choice = @timetable.entries[turn]
+  @remark = none
+}
+
+pub fn remove() {
+  turn = @selected.take() else return
+  @history.remove(turn)
+  save_history()
+  @remark = none
 }
 
 pub fn ask_for_hint() {
@@ -86,17 +121,22 @@ pub fn ask_for_hint() {
     return
   }
 
-  @choice = plan[0]
   @advised = before + plan
+  choose(plan[0])
   @remark = :hint("Try this, to finish in {@advised.size} launches in all.")
 }
 
 pub fn pencil() {
   if @phase is not :standing { return }
-  @remark = @timetable.refusal(@choice).map(refusal => Remark.refusal(refusal))
-  if @remark is not none { return }
-  @history.pencil(@choice)
-  save_history()
+  @remark = none
+  if @selected is not none {
+    @selected = none
+  } else if @timetable.refusal(@choice) is some(refusal) {
+    @remark = :refusal(refusal)
+  } else {
+    @history.pencil(@choice)
+    save_history()
+  }
 }
 
 pub fn prefers_stillness() -> Bool { Window.matches_media("(prefers-reduced-motion: reduce)") }
@@ -193,6 +233,7 @@ pub fn open(morning_number: Int) {
 
 fn stand_still() {
   launch.stop()
+  @selected = none
   @remark = none
   @phase = :standing
 }

@@ -51,6 +51,35 @@ pub fn History.pencil(edit self, launch: Launch) {
   @pencilled.push(launch)
 }
 
+// Changes one pencilled entry, and leaves every other as it was, where it was.
+pub fn History.change(edit self, turn: Int, launch: Launch) {
+  require @launches.size <= turn < @entries().size
+  claim @launches == old @launches and @pencilled.size == old @pencilled.size
+  claim every other, entry in @entries() {
+    entry == if other == turn { launch } else { (old @entries())[other] }
+  }
+
+  @pencilled[turn - @launches.size] = launch
+}
+
+// Removes one pencilled entry, and leaves the others as they were, in the same order.
+pub fn History.remove(edit self, turn: Int) {
+  require @launches.size <= turn < @entries().size
+  claim @launches == old @launches
+  claim @entries() == (old @entries())[..turn] + (old @entries())[turn + 1..]
+
+  _ = @pencilled.remove(turn - @launches.size)
+}
+
+// Takes a made launch, and all later ones, back into pencil.
+pub fn History.take_back(edit self, turn: Int) {
+  require 0 <= turn < @launches.size
+  claim @launches == (old @launches)[..turn] and @entries() == old @entries()
+
+  @pencilled = @launches[turn..] + @pencilled
+  @launches.truncate(turn)
+}
+
 // A finished morning's result is already recorded, so its launches aren't worth bringing back.
 pub fn History.restart(edit self, is_finished: Bool) {
   claim @launches.is_empty() and @pencilled.is_empty()

@@ -10,6 +10,7 @@ pub type Action =
   | switch
   | launch
   | pencil
+  | remove
   | undo
   | restart
   | hint
@@ -21,12 +22,16 @@ pub const named: List<Command<Action>> = [
   Command { id: Action.switch, label: "Switch branch", keys: "b" },
   Command { id: Action.launch, label: "Launch", keys: "l" },
   Command { id: Action.pencil, label: "Pencil", keys: "p" },
+  Command { id: Action.remove, label: "Remove the selected entry", keys: "delete" },
   Command { id: Action.undo, label: "Undo", keys: "z" },
   Command { id: Action.restart, label: "Restart", keys: "r" },
   Command { id: Action.hint, label: "Hint", keys: "h" },
 ]
 
-pub const all: List<Command<Action>> = named + List.filled_by(max_strength, i => {
+// A Mac's Delete key is Backspace.
+const backspace = Command { id: Action.remove, label: "Remove", keys: "backspace" }
+
+pub const all: List<Command<Action>> = named + [backspace] + List.filled_by(max_strength, i => {
   Command { id: Action.strength(i + 1), label: "Strength {i + 1}", keys: "{i + 1}" }
 })
 
@@ -39,6 +44,7 @@ pub fn run(action: Action, is_repeat: Bool) {
     :switch => game.switch_branch()
     :launch => game.launch()
     :pencil => game.pencil()
+    :remove => game.remove()
     :undo => game.undo()
     :restart => game.restart()
     :hint => game.ask_for_hint()

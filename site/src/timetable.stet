@@ -6,6 +6,9 @@ import ./ride { Ride }
 
 pub type Refusal = too_weak | blocked | finished
 
+// What becomes of an entry. The page greys those that are unreached.
+pub type Status = stops(out: Int, boarding: Int) | blocks | unreached
+
 // `rides` has one for each entry that's reached, and `end` is how things stand after them.
 pub type Timetable {
   pub readonly entries: List<Launch>,
@@ -49,6 +52,11 @@ pub fn Timetable.block(self) -> Int? {
   }
 
   if @rides.size == @entries.size or @end.is_over() { none } else { @rides.size }
+}
+
+pub fn Timetable.status(self, turn: Int) -> Status {
+  if @rides.get(turn) is some(ride) { return :stops(ride.deliveries(), ride.pickups()) }
+  if @block() == turn { :blocks } else { :unreached }
 }
 
 // Why a launch can't be pencilled in at the end.
