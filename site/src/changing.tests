@@ -1,12 +1,10 @@
 import test_tabs { BrowserTab, css, wait }
 import ./driver {
   aim, car_position, entries, forecast, halt_position, launch, listed, open_game, open_rush_hour,
-  pencil, score, select, summary,
+  pencil, score, select, selected, summary,
 }
 
 with test_tabs
-
-fn selected(tab: BrowserTab) -> List<Text> { tab.texts(css(".entry[aria-pressed='true']")) }
 
 // Its second entry is changed so that the third would roll back.
 fn block_a_plan() -> BrowserTab {
@@ -31,6 +29,10 @@ test "selecting the third of seven launches takes five back into pencil, and B m
   tab.click(css("#mornings"))
   expect tab.count(css(".earned")) == 0
   tab.press("escape")
+
+  tab.click("Run plan")
+  wait(20s)
+  expect score(tab) == ["16 of 16", "7", "7"] and tab.count(css(".result .earned")) == 3
 }
 
 test "a change can block the plan, which greys what follows and takes no more" {
@@ -54,6 +56,24 @@ test "a change can block the plan, which greys what follows and takes no more" {
     == "Can't pencil that in. The plan is blocked: change or remove the launch that rolls back."
   tab.reload()
   expect listed(tab) == "6e 6s 3s 6e"
+}
+
+test "a run halts before a block, and shows that entry rolling back" {
+  set_time_limit(120s)
+  tab = block_a_plan()
+  for _ in 0..2 {
+    tab.click("Run plan")
+    wait(8s)
+    expect score(tab) == ["1 of 16", "2", "7"] and listed(tab) == "6E 6S 3s 6e"
+    expect selected(tab) == ["3 Scenic rolls back"] and tab.count(css(".rolling-back")) == 1
+    expect forecast(tab)
+      == "Planning: Too weak: it would roll back. That hill needs strength 5 or more."
+  }
+
+  before = car_position(tab, 0)
+  tab.press("l")
+  wait(1s)
+  expect car_position(tab, 0) == before and tab.count(css(".train.planned")) == 1
 }
 
 test "a greyed entry has no preview or hint, but can be changed and removed" {

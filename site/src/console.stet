@@ -45,7 +45,13 @@ view Dispatch() {
       <Icon name={icons.pencil}/>"Pencil"
     </button>
     <button id="launch" class="launch" aria-disabled={not game.can_launch} on.click={game.launch()}>
-      if game.is_aiming and game.ride.outcome is :rolls_back(_) { "Try anyway" } else { "Launch" }
+      if game.has_plan or game.is_running {
+        "Run plan"
+      } else if game.is_aiming and game.ride.outcome is :rolls_back(_) {
+        "Try anyway"
+      } else {
+        "Launch"
+      }
     </button>
   </div>
 }

@@ -80,6 +80,8 @@ pub fn listed(tab: BrowserTab) -> Text {
   words.join(" ")
 }
 
+pub fn selected(tab: BrowserTab) -> List<Text> { tab.texts(css(".entry[aria-pressed='true']")) }
+
 pub fn summary(tab: BrowserTab) -> Text { tab.texts(css(".summary")).join("") }
 
 pub fn open_rush_hour() -> BrowserTab {

@@ -55,7 +55,7 @@ li { display: flex; flex: none; }
 .entry[aria-disabled="true"] { opacity: 1; }
 .entry.blocks { border-color: var(--bad); background: #4b2440; color: var(--bad); }
 .entry.unreached { --branch: #9794ab; border-color: #5d5a75; color: #9794ab; }
-.entry[aria-pressed="true"] { border-color: var(--gold); background: #54452c; box-shadow: inset 0 0 0 1px var(--gold); }
+.entry:is([aria-pressed="true"], [aria-current="step"]) { border-color: var(--gold); background: #54452c; box-shadow: inset 0 0 0 1px var(--gold); }
 .express { --branch: var(--express); }
 .scenic { --branch: var(--scenic); }
 

@@ -5,8 +5,8 @@ import ./circuit { Launch }
 import ./game
 
 pub view Entries() {
-  // The entry that's being changed, or else the one where the plan ends.
-  live current = game.selected else game.timetable.block() else game.timetable.rides.size - 1
+  // The entry that's being ridden or changed, or else the one where the plan ends.
+  live current = game.ridden else game.selected else game.timetable.block() else game.timetable.rides.size - 1
 
   task keep_in_view {
     restart on @current, game.timetable.entries, viewport.width, viewport.height
@@ -54,6 +54,7 @@ view Entry(turn: Int, launch: Launch) {
     class.unreached={@status is :unreached}
     aria-label="Launch {turn + 1}, {@kind}: strength {launch.strength} {launch.branch.label}, {@shown}{@aside}"
     aria-pressed={game.selected == turn}
+    aria-current={if game.ridden == turn { "step" } else { "false" }}
     aria-disabled={game.phase is not :standing}
     on.click={game.select(turn)}
   >

@@ -32,9 +32,13 @@ pub var phase = Phase.standing
 
 // The turn of the pencilled entry that's being changed, which is always what the controls show.
 pub var selected: Int? = none
+
 tested claim if @selected is some(turn) {
   turn >= @made and @timetable.entries.get(turn) == @choice and @phase is :standing
 }
+
+// Whether the plan is being run, which lasts until its last doors close.
+pub var is_running = false
 
 // While the train is rolling, this is the part of the ride's time that's over.
 pub var elapsed = 0.0
@@ -54,6 +58,13 @@ pub live made = @history.launches.size
 pub live has_plan = not @history.pencilled.is_empty()
 pub live is_planning = @has_plan and @phase is :standing
 
+// The turn of the entry that a run has got to.
+pub live ridden: Int? = match @phase {
+  :rolling(_) if @is_running => @made
+  :doors_open(_) if @is_running => @made - 1
+  else => none
+}
+
 // How things really stand. The score and the results go by this alone.
 pub live commute = @morning.after(@history.launches)
 
@@ -68,7 +79,7 @@ pub live is_out_of_reach = @selected is some(turn) and @timetable.status(turn) i
 
 pub live ride = Ride(@pictured, @choice)
 pub live is_aiming = @phase is :standing and not @pictured.is_over() and not @is_out_of_reach
-pub live can_launch = @is_aiming and not @has_plan
+pub live can_launch = @phase is :standing and not @commute.is_over()
 pub live can_restart = @phase is :rolling(_) or not @history.is_empty()
 pub live can_undo = @can_restart or @history.has_dropped()
 
@@ -145,15 +156,41 @@ pub action launch() {
   skip if running
 
   if not @can_launch { return }
-  launched = copy @ride
   @remark = none
+  if @has_plan { await run_plan() } else { await travel(copy @ride) }
+}
+
+// The train makes the very rides that the timetable lists.
+fn run_plan() {
+  @selected = none
+  @is_running = true
+  while @made < @timetable.rides.size {
+    next = copy @timetable.rides[@made]
+    @choice = next.launch
+    await travel(next)
+  }
+
+  @is_running = false
+  select_next()
+}
+
+// A run that ends early leaves the picture with the train, aiming the entry that would be next.
+fn select_next() {
+  if @has_plan { select(@made) }
+}
+
+fn travel(launched: Ride) {
   @phase = :rolling(launched)
   await roll(launched)
   if launched.outcome is :stops(_) {
     @history.add(launched.launch)
+    if @commute.is_over() {
+      @history.drop_plan()
+      save_result()
+    }
+
     save_history()
     @phase = :doors_open(launched)
-    if @commute.is_over() { save_result() }
     sound.chime(launched)
     await sleep(if launched.served() > 0 { 1300ms } else { 500ms })
   } else {
@@ -198,6 +235,12 @@ fn roll(launched: Ride) {
 
 // A launch that's still rolling hasn't been counted yet, so calling it off is all there is to undo.
 pub fn undo() {
+  if @is_running {
+    stand_still()
+    select_next()
+    return
+  }
+
   if @phase is :rolling(called_off) {
     @choice = called_off.launch
   } else if @can_undo {
@@ -233,6 +276,7 @@ pub fn open(morning_number: Int) {
 
 fn stand_still() {
   launch.stop()
+  @is_running = false
   @selected = none
   @remark = none
   @phase = :standing

@@ -35,12 +35,21 @@ pub fn History.forget_dropped(edit self) {
   @dropped_pencilled.clear()
 }
 
+// Counts a launch that's been ridden. If there's a plan, that can only be its first entry.
 pub fn History.add(edit self, launch: Launch) {
-  require @pencilled.is_empty()
-  claim @launches == old @launches + [launch] and @pencilled.is_empty() and not @has_dropped()
+  require @pencilled.is_empty() or @pencilled[0] == launch
+  claim @launches == old @launches + [launch] and not @has_dropped()
+  claim @entries() == if old @pencilled.is_empty() { @launches } else { old @entries() }
 
   @forget_dropped()
   @launches.push(launch)
+  if not @pencilled.is_empty() { _ = @pencilled.remove(0) }
+}
+
+pub fn History.drop_plan(edit self) {
+  claim @launches == old @launches and @pencilled.is_empty()
+
+  @pencilled.clear()
 }
 
 pub fn History.pencil(edit self, launch: Launch) {

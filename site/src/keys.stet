@@ -20,7 +20,7 @@ pub const named: List<Command<Action>> = [
   Command { id: Action.weaker, label: "Weaker", keys: "left" },
   Command { id: Action.stronger, label: "Stronger", keys: "right" },
   Command { id: Action.switch, label: "Switch branch", keys: "b" },
-  Command { id: Action.launch, label: "Launch", keys: "l" },
+  Command { id: Action.launch, label: "Launch, or run the plan", keys: "l" },
   Command { id: Action.pencil, label: "Pencil", keys: "p" },
   Command { id: Action.remove, label: "Remove the selected entry", keys: "delete" },
   Command { id: Action.undo, label: "Undo", keys: "z" },
