@@ -67,5 +67,12 @@ pub view Blueprint() {
       <path class="ruling" d="M 0 25 h 50 M 25 0 v 50"/>
     </pattern>
   </defs>
-  <rect class="blueprint" x="-2000" y="-2000" width="5400" height={2000.0 + ground} fill="url(#squares)"/>
+  <rect
+    class="blueprint"
+    x="-2000"
+    y="-2000"
+    width="5400"
+    height={2000.0 + ground}
+    fill="url(#squares)"
+  />
 }

@@ -13,8 +13,10 @@ pub view Forecast() {
     match game.phase {
       :standing if game.commute.is_over() => "Everybody is at work."
       :standing if game.is_out_of_reach => "The plan doesn't get as far as this launch."
-      :standing if game.remark is some(:refusal(:blocked)) =>
-        "The plan is blocked: change or remove the launch that rolls back."
+      :standing
+        if game.remark is some(
+          :refusal(:blocked)
+        ) => "The plan is blocked: change or remove the launch that rolls back."
       :standing if game.pictured.is_over() => "This plan gets everybody to work."
       :standing => <span
         class.serves={game.ride.served() > 0}

@@ -34,7 +34,9 @@ pub fn pencil(tab: BrowserTab, launches: Str) {
 }
 
 // Selects one of the timetable's entries, counting from 1.
-pub fn select(tab: BrowserTab, number: Int) { tab.click(css(".entries li:nth-child({number}) .entry")) }
+pub fn select(tab: BrowserTab, number: Int) {
+  tab.click(css(".entries li:nth-child({number}) .entry"))
+}
 
 // How many are at work, the launches, and par.
 pub fn score(tab: BrowserTab) -> List<Text> { tab.texts(css(".score dd")) }

@@ -6,7 +6,8 @@ import ./game
 
 pub view Entries() {
   // The entry that's being ridden or changed, or else the one where the plan ends.
-  live current = game.ridden else game.selected else game.timetable.block() else game.timetable.rides.size - 1
+  live current =
+    game.ridden else game.selected else game.timetable.block() else game.timetable.rides.size - 1
 
   task keep_in_view {
     restart on @current, game.timetable.entries, viewport.width, viewport.height

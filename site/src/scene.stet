@@ -12,7 +12,12 @@ pub view Scene(on.press_control) {
   // The junction isn't switched under a moving train.
   live branch = if game.phase is :rolling(ride) { ride.launch.branch } else { game.choice.branch }
 
-  <svg class="scene" viewBox="0 0 {line.width} {line.height}" role="img" aria-label={if game.is_planning { "The city, as planned" } else { "The city" }}>
+  <svg
+    class="scene"
+    viewBox="0 0 {line.width} {line.height}"
+    role="img"
+    aria-label={if game.is_planning { "The city, as planned" } else { "The city" }}
+  >
     <city.Sky daylight={F64(game.pictured.delivered()) / F64(game.pictured.workers.size)}/>
     <city.Towers line={game.morning.line}/>
     if game.is_planning { <city.Blueprint/> }
