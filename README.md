@@ -96,7 +96,7 @@ How the sounds sound isn't checked at all, and nor are the colors or the way tha
 - A greyed entry can be selected, changed and removed. It has no stop before it, so it has no preview, weak strengths or hint.
 - A blocked plan ends at the stop before its block, so that's where aiming returns to.
 - Undo, Restart, a run, another morning and a reload each let go of the selected entry. Selecting it again doesn't.
-- After a short hop, some cars would stop where others stand now. Each outline is drawn full size at its own halt, and the car under it fades, with its rider shown only in their own outline.
+- After a short hop, some cars would stop where others stand now. Each outline is drawn full size at its own halt, over any car that's there. That car's rider is then shown only in their own outline, so each halt shows just who would end up at it.
 
 ## The code
 

@@ -14,7 +14,7 @@ const surroundings = 150.0
 data Area { left: F64, top: F64, right: F64, bottom: F64 }
 
 // What each thing covers, round the point where it's drawn, with a little to spare.
-const outlined_car = Area { left: -36.0, top: -48.0, right: 56.0, bottom: 38.0 }
+const outlined_car = Area { left: -36.0, top: -46.0, right: 36.0, bottom: 38.0 }
 const lead_car = Area { left: -82.0, top: -82.0, right: 82.0, bottom: 82.0 }
 const room = Area { left: -56.0, top: -40.0, right: 56.0, bottom: 40.0 }
 const tags = Area { left: -56.0, top: -17.0, right: 56.0, bottom: 17.0 }

@@ -41,10 +41,12 @@ pub fn select(tab: BrowserTab, number: Int) {
 // How many are at work, the launches, and par.
 pub fn score(tab: BrowserTab) -> List<Text> { tab.texts(css(".score dd")) }
 
-// The company of each car's rider, from the lead car back, with "-" for an empty car.
+// The company of each car's rider, from the lead car back, with "-" for an empty car. When a
+// car is under another's outline, its rider is drawn only in its own.
 pub fn riders(tab: BrowserTab) -> List<Text> {
   List.filled_by(tab.count(css(".scene > .train .car")), car => {
-    rider = css(".scene > .train [data-car='{car}'] .person")
+    is_covered = tab.count(css(".covered[data-car='{car}']")) == 1
+    rider = css("{if is_covered { ".ghost" } else { ".scene > .train" }} [data-car='{car}'] .person")
     if tab.count(rider) == 0 { "-" } else { tab.attribute(rider, "data-company") else "?" }
   })
 }

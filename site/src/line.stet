@@ -12,15 +12,25 @@ pub const room_height = 60.0
 pub const gap = 116.0
 
 // The place on the track where a car stands beside an office, and the middle of that office's room.
-pub data Halt { at: Point, heading: F64, room: Point }
+pub data Halt { at: Point, heading: F64, room: Point, has_low_tags: Bool }
 
-pub fn Halt.new(x: F64, y: F64, heading: F64, across: F64, down: F64) -> Halt {
-  Halt { at: Point { x, y }, heading, room: Point { x: x + across, y: y + down } }
+// Tags go on the side of the room that's away from the car. `is_crowded` puts them under a room
+// that has another halt just above it.
+pub fn Halt.new(
+  x: F64,
+  y: F64,
+  heading: F64,
+  across: F64,
+  down: F64,
+  is_crowded: Bool = false,
+) -> Halt {
+  room = Point { x: x + across, y: y + down }
+  Halt { at: Point { x, y }, heading, room, has_low_tags: down > 30.0 or is_crowded }
 }
 
-// From the middle of the room to its tags, which go on the side that's away from the car.
+// From the middle of the room to its tags.
 pub fn Halt.to_tags(self) -> Point {
-  Point { y: if @room.y > @at.y + 30.0 { 40.0 } else { -40.0 } }
+  Point { y: if @has_low_tags { 40.0 } else { -40.0 } }
 }
 
 // There's a halt for each office, in the circuit's order.

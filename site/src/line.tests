@@ -1,4 +1,6 @@
+import ./circuit { Position }
 import ./lines
+import ./mornings
 
 const all_lines: List<Line> = [lines.old_town, lines.twin_peaks, lines.the_loop, lines.crosstown]
 
@@ -44,6 +46,29 @@ test "each hill's crest is drawn above the halts on either side of it" {
   for hill in line.circuit.hills {
     for halt in line.halts[hill.foot..=hill.foot + 1] {
       expect line.crest(hill).y < halt.at.y and (line.crest(hill) - halt.at).length() < gap * 0.51
+    }
+  }
+}
+
+// Whether a car's outline, or its rider's head, comes within `across` and `down` of a place.
+fn covers(halt: Halt, place: Point, across: F64, down: F64) -> Bool {
+  (body, head) = (place - halt.at, place - halt.at + Point { y: 30.0 })
+  (body.x.abs() < across + 30.5 and body.y.abs() < down + 30.5)
+    or (head.x.abs() < across + 11.0 and head.y.abs() < down + 10.0)
+}
+
+test "no outline, at any stop, covers a room's desks or logos, or any of that stop's tags" {
+  morning = mornings.all[each(0..mornings.all.size)]
+  (halts, circuit, branch) =
+    (morning.line.halts, morning.line.circuit, each(Branch.express, Branch.scenic))
+  for along in 0..circuit.lap(branch) {
+    stop = List.filled_by(
+      morning.cars,
+      car => halts[circuit.office_beside(Position { branch, along }, car)],
+    )
+    for halt in stop {
+      expect not halts.any(other => covers(halt, other.room, 36.0, 27.0))
+      expect not stop.any(other => covers(halt, other.room + other.to_tags(), 49.0, 12.0))
     }
   }
 }

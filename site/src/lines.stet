@@ -68,7 +68,7 @@ pub const twin_peaks = Line {
     Halt(1007, 344, 130, 62, 60),
     Halt(906, 394, 177, 0, 66),
     Halt(791, 411, 166, 0, -74),
-    Halt(712, 488, 106, 84, 0),
+    Halt(712, 488, 106, 84, 0, is_crowded: true),
     // The scenic branch.
     Halt(1103, 314, 23, 62, -64),
     Halt(1190, 388, 58, 84, 0),
@@ -92,7 +92,7 @@ pub const the_loop = Line {
     Halt(781, 556, -176, 0, 66),
     Halt(668, 574, 158, 0, 66),
     Halt(555, 571, -156, 0, 66),
-    Halt(457, 509, -139, -84, 0),
+    Halt(457, 509, -139, -84, 0, is_crowded: true),
     Halt(375, 427, -130, -84, 0),
     Halt(379, 321, -46, -84, 0),
     Halt(485, 314, 38, 62, -64),
@@ -110,7 +110,7 @@ pub const the_loop = Line {
     Halt(650, 185, 1, 0, 66),
     Halt(766, 189, 2, 0, -74),
     // The express branch.
-    Halt(845, 261, 82, -84, 0),
+    Halt(845, 261, 82, -84, 0, is_crowded: true),
     Halt(864, 375, 79, 84, 0),
     Halt(865, 490, 101, 86, -12),
     // The scenic branch.

@@ -1,9 +1,8 @@
 text { font-weight: 800; text-anchor: middle; }
 
-.ghost-car > rect { fill: #2c2857cc; stroke: #fff; stroke-width: 3; stroke-dasharray: 7 5; }
-.rider { opacity: 0.8; transform: translateY(-7px) scale(0.9); }
-.aside { transform: translate(36px, -28px) scale(0.5); }
-.aside .rider { opacity: 1; transform: translateY(4px); }
+.ghost-car > rect { fill: #2c2857; stroke: #fff; stroke-width: 3; stroke-dasharray: 7 5; }
+.rider { transform: translateY(-7px) scale(0.9); }
+.rolling-back .rider { opacity: 0.8; }
 .rolling-back .ghost-car > rect { fill: #2c285799; stroke: var(--bad); }
 
 .marker { cursor: pointer; transition: transform 0.15s; }

@@ -27,10 +27,8 @@ view Ghost(distance: F64) {
   </g>
 }
 
-// After a short launch, some cars would stop where others stand now. Their ghosts are drawn small
-// and to one side, so that both can be seen.
 view GhostCar(car: Int) {
-  <g class="ghost-car" class.aside={game.ride.outcome is :stops(_) and car >= game.choice.strength}>
+  <g class="ghost-car">
     <rect x="-29" y="-29" width="58" height="58" rx="15"/>
     if game.pictured.rider(car) is some(id) {
       <g class="rider"><Person id={id} company={game.morning.employer(id)}/></g>

@@ -1,6 +1,8 @@
 import test_tabs { BrowserTab, css, wait }
 import ./driver { car_position, forecast, halt_position, launch, open_game, score }
 import ./lines
+import ./mornings
+import ./planner
 import ./point { Point }
 
 with test_tabs
@@ -60,10 +62,11 @@ test "clicking the junction's arrow switches the branch" {
   }
 }
 
-test "a ghost steps aside only where a real car is standing" {
+test "a standing car gives way to an outline only where another car would stop" {
   tab = open_game()
   tab.click("Strength 3")
-  expect tab.count(css(".aside")) == 1 and tab.count(css("[data-car='3'] .aside")) == 1
+  expect tab.count(css(".covered")) == 1 and tab.count(css(".covered[data-car='0']")) == 1
+  expect driver.ghost_position(tab, 3) == car_position(tab, 0)
   expect tab.count(css(".gangway.next")) == 4
 }
 
@@ -82,4 +85,44 @@ test "where two wait and only one can board, the other is tagged FULL" {
   expect forecast(tab) == "At this stop, 2 workers board, 2 find their cars full."
   expect tab.texts(css(".stop[data-office='9'] text")) == ["FULL"]
   expect tab.texts(css(".stop[data-office='11'] text")) == ["IN", "FULL"]
+}
+
+// Every outline is as large as a cabin, and neither it nor its rider covers anything to be read.
+fn expect_clear_outlines(tab: BrowserTab) {
+  cabin = tab.bounding_box(css(".car[data-car='0'] .seat"))
+  for outline in tab.bounding_boxes(css(".ghost-car > rect")) { expect outline.width > cabin.width }
+  read = tab.bounding_boxes(css(".desk, .room .logo, .train .logo, .tag"))
+  for outline in tab.bounding_boxes(css(".ghost-car > rect, .ghost .person")) {
+    expect not read.any(box => box.overlaps(outline))
+  }
+}
+
+test "in Rush Hour after 6 Express, strength 1 shows who ends up where, and covers nothing" {
+  set_time_limit(120s)
+  tab = driver.open_rush_hour()
+  tab.set_reduced_motion(true)
+  launch(tab, 6)
+  tab.click("Strength 1")
+  for (office, company) in [(9, "Volt"), (10, "Ahoy"), (12, "Smitten"), (14, "Encore")] {
+    person = css("[transform='{halt_position(office, line: lines.crosstown)}'] .person")
+    expect tab.count(person) == 1 and tab.attribute(person, "data-company") == company
+  }
+
+  expect_clear_outlines(tab)
+}
+
+test "on the way to par in each morning, the shortest hop's outlines cover no desk, logo or tag" {
+  set_time_limit(300s)
+  number = each(0..mornings.all.size)
+  morning = mornings.all[number]
+  tab = open_game()
+  tab.set_reduced_motion(true)
+  driver.pick_morning(tab, "{number + 1}. {morning.title}")
+  for next in planner.plan(morning.start()) else panic("no plan") {
+    tab.press("1")
+    if tab.count(css(".rolling-back")) == 0 { expect_clear_outlines(tab) }
+    driver.aim(tab, next.strength, branch: next.branch.label)
+    expect_clear_outlines(tab)
+    tab.press("p")
+  }
 }

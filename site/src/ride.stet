@@ -113,6 +113,11 @@ fn compare(before: Commute, after: Commute) -> List<Door> {
 // How far along the route a car is, once the train has gone `distance` gaps.
 pub fn Ride.place_of(self, car: Int, distance: F64) -> F64 { F64(@cars - 1 - car) + distance }
 
+// Whether another car would stop where this one stands now, as some do after a short hop.
+pub fn Ride.takes_place_of(self, car: Int) -> Bool {
+  @outcome is :stops(_) and car + @launch.strength < @cars
+}
+
 // How many gaps the train goes. One that rolls back stalls just short of the crest, which is half
 // a gap past the hill's foot.
 pub fn Ride.reach(self) -> F64 {

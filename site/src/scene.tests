@@ -84,6 +84,14 @@ fn expect_preview(tab: BrowserTab, take model: Model, launch: Launch) {
     expect person_in(tab, ".ghost [data-car='{car}']") == company(model, rider)
   }
 
+  // A standing car keeps its rider, unless another car would stop in its place.
+  var after = copy model
+  is_stopping = not after.launch(launch).is_empty()
+  for car, office in model.train {
+    rider = if is_stopping and after.train.has(office) { none } else { model.seats[car] }
+    expect person_in(tab, ".scene > .train [data-car='{car}']") == company(model, rider)
+  }
+
   if model.hill_in_the_way(launch) is some(hill) {
     expect forecast(tab)
       == "Too weak: it would roll back. That hill needs strength {hill.needs} or more."

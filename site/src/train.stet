@@ -26,9 +26,10 @@ view Cars(ride: Ride, distance: F64) {
     </g>
     for car in 0..ride.cars {
       pose = game.morning.line.pose(ride.route, ride.place_of(car, distance))
-      <g class="car" data-car={car} transform="translate({pose.at.svg()})">
+      is_covered = game.is_aiming and ride.takes_place_of(car)
+      <g class="car" class.covered={is_covered} data-car={car} transform="translate({pose.at.svg()})">
         <g transform="rotate({pose.heading})"><Chassis is_lead={car == 0}/></g>
-        <g transform="rotate({@sway * pose.heading.to_radians().cos()})"><Cabin car={car}/></g>
+        <g transform="rotate({@sway * pose.heading.to_radians().cos()})"><Cabin car={car} is_covered={is_covered}/></g>
       </g>
     }
   </g>
@@ -45,10 +46,11 @@ view Chassis(is_lead: Bool) {
   }
 }
 
-// A cabin hangs on a pivot, so its rider stays upright all the way round.
-view Cabin(car: Int) {
+// A cabin hangs on a pivot, so its rider stays upright all the way round. Under the preview's
+// outline it's left empty, so that each halt shows only who would end up there.
+view Cabin(car: Int, is_covered: Bool) {
   <rect class="seat" x="-22" y="-24" width="44" height="46" rx="13"/>
-  <g transform="translate(0 -7)"><Occupants car={car}/></g>
+  if not is_covered { <g transform="translate(0 -7)"><Occupants car={car}/></g> }
   for side in [-1, 1] {
     <g transform="scale({side} 1)">
       <rect class="door" y="8" width="16" height="17" rx="2"/>
