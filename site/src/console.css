@@ -94,13 +94,10 @@ button:hover { filter: brightness(1.15); }
 }
 
 @media (max-width: 780px) and (max-height: 600px) {
-  .forecast { min-height: 3.5em; padding-right: 4px; font-size: 0.8rem; }
+  .forecast { min-height: 3.5em; font-size: 0.8rem; }
   .console { gap: 4px 10px; }
   .console button { min-height: 35px; max-height: 35px; }
   .tools button { gap: 0; }
-
-  /* A long forecast runs on under the zoom buttons. */
-  .forecast::before { float: right; width: 118px; height: 40px; content: ""; }
 }
 
 /* A small phone on its side has the controls in a column, beside the picture and the forecast. */

@@ -1,4 +1,4 @@
-import test_tabs { css }
+import test_tabs { becomes_true, css }
 import ./driver { entries, is_inside, launch, open_game, pick_morning }
 
 with test_tabs
@@ -26,5 +26,19 @@ test "a long timetable scrolls to its latest launch" {
       tab.bounding_box(css(".entries li:last-child")),
       tab.bounding_box(css(".entries")),
     )
+  }
+}
+
+test "a long timetable follows a run, entry by entry" {
+  set_time_limit(120s)
+  tab = open_game()
+  tab.set_reduced_motion(true)
+  tab.resize(320, 568)
+  driver.pencil(tab, "8E 8E 8E 8E 8E 8E")
+  tab.click("Run plan")
+  for turn in 0..6 {
+    entry = css("#entry-{turn} [aria-current='step']")
+    expect becomes_true(2s, () => tab.count(entry) == 1)
+    expect is_inside(tab.bounding_box(entry), tab.bounding_box(css(".entries")))
   }
 }

@@ -22,9 +22,17 @@ pub view Help(on.close) {
         <strong>"Serve several people at once. "</strong>
         "Par is the fewest launches possible, and earns three stars. Up to twice par earns two."
       </li>
+      <li>
+        <strong>"Plan ahead. "</strong>
+        "Pencil adds the chosen launch to the timetable without a ride, and you aim on from there, in a blueprint of the city. Nothing pencilled counts until you press Run plan."
+      </li>
+      <li>
+        <strong>"Change your mind. "</strong>
+        "Select any entry to change its strength or branch, or to remove it, and those after it are worked out afresh. Selecting a launch you've made takes it and the later ones back into pencil. A run halts before an entry that would roll back, and Undo ends a run."
+      </li>
     </ul>
     <div class="wide-only">
-      <p>"On a keyboard, press 1 to 8 for a strength, and then Space to launch."</p>
+      <p>"On a keyboard, press 1 to 8 for a strength, and then Space to launch. From Launch, Tab goes to the timetable's entries, and Enter selects one."</p>
       <shortcuts.Sheet commands={keys.named}/>
     </div>
     <footer><button class="primary" on.click={on.close()}>"All aboard"</button></footer>

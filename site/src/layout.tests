@@ -41,6 +41,12 @@ fn expect_fit(tab: BrowserTab) {
       expect (window, parts[..i].count(other => other.overlaps(part))) == (window, 0)
     }
 
+    // The entry that's selected, or else the last, is scrolled into view.
+    if tab.count(css(".entry")) > 0 {
+      current = tab.bounding_boxes(css(".entry[aria-pressed='true'], li:last-child > .entry"))[0]
+      expect (window, is_inside(current, tab.bounding_box(css(".entries")))) == (window, true)
+    }
+
     // The fit isn't won by squeezing the picture or the buttons.
     expect tab.bounding_box(css("#stage")).height >= 0.3 * window.height
     for button in tab.bounding_boxes(css("button")) {
@@ -70,4 +76,41 @@ test "they also fit with a weak launch chosen, and with the widest score" {
   for strength in [6, 1, 3, 6, 1, 8] { driver.launch(tab, strength, branch: "Scenic") }
   expect driver.score(tab)[0].size == "10 of 16".size
   expect_fit(tab)
+}
+
+test "they also fit with a long plan, whichever entry is selected and whatever is said about it" {
+  set_time_limit(300s)
+
+  // First Day has the longest tip, and Rush Hour the longest forecasts.
+  (title, plan, number, keys) = each(
+    (Text("1. First Day"), Text("8E 8E 8E 8E 8E 8E 8E 8E 8E 8E 8E 8E"), 1, Text("h")),
+    (Text("12. Rush Hour"), Text("6E 1E 3S 6E 1E 8E 8E 8E 8E 8E 8E 8E"), 4, Text("h")),
+    (Text("1. First Day"), Text("8E 8E 8E 8E 8E 8E 8E 8E 8E 8E 8E 7S 3S"), 13, Text("p 4 p")),
+  )
+  tab = open_game(has_touch: true)
+  tab.set_reduced_motion(true)
+  pick_morning(tab, title)
+  driver.pencil(tab, plan)
+  driver.select(tab, number)
+  for key in keys.words() { tab.press(key) }
+  expect_fit(tab)
+}
+
+test "on the smallest phone, either way up, a plan shows with its controls and the whole stop" {
+  set_time_limit(120s)
+  (width, height) = each((320, 568), (568, 320))
+  tab = driver.open_rush_hour()
+  driver.pencil(tab, "6E 1E 3S")
+  tab.resize(width, height)
+  tab.reload()
+  driver.aim(tab, 6)
+  window = BoundingBox { x: 0.0, y: 0.0, width: F64(width), height: F64(height) }
+  for target in [css(".timetable"), css(".summary"), css("#stage"), "Pencil", "Run plan"] {
+    expect is_inside(tab.bounding_box(target), window)
+  }
+
+  for (parts, count, frame) in [(".entry", 3, ".entries"), (".ghost-car, .stop", 14, "#stage")] {
+    boxes = tab.bounding_boxes(css(parts))
+    expect boxes.count(box => is_inside(box, tab.bounding_box(css(frame)))) == count
+  }
 }
