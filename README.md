@@ -52,8 +52,12 @@ These are **proved**, for any workers and any circuit whose main line is as long
 - A forecast has the office where each car would stop, who would step out, who would board and how many would find the car full, or else the hill where the train would stall. Putting that into words and pictures is only tested.
 - A hint's plan delivers everybody in just the launches that it has, and none of them rolls back. That's because each plan is checked on every call, and not because the search is proved. If a hint is followed, and the rest of its plan is handed on, there's always a next hint, with a shorter plan.
 - Adding a result to the record keeps the better of that morning's two. It never loses, changes or invents another morning's.
-- Keeping a morning's launches keeps just those, and touches no other morning's.
-- Restarting a half-played morning, once or more, and then undoing gives back exactly its launches. Once a new launch is added, or if the morning was finished, there's nothing to bring back. Any other undo takes off just the last launch.
+- Keeping a morning's launches and plan keeps just those, and touches no other morning's.
+- Restarting a half-played morning, once or more, and then undoing gives back exactly its launches and its plan. Once a new launch is added or pencilled, or if the morning was finished, there's nothing to bring back. Any other undo takes off just the last entry.
+- The timetable works out each entry from where those before it leave the train, and goes on until one would roll back or everybody's at work. None of the rides that it lists rolls back.
+- The next ride that it lists has the stop, and the people on and off, that launching the first pencilled entry would really give. Counting that launch leaves the entries as they were.
+- Pencil's check passes exactly when every entry is reached, somebody is left to deliver, and the launch wouldn't roll back.
+- Pencilling, changing or removing an entry leaves the launches that count as they were, and never alters another entry's strength, branch or order. Taking launches back into pencil keeps every entry.
 
 The proofs stop at the page, so these are **only tested**.
 
@@ -62,10 +66,12 @@ The proofs stop at the page, so these are **only tested**.
 - Each par can be met and can't be beaten, by a search of every way to play. The train can get from any stop to any other. Each trip joins two different offices, and no two mornings share a title, by which their results are saved.
 - There's a first hint wherever the player has got to, and the page hands each hint's plan on to the next. Hints followed from the start reach par. From elsewhere, a hint may not be the very shortest way.
 - The page makes the launch that was chosen, and saves a result only for the morning that was finished. The stars and the keys are only tested too. So is the page's part in Undo and Restart: calling off a ride, saying whether the morning is finished, and ending the chance when a morning is picked.
-- A half-played morning is saved after each move, and picked up again after a reload or a change of morning.
+- The page's part in planning: that a run rides the timetable's rides and counts each only as it stops, that the score and stars go by those alone, which entry is selected, and the numbers and words that are shown. Besides the worked examples, random sessions are compared with a plain model.
+- A half-played morning, with its plan, is saved after each move, and picked up again after a reload or a change of morning.
+- At a stop, no outline covers a desk, a logo or a tag. That's worked out for every stop, and measured in Chromium along each morning's way to par.
 - A phone shows the whole of every preview. That's worked out for every launch from every stop in 20 sizes of frame, and measured in Chromium all the way round each track, and along each morning's way to par. The lead car stays in view during every ride.
 - The junction's arrow can be clicked from every stop. On each track, quick clicks and taps on it or on a halt do just what the buttons do. No control covers the forecast.
-- The picture, the forecast, the score and every control fit together without scrolling. That's tested in every morning, at 18 sizes of window, down to 320×454 and 568×270.
+- The picture, the forecast, the score, the timetable and every control fit together. Only the timetable's entries scroll, keeping the current one in view. That's tested in every morning, and with long plans in two, at 21 sizes of window, down to 320×454 and 568×270.
 
 How the sounds sound isn't checked at all, and nor are the colors or the way that people walk through the doors.
 
@@ -104,13 +110,13 @@ It's all in site/src.
 
 | | Files |
 |-|-|
-| The rules, with their claims | circuit, doors, commute, history, record, progress |
+| The rules, with their claims | circuit, doors, commute, history, timetable, record, progress |
 | Forecasts and hints, with their claims | ride, advice |
 | The search for a plan | planner |
 | Tracks and puzzles | line, lines, morning, mornings, company, skyline, point |
 | The page's state | game, keys, sound |
 | The picture | stage, camera, scene, city, track, offices, train, person, preview |
-| The rest of the page | app, console, results, help |
-| What the tests share | driver.tests, and the plain model in model.tests |
+| The rest of the page | app, console, entries, results, help |
+| What the tests share | driver.tests, and the plain model in model.tests, to which sessions.tests adds planning |
 
-The page uses Stet's look, icons, dialog, shortcuts, tooltips and zoomable. It leaves out toasts, because the forecast has to stay in one place beside the controls, and tabs, because all twelve mornings fit in one dialog. It also leaves out extra/undo, because the game is replayed from its list of launches, so undoing is just dropping the last, or putting the list back.
+The page uses Stet's look, icons, dialog, shortcuts, tooltips and zoomable. It leaves out toasts, because the forecast has to stay in one place beside the controls, and tabs, because all twelve mornings fit in one dialog. It also leaves out extra/undo, because the game is replayed from its list of launches, so undoing is just dropping the last, or putting the list back. The timetable is a row of buttons that has to fit in 36 pixels of height, so it leaves out extra/data_table, whose rows become cards on a phone, and extra/sortable, as entries are never reordered.

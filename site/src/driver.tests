@@ -46,7 +46,8 @@ pub fn score(tab: BrowserTab) -> List<Text> { tab.texts(css(".score dd")) }
 pub fn riders(tab: BrowserTab) -> List<Text> {
   List.filled_by(tab.count(css(".scene > .train .car")), car => {
     is_covered = tab.count(css(".covered[data-car='{car}']")) == 1
-    rider = css("{if is_covered { ".ghost" } else { ".scene > .train" }} [data-car='{car}'] .person")
+    rider =
+      css("{if is_covered { ".ghost" } else { ".scene > .train" }} [data-car='{car}'] .person")
     if tab.count(rider) == 0 { "-" } else { tab.attribute(rider, "data-company") else "?" }
   })
 }

@@ -32,7 +32,9 @@ pub view Help(on.close) {
       </li>
     </ul>
     <div class="wide-only">
-      <p>"On a keyboard, press 1 to 8 for a strength, and then Space to launch. From Launch, Tab goes to the timetable's entries, and Enter selects one."</p>
+      <p>
+        "On a keyboard, press 1 to 8 for a strength, and then Space to launch. From Launch, Tab goes to the timetable's entries, and Enter selects one."
+      </p>
       <shortcuts.Sheet commands={keys.named}/>
     </div>
     <footer><button class="primary" on.click={on.close()}>"All aboard"</button></footer>

@@ -1,6 +1,7 @@
 // What a morning's launches come to, whether they're made or only pencilled in.
 import ./circuit { Launch }
 import ./commute { Commute }
+import ./history { History }
 import ./morning { Morning, replayed }
 import ./ride { Ride }
 
@@ -15,9 +16,9 @@ pub type Timetable {
   pub readonly rides: List<Ride>,
   pub readonly end: Commute,
 }
-  claim @rides.size <= @entries.size
-  // Nothing that's to be ridden rolls back.
-  claim every ride in @rides { ride.outcome is :stops(_) }
+  claim @end.launches == @rides.size <= @entries.size
+  // Each ride is its own entry's, and none of them rolls back.
+  claim every turn, ride in @rides { ride.launch == @entries[turn] and ride.outcome is :stops(_) }
   // It gets as far as it can: only a hill or the end of the morning cuts it short.
   claim if @entries.get(@rides.size) is some(next) {
     @end.is_over() or @end.outcome(next) is :rolls_back(_)
@@ -73,4 +74,22 @@ pub fn Timetable.refusal(self, launch: Launch) -> Refusal? {
 pub fn Timetable.summary(self) -> Text {
   launches = @rides.size.with_noun("launch", "launches")
   "Plan: {@end.delivered()} of {@end.workers.size} at work after {launches}."
+}
+
+// The ride that's listed next is just what launching the first pencilled entry would do from where
+// the train really is. `History.add` then leaves the entries as they were, so the same timetable
+// holds for the next step of the run.
+pub proof fn a_run_does_what_was_listed(morning: Morning, history: History) {
+  claim if Timetable(morning, history.entries()) returns timetable {
+    if timetable.rides.get(history.launches.size) is some(listed) {
+      history.pencilled.first() == listed.launch
+        and if morning.start() returns start {
+          if replayed(start, history.launches) returns real {
+            if Ride(real, listed.launch) returns ridden { listed == ridden }
+          }
+        }
+    }
+  }
+
+  prove history.entries()[..history.launches.size] == history.launches
 }

@@ -27,9 +27,16 @@ view Cars(ride: Ride, distance: F64) {
     for car in 0..ride.cars {
       pose = game.morning.line.pose(ride.route, ride.place_of(car, distance))
       is_covered = game.is_aiming and ride.takes_place_of(car)
-      <g class="car" class.covered={is_covered} data-car={car} transform="translate({pose.at.svg()})">
+      <g
+        class="car"
+        class.covered={is_covered}
+        data-car={car}
+        transform="translate({pose.at.svg()})"
+      >
         <g transform="rotate({pose.heading})"><Chassis is_lead={car == 0}/></g>
-        <g transform="rotate({@sway * pose.heading.to_radians().cos()})"><Cabin car={car} is_covered={is_covered}/></g>
+        <g transform="rotate({@sway * pose.heading.to_radians().cos()})">
+          <Cabin car={car} is_covered={is_covered}/>
+        </g>
       </g>
     }
   </g>
