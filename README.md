@@ -16,7 +16,7 @@ Each worker wears their office's logo. Pick a strength and a branch, and an outl
 |-|-|
 | 1 to 8, ← and → | Set the strength |
 | B | Switch the branch |
-| L, or Space after any of these keys | Launch, or run the plan |
+| L, or Space after any of these keys | Launch, line up the next launch, or run the plan |
 | P | Pencil in the chosen launch |
 | Delete or Backspace | Remove the selected entry |
 | Tab from Launch, then Enter | Select an entry of the timetable |
@@ -25,6 +25,16 @@ Each worker wears their office's logo. Pick a strength and a branch, and an outl
 Only the arrows repeat when they're held. While the picture is zoomed in and has the focus, they move it instead.
 
 Par is the fewest launches possible, and earns three stars. Up to twice par earns two. Undo and hints are free. The browser keeps your best results, and the launches and plan of each morning that's half played.
+
+## Lining up the next launch
+
+While the train is moving or its doors are open, Launch lines up the chosen strength and branch, and the forecast ends with "Next: 7 Scenic." That launch sets off by itself as soon as the train is ready, and leaves the controls as you last set them.
+
+- **Only one is lined up.** Pressing Launch again replaces it with the current choice. Just choosing a strength or a branch doesn't alter it.
+- **One press makes at most one launch,** and never redirects the ride that's under way. A press within 0.4 seconds of the train setting off is ignored, so a double click launches once.
+- **Undo drops it,** and does nothing else. Restart, another morning, a reload and the end of the morning drop it too.
+- **It counts only once it has been ridden,** and only in the morning where it was lined up. Until then it's neither saved nor listed in the timetable.
+- **During a run of the plan,** Launch does nothing.
 
 ## Planning
 
@@ -82,6 +92,7 @@ How the sounds sound isn't checked at all, and nor are the colors or the way tha
 - With reduced motion, a still picture of the stall is enough. A weak launch's outline stands where it would stall. If it's tried, the train stands there for a moment, and is then back.
 - A phone, either way up, zooms out just far enough to show every outlined car, its office and its tags. For a weak launch, it shows the whole outline where it stalls, and the hill's sign. A laptop shows the whole city.
 - Once you zoom by hand, your zoom stands, following the lead car, until you pick a morning or reload.
+- A car under an outline still looks like a car of the train, and it's clear who ends up where.
 - On a short screen, the title and the headings give their room to the picture.
 - Undo takes back a Restart. It brings back all the launches that were dropped, and the browser keeps them again. Further Undos take them back one at a time.
 - That chance lasts until a new launch counts or is pencilled, a morning is picked, or the page is reloaded. Aiming, a hint, a second Restart, and a launch that rolls back, is refused or is called off don't end it.
@@ -96,12 +107,14 @@ How the sounds sound isn't checked at all, and nor are the colors or the way tha
 - Every morning is open from the start. The page opens at the one that you were last on if it's half played, and otherwise at the first that's unfinished, or else the first that's above par.
 - A phone is a window under 600 pixels wide, or one that's at most 980 by 480. It draws the city at up to twice the size that would show all of it. Dragging the picture without zooming lasts only until the preview or the frame changes.
 - After a tap on a halt or the arrow, the picture waits 0.4 seconds before it follows, so that a second tap lands on the same one.
-- Picking the morning that's already under way doesn't interrupt it, but does count as picking a morning.
+- Picking the morning that's already under way doesn't interrupt it or drop a lined-up launch, but does count as picking a morning.
 - A launch is saved when the train stops. If two tabs play the same morning, the one that moved last is kept.
 - When Undo ends a run, the next entry is selected, as at a block, so the picture stays with the train. A run lasts until its last doors close, and Undo takes nothing back before then.
 - A greyed entry can be selected, changed and removed. It has no stop before it, so it has no preview, weak strengths or hint.
 - A blocked plan ends at the stop before its block, so that's where aiming returns to.
 - Undo, Restart, a run, another morning and a reload each let go of the selected entry. Selecting it again doesn't.
+- The 0.4 seconds also follow a lined-up launch's setting off. They end early if the ride is called off, so Launch always works on a standing train.
+- The morning ends as its last ride stops. Nothing can be lined up while those doors are open.
 - After a short hop, some cars would stop where others stand now. Each outline is drawn full size at its own halt, over any car that's there. That car's rider is then shown only in their own outline, so each halt shows just who would end up at it.
 
 ## The code
