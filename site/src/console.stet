@@ -28,6 +28,9 @@ pub view Forecast() {
       :rolling(_) => "Up, up… and back again. That one doesn't count."
       :doors_open(_) => "All doors open."
     }
+    if game.lined_up is some(next) {
+      " " <span class="next">"Next: {next.strength} {next.branch.label}."</span>
+    }
   </p>
 }
 
@@ -40,7 +43,7 @@ pub view Controls() {
   </section>
 }
 
-// A button that's really disabled would lose the keyboard's focus on every ride.
+// A button that's really disabled would lose the keyboard's focus on every run.
 view Dispatch() {
   <div class="dispatch">
     <button class="pencil" aria-disabled={game.phase is not :standing} on.click={game.pencil()}>

@@ -11,6 +11,7 @@ import ./sound
 import ./timetable { Refusal, Timetable }
 
 const joints_in_a_gap = 2.0
+const double_click_time = 400ms
 const gentlest = Launch { strength: 1, branch: :express }
 
 pub type Phase = standing | rolling(Ride) | doors_open(Ride)
@@ -39,6 +40,14 @@ tested claim if @selected is some(turn) {
 
 // Whether the plan is being run, which lasts until its last doors close.
 pub var is_running = false
+
+// The launch that sets off as soon as the train is ready. It's kept out of the history, so it's
+// never counted, listed or saved.
+pub var lined_up: Launch? = none
+
+tested claim if @lined_up is not none { @can_line_up and not @has_plan }
+
+var set_off_at = Clock.monotonic()
 
 // While the train is rolling, this is the part of the ride's time that's over.
 pub var elapsed = 0.0
@@ -79,7 +88,8 @@ pub live is_out_of_reach = @selected is some(turn) and @timetable.status(turn) i
 
 pub live ride = Ride(@pictured, @choice)
 pub live is_aiming = @phase is :standing and not @pictured.is_over() and not @is_out_of_reach
-pub live can_launch = @phase is :standing and not @commute.is_over()
+pub live can_launch = not @is_running and not @commute.is_over()
+live can_line_up = @can_launch and @phase is not :standing
 pub live can_restart = @phase is :rolling(_) or not @history.is_empty()
 pub live can_undo = @can_restart or @history.has_dropped()
 
@@ -152,12 +162,21 @@ pub fn pencil() {
 
 pub fn prefers_stillness() -> Bool { Window.matches_media("(prefers-reduced-motion: reduce)") }
 
-pub action launch() {
+pub fn launch() {
+  if @can_line_up {
+    if Clock.monotonic() - @set_off_at > double_click_time { @lined_up = @choice }
+  } else if @can_launch {
+    drive()
+  }
+}
+
+// This lasts until the train stands still with nothing more to do.
+action drive() {
   skip if running
 
-  if not @can_launch { return }
   @remark = none
   if @has_plan { await run_plan() } else { await travel(copy @ride) }
+  while @lined_up.take() is some(next) { await travel(Ride(@commute, next)) }
 }
 
 // The train makes the very rides that the timetable lists.
@@ -181,10 +200,12 @@ fn select_next() {
 
 fn travel(launched: Ride) {
   @phase = :rolling(launched)
+  @set_off_at = Clock.monotonic()
   await roll(launched)
   if launched.outcome is :stops(_) {
     @history.add(launched.launch)
     if @commute.is_over() {
+      @lined_up = none
       @history.drop_plan()
       save_result()
     }
@@ -235,6 +256,7 @@ fn roll(launched: Ride) {
 
 // A launch that's still rolling hasn't been counted yet, so calling it off is all there is to undo.
 pub fn undo() {
+  if @lined_up.take() is not none { return }
   if @is_running {
     stand_still()
     select_next()
@@ -275,7 +297,8 @@ pub fn open(morning_number: Int) {
 }
 
 fn stand_still() {
-  launch.stop()
+  drive.stop()
+  @lined_up = none
   @is_running = false
   @selected = none
   @remark = none

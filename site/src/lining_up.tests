@@ -1,0 +1,178 @@
+import test_tabs { BrowserTab, becomes_true, css, wait }
+import ./driver {
+  aim, car_position, forecast, halt_position, launch, listed, open_game, open_rush_hour, pencil,
+  pick_morning, score,
+}
+import ./lines
+
+with test_tabs
+
+// At these times, Rush Hour's 6 Express is rolling, and then its doors are open.
+const rolling = 1s
+const doors_open = 2s
+
+fn press_launch(tab: BrowserTab, strength: Int, branch: Str = "Express") {
+  aim(tab, strength, branch: branch)
+  tab.click(css("#launch"))
+}
+
+fn next(tab: BrowserTab) -> Text { tab.texts(css(".forecast .next")).join("") }
+
+// Launches 6 Express in Rush Hour, and lines up 1 Express after `time`.
+fn line_up_second(time: Duration) -> BrowserTab {
+  tab = open_rush_hour()
+  press_launch(tab, 6)
+  wait(time)
+  press_launch(tab, 1)
+  expect next(tab) == "Next: 1 Express."
+  tab
+}
+
+test "a launch that's lined up sets off by itself, with or without motion" {
+  set_time_limit(120s)
+  tab = open_game()
+  is_still = each(false, true)
+  if is_still { tab.set_reduced_motion(true) }
+  press_launch(tab, 4)
+  wait(if is_still { 800ms } else { 1s })
+  expect tab.attribute("Launch", "aria-disabled") == "false"
+  for key in ["7", "b", each("l", "space", "enter")] { tab.press(key) }
+  if is_still {
+    expect forecast(tab) == "All doors open. Next: 7 Scenic." and listed(tab) == "4E"
+  } else {
+    expect forecast(tab) == "Hold on to your briefcases! Next: 7 Scenic."
+    expect score(tab) == ["0 of 5", "0", "2"] and listed(tab) == ""
+  }
+
+  wait(10s)
+  expect score(tab) == ["5 of 5", "2", "2"] and tab.count(css(".result .earned")) == 3
+}
+
+test "pressing Launch again replaces what's lined up, and choosing doesn't" {
+  tab = open_rush_hour()
+  press_launch(tab, 6)
+  wait(rolling)
+  press_launch(tab, 2)
+  expect next(tab) == "Next: 2 Express."
+  press_launch(tab, 1)
+  expect next(tab) == "Next: 1 Express."
+  aim(tab, 8)
+  expect next(tab) == "Next: 1 Express."
+  wait(10s)
+  expect score(tab) == ["4 of 16", "2", "7"] and listed(tab) == "6E 1E"
+  expect tab.texts(css(".strengths [aria-pressed='true']")) == ["8"]
+  expect tab.attribute("Express", "aria-pressed") == "true"
+  expect forecast(tab) == "At this stop, 1 worker boards."
+}
+
+test "it sets off just as the doors close, and counts only as it stops" {
+  tab = line_up_second(rolling)
+  expect becomes_true(1s, () => tab.count(css(".train.open")) == 1)
+  expect car_position(tab, 0) == halt_position(14, line: lines.crosstown)
+  wait(1200ms)
+  expect forecast(tab) == "All doors open. Next: 1 Express."
+  wait(200ms)
+  expect forecast(tab) == "Hold on to your briefcases!"
+  expect score(tab) == ["1 of 16", "1", "7"] and listed(tab) == "6E"
+}
+
+test "Undo drops what's lined up, and does nothing else" {
+  tab = line_up_second(each(rolling, doors_open))
+  tab.click("Strength 8")
+  if each(false, true) { tab.click("Undo") } else { tab.press("z") }
+  expect next(tab) == ""
+  wait(10s)
+  expect score(tab) == ["1 of 16", "1", "7"] and listed(tab) == "6E"
+  expect tab.attribute("Strength 8", "aria-pressed") == "true"
+}
+
+test "Restart and another morning drop it, so it doesn't follow a later launch either" {
+  tab = line_up_second(each(rolling, doors_open))
+  is_restart = each(true, false)
+  if is_restart { tab.press("r") } else { pick_morning(tab, "1. First Day") }
+  wait(10s)
+  expect score(tab)[..2] == [if is_restart { "0 of 16" } else { "0 of 5" }, "0"]
+  press_launch(tab, 8)
+  wait(10s)
+  expect listed(tab) == "8E"
+}
+
+test "picking the morning that's under way keeps it" {
+  tab = line_up_second(rolling)
+  pick_morning(tab, "12. Rush Hour")
+  wait(10s)
+  expect listed(tab) == "6E 1E"
+}
+
+test "a reload drops it" {
+  tab = line_up_second(doors_open)
+  tab.reload()
+  for _ in 0..2 {
+    expect score(tab) == ["1 of 16", "1", "7"] and listed(tab) == "6E" and next(tab) == ""
+    wait(10s)
+  }
+}
+
+test "the end of the morning drops it, and nothing can be lined up at the last stop" {
+  tab = open_game()
+  launch(tab, 4)
+  press_launch(tab, 7, branch: "Scenic")
+  wait(1s)
+  press_launch(tab, 8)
+  expect next(tab) == "Next: 8 Express."
+  wait(1500ms)
+  tab.press("l")
+  expect forecast(tab) == "All doors open." and tab.attribute("Launch", "aria-disabled") == "true"
+  wait(10s)
+  expect score(tab) == ["5 of 5", "2", "2"] and tab.count(css(".result .earned")) == 3
+  tab.click("Next morning")
+  wait(10s)
+  expect tab.is_visible("2. Musical Chairs") and score(tab) == ["0 of 5", "0", "3"]
+}
+
+test "a double click lines up nothing" {
+  tab = open_rush_hour()
+  if each(false, true) { tab.set_reduced_motion(true) }
+  aim(tab, 6)
+  tab.double_click("Launch")
+  expect next(tab) == ""
+  wait(10s)
+  expect score(tab) == ["1 of 16", "1", "7"]
+}
+
+test "a press is ignored for 0.4 seconds after the train sets off, even by itself" {
+  tab = open_game()
+  tab.click("Launch")
+  for _ in 0..2 {
+    wait(340ms)
+    tab.press("l")
+    expect next(tab) == ""
+    wait(70ms)
+    tab.press("l")
+    expect next(tab) == "Next: 1 Express."
+    expect becomes_true(3s, () => next(tab) == "")
+  }
+
+  wait(10s)
+  expect listed(tab) == "1E 1E 1E"
+}
+
+test "a ride that's called off can be launched again at once" {
+  tab = open_game()
+  for key in ["4", "l", "z", "l"] { tab.press(key) }
+  wait(10s)
+  expect listed(tab) == "4E"
+}
+
+test "nothing is lined up during a run of the plan" {
+  tab = open_rush_hour()
+  pencil(tab, "6E 1E")
+  tab.click("Run plan")
+
+  // At the third time, the run's last doors are open.
+  wait(each(rolling, doors_open, 4600ms))
+  for key in ["8", "l"] { tab.press(key) }
+  expect next(tab) == "" and tab.attribute("Run plan", "aria-disabled") == "true"
+  wait(10s)
+  expect score(tab) == ["4 of 16", "2", "7"]
+}
