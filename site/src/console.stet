@@ -29,7 +29,10 @@ pub view Forecast() {
       :doors_open(_) => "All doors open."
     }
     if game.lined_up is some(next) {
-      " " <span class="next">"Next: {next.strength} {next.branch.label}."</span>
+      " "
+      <span class="next" class.rolls-back={game.would_roll_back(next)}>
+        "Next: {next.strength} {next.branch.label}."
+      </span>
     }
   </p>
 }
@@ -52,7 +55,7 @@ view Dispatch() {
     <button id="launch" class="launch" aria-disabled={not game.can_launch} on.click={game.launch()}>
       if game.has_plan or game.is_running {
         "Run plan"
-      } else if game.is_aiming and game.ride.outcome is :rolls_back(_) {
+      } else if game.can_launch and game.would_roll_back(game.choice) {
         "Try anyway"
       } else {
         "Launch"

@@ -89,13 +89,21 @@ pub live is_out_of_reach = @selected is some(turn) and @timetable.status(turn) i
 pub live ride = Ride(@pictured, @choice)
 pub live is_aiming = @phase is :standing and not @pictured.is_over() and not @is_out_of_reach
 pub live can_launch = not @is_running and not @commute.is_over()
-live can_line_up = @can_launch and @phase is not :standing
+pub live can_line_up = @can_launch and @phase is not :standing
 pub live can_restart = @phase is :rolling(_) or not @history.is_empty()
 pub live can_undo = @can_restart or @history.has_dropped()
 
-pub fn is_too_weak(strength: Strength) -> Bool {
-  not @is_out_of_reach and @pictured.outcome(Launch { ..@choice, strength }) is :rolls_back(_)
+// A launch that's lined up during a ride sets off from where that ride ends.
+live departure = match @phase {
+  :rolling(under_way) if @can_line_up => @commute.after(under_way.launch)
+  else => @pictured
 }
+
+pub fn would_roll_back(next: Launch) -> Bool {
+  not @is_out_of_reach and @departure.outcome(next) is :rolls_back(_)
+}
+
+pub fn is_too_weak(strength: Strength) -> Bool { would_roll_back(Launch { ..@choice, strength }) }
 
 pub fn set_strength(strength: Strength) { choose(Launch { ..@choice, strength }) }
 

@@ -13,7 +13,7 @@ const doors_open = 2s
 
 fn press_launch(tab: BrowserTab, strength: Int, branch: Str = "Express") {
   aim(tab, strength, branch: branch)
-  tab.click(css("#launch"))
+  tab.click("Launch")
 }
 
 fn next(tab: BrowserTab) -> Text { tab.texts(css(".forecast .next")).join("") }
@@ -175,4 +175,35 @@ test "nothing is lined up during a run of the plan" {
   expect next(tab) == "" and tab.attribute("Run plan", "aria-disabled") == "true"
   wait(10s)
   expect score(tab) == ["4 of 16", "2", "7"]
+}
+
+test "a launch that's too weak from the coming stop is marked, and rolls back for free" {
+  tab = open_game()
+  press_launch(tab, 7)
+
+  // The train is rolling at the first time, and its doors are open at the second.
+  wait(each(1s, 2200ms))
+  aim(tab, 5, branch: "Scenic")
+  tab.click("Launch")
+  expect tab.texts(css("button.weak")) == ["4"] and tab.count(css(".next.rolls-back")) == 0
+  tab.click("Strength 4")
+  tab.click("Try anyway")
+  tab.click("Strength 5")
+  expect tab.texts(css(".next.rolls-back")) == ["Next: 4 Scenic."]
+  expect becomes_true(3s, () => forecast(tab) == "Up, up… and back again. That one doesn't count.")
+  wait(10s)
+  expect listed(tab) == "7E" and car_position(tab, 0) == halt_position(13)
+}
+
+test "a launch can be lined up behind one that's rolling back, and sets off from the same stop" {
+  tab = open_game()
+  launch(tab, 7)
+  aim(tab, 4, branch: "Scenic")
+  tab.click("Try anyway")
+  wait(1s)
+  expect tab.texts(css("button.weak")) == ["4"]
+  press_launch(tab, 1)
+  expect forecast(tab) == "Up, up… and back again. That one doesn't count. Next: 1 Express."
+  wait(10s)
+  expect listed(tab) == "7E 1E" and car_position(tab, 0) == halt_position(14)
 }
