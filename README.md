@@ -116,7 +116,7 @@ How the sounds sound isn't checked at all, and nor are the colors or the way tha
 - While the train is busy, weak strengths are marked from the stop where it will end up, and Launch reads Try anyway for them. There's no outline then, so that's all the warning that a lined-up launch gets, besides its "Next:" being red. It rolls back for free, like any other.
 - The 0.4 seconds also follow a lined-up launch's setting off. They end early if the ride is called off, so Launch always works on a standing train.
 - The morning ends as its last ride stops. Nothing can be lined up while those doors are open.
-- After a short hop, some cars would stop where others stand now. Each outline is drawn full size at its own halt, over any car that's there. That car's rider is then shown only in their own outline, so each halt shows just who would end up at it.
+- After a short hop, some cars would stop where others stand now. Each outline is drawn full size at its own halt, and is left unfilled over a car, so that the car shows through. That car's rider is then shown only in their own outline, so each halt shows just who would end up at it.
 
 ## The code
 

@@ -3,7 +3,12 @@ text { font-weight: 800; text-anchor: middle; }
 .ghost-car > rect { fill: #2c2857; stroke: #fff; stroke-width: 3; stroke-dasharray: 7 5; }
 .rider { transform: translateY(-7px) scale(0.9); }
 .rolling-back .rider { opacity: 0.8; }
-.rolling-back .ghost-car > rect { fill: #2c285799; stroke: var(--bad); }
+.rolling-back .ghost-car > rect { fill: #2c285740; stroke: var(--bad); }
+
+/* A car shows through an outline, whose rider sits in it. An edge sets the dashes off its paint. */
+.over-car > rect { fill: none; }
+.over-car :global(.legs) { display: none; }
+.ghost-edge { fill: none; stroke: var(--night); stroke-width: 4.5; }
 
 .marker { cursor: pointer; transition: transform 0.15s; }
 .marker circle { fill: var(--cream); stroke: var(--night); stroke-width: 2.5; }

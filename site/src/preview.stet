@@ -28,7 +28,12 @@ view Ghost(distance: F64) {
 }
 
 view GhostCar(car: Int) {
-  <g class="ghost-car">
+  live is_over_a_car = game.ride.stops_at_a_car(car)
+
+  if @is_over_a_car {
+    <rect class="ghost-edge" x="-29" y="-29" width="58" height="58" rx="15"/>
+  }
+  <g class="ghost-car" class.over-car={@is_over_a_car}>
     <rect x="-29" y="-29" width="58" height="58" rx="15"/>
     if game.pictured.rider(car) is some(id) {
       <g class="rider"><Person id={id} company={game.morning.employer(id)}/></g>

@@ -70,6 +70,25 @@ test "a standing car gives way to an outline only where another car would stop" 
   expect tab.count(css(".gangway.next")) == 4
 }
 
+test "the first screen shows all four cars, all four outlines, and who is in each" {
+  set_time_limit(120s)
+  (width, height) = each((1366, 768), (390, 800))
+  tab = open_game(has_touch: width < height)
+  tab.resize(width, height)
+  wait(1s)
+  stage = tab.bounding_box(css("#stage"))
+  for (parts, count) in [(".car .seat", 4), (".ghost-car > rect", 4), (".ghost .logo", 3)] {
+    expect tab.bounding_boxes(css(parts)).count(box => driver.is_inside(box, stage)) == count
+  }
+
+  filled = tab.bounding_box(css(".ghost-car:not(.over-car) > rect"))
+  expect not tab.bounding_boxes(css(".car .seat")).any(seat => seat.overlaps(filled))
+  for (office, company) in [(7, "Smitten"), (5, "Ahoy"), (4, "Volt")] {
+    person = css("[transform='{halt_position(office)}'] .person")
+    expect tab.count(person) == 1 and tab.attribute(person, "data-company") == company
+  }
+}
+
 test "the junction's arrow can be clicked when the train has stopped right before it" {
   tab = open_game()
   launch(tab, 7)

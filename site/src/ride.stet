@@ -118,6 +118,11 @@ pub fn Ride.takes_place_of(self, car: Int) -> Bool {
   @outcome is :stops(_) and car + @launch.strength < @cars
 }
 
+// Whether this car would stop where another stands now.
+pub fn Ride.stops_at_a_car(self, car: Int) -> Bool {
+  @outcome is :stops(_) and car >= @launch.strength
+}
+
 // How many gaps the train goes. One that rolls back stalls just short of the crest, which is half
 // a gap past the hill's foot.
 pub fn Ride.reach(self) -> F64 {

@@ -92,6 +92,12 @@ fn expect_preview(tab: BrowserTab, take model: Model, launch: Launch) {
     expect person_in(tab, ".scene > .train [data-car='{car}']") == company(model, rider)
   }
 
+  // An outline is left unfilled exactly where there's a car to show through it.
+  for car, office in after.train {
+    is_unfilled = tab.count(css(".ghost [data-car='{car}'] > .over-car")) == 1
+    expect is_unfilled == (is_stopping and model.train.has(office))
+  }
+
   if model.hill_in_the_way(launch) is some(hill) {
     expect forecast(tab)
       == "Too weak: it would roll back. That hill needs strength {hill.needs} or more."
