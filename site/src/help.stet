@@ -23,6 +23,10 @@ pub view Help(on.close) {
         "Par is the fewest launches possible, and earns three stars. Up to twice par earns two."
       </li>
       <li>
+        <strong>"No need to wait. "</strong>
+        "While the train is busy, Launch lines up your next launch, which sets off by itself. Press Launch again to replace it, or Undo to drop it."
+      </li>
+      <li>
         <strong>"Plan ahead. "</strong>
         "Pencil adds the chosen launch to the timetable without a ride, and you aim on from there, in a blueprint of the city. Nothing pencilled counts until you press Run plan."
       </li>

@@ -1,5 +1,5 @@
 // How the page's parts share the window.
-import test_tabs { BoundingBox, BrowserTab, css }
+import test_tabs { BoundingBox, BrowserTab, css, wait }
 import ./driver { is_inside, open_game, pick_morning }
 import ./mornings
 
@@ -76,6 +76,18 @@ test "they also fit with a weak launch chosen, and with the widest score" {
   for strength in [6, 1, 3, 6, 1, 8] { driver.launch(tab, strength, branch: "Scenic") }
   expect driver.score(tab)[0].size == "10 of 16".size
   expect_fit(tab)
+}
+
+test "they also fit with a launch lined up, behind the longest thing that's said of a ride" {
+  set_time_limit(120s)
+  tab = open_game(has_touch: each(false, true))
+  driver.launch(tab, 7)
+  driver.aim(tab, 4, branch: "Scenic")
+  tab.click("Try anyway")
+  wait(500ms)
+  for key in ["8", "b", "l"] { tab.press(key) }
+  expect_fit(tab)
+  expect driver.forecast(tab) == "Up, up… and back again. That one doesn't count. Next: 8 Express."
 }
 
 test "they also fit with a long plan, whichever entry is selected and whatever is said about it" {

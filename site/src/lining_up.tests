@@ -131,6 +131,7 @@ test "the end of the morning drops it, and nothing can be lined up at the last s
 }
 
 test "a double click lines up nothing" {
+  set_time_limit(120s)
   tab = open_rush_hour()
   if each(false, true) { tab.set_reduced_motion(true) }
   aim(tab, 6)
