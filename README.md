@@ -44,7 +44,7 @@ The timetable lists the launches made, and then those pencilled in, which are da
 - **Select an entry** to preview it from the stop before. A strength, a branch or a hint then changes it in place, even to a weak one, and Remove takes it out. After Remove or Pencil, aiming returns to where the plan ends. Selecting a made launch first takes it and all later ones back into pencil, even in a finished morning. Best results stay.
 - **Later entries** keep their strength, branch and order, and are worked out afresh. The first that would roll back is marked, and blocks the plan. Those after a block, or after everybody's at work, are greyed.
 - **Run plan** takes the place of Launch. It rides the entries from the first, and each counts as it stops. It halts before a block, and selects that entry. When the morning ends, leftover entries go.
-- **During a ride or a run,** the timetable can't be edited. Undo ends a run and calls off any ride, whose entry stays pencilled. Restart, another morning or a reload ends it too.
+- **During a ride or a run,** the timetable can't be edited. Unless a launch is lined up, Undo ends a run and calls off any ride, whose entry stays pencilled. Restart, another morning or a reload ends it too.
 - **Otherwise, Undo** removes the last entry, pencilled or made. Restart drops the plan too, and Undo brings back both parts.
 - **A hint** advises from the stop being aimed from, and its total includes the entries before.
 
@@ -72,12 +72,14 @@ These are **proved**, for any workers and any circuit whose main line is as long
 The proofs stop at the page, so these are **only tested**.
 
 - What's drawn and said. All twelve mornings are played on the page beside a plain model of the game, comparing the cars, riders, queues and score, and the preview's outline, sentence and OUT, IN and FULL. One morning on each track also previews all sixteen choices at every stop. Along the rails, the cars are drawn evenly spaced to within 2%.
-- A weak launch is shown rolling back before it's made. That's tested at each of the eight hills, along with its sign, with and without reduced motion.
+- A weak launch from a standing train is shown rolling back before it's made. That's tested at each of the eight hills, along with its sign, with and without reduced motion. One that's lined up is only marked as weak.
 - Each par can be met and can't be beaten, by a search of every way to play. The train can get from any stop to any other. Each trip joins two different offices, and no two mornings share a title, by which their results are saved.
 - There's a first hint wherever the player has got to, and the page hands each hint's plan on to the next. Hints followed from the start reach par. From elsewhere, a hint may not be the very shortest way.
 - The page makes the launch that was chosen, and saves a result only for the morning that was finished. The stars and the keys are only tested too. So is the page's part in Undo and Restart: calling off a ride, saying whether the morning is finished, and ending the chance when a morning is picked.
 - The page's part in planning: that a run rides the timetable's rides and counts each only as it stops, that the score and stars go by those alone, which entry is selected, and the numbers and words that are shown. Besides the worked examples, random sessions are compared with a plain model.
+- All the rules of lining up a launch. Besides the worked examples, random sessions that press Launch, Undo and the rest at each stage of a ride are compared with a plain model.
 - A half-played morning, with its plan, is saved after each move, and picked up again after a reload or a change of morning.
+- An outline at a stop is left unfilled exactly where a car stands. That the car then looks like part of the train was only checked by eye.
 - At a stop, no outline covers a desk, a logo or a tag. That's worked out for every stop, and measured in Chromium along each morning's way to par.
 - A phone shows the whole of every preview. That's worked out for every launch from every stop in 20 sizes of frame, and measured in Chromium all the way round each track, and along each morning's way to par. The lead car stays in view during every ride.
 - The junction's arrow can be clicked from every stop. On each track, quick clicks and taps on it or on a halt do just what the buttons do. No control covers the forecast.
@@ -131,6 +133,6 @@ It's all in site/src.
 | The page's state | game, keys, sound |
 | The picture | stage, camera, scene, city, track, offices, train, person, preview |
 | The rest of the page | app, console, entries, results, help |
-| What the tests share | driver.tests, and the plain model in model.tests, to which sessions.tests adds planning |
+| What the tests share | driver.tests, and the plain model in model.tests, to which sessions.tests adds planning, and hurrying.tests lining up |
 
 The page uses Stet's look, icons, dialog, shortcuts, tooltips and zoomable. It leaves out toasts, because the forecast has to stay in one place beside the controls, and tabs, because all twelve mornings fit in one dialog. It also leaves out extra/undo, because the game is replayed from its list of launches, so undoing is just dropping the last, or putting the list back. The timetable is a row of buttons that has to fit in 36 pixels of height, so it leaves out extra/data_table, whose rows become cards on a phone, and extra/sortable, as entries are never reordered.
