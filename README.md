@@ -50,31 +50,44 @@ The timetable lists the launches made, and then those pencilled in, which are da
 
 ## The rules
 
-These are **proved**, for any workers and any circuit whose main line is as long as the train and the strongest launch, of the code that makes every move. The proofs cover calls that return, and don't show that nothing panics.
+These are **proved** of the code that makes every move. They hold for any workers, and for any track whose main line is at least as long as the train, and as the strongest launch. The proofs don't show that nothing panics. Nor do they reach the page: that it uses these rules at the right moment, from the right stop, and shows their answers truly, is only tested.
+
+The train and the workers:
 
 - A launch takes the train one office for each unit of strength, by the chosen branch if it passes the junction.
 - The cars keep their order, each exactly one office behind the next, and no two halt beside the same office. Switching the junction never splits the train.
 - A rider steps out exactly when their car stops beside their own office, and never changes car. Nobody is lost, and nobody who's at work leaves it.
 - A waiting worker boards only the car that's directly beside them, and only if they're first in line. No car holds two people, and no stop leaves someone waiting beside an empty car.
 - A launch rolls back exactly when it would take the lead car over a hill that needs more strength, and it does so at the first such hill. It then changes nothing, not even the count of launches. Full strength always gets through.
-- A morning starts with the lead car at the depot, no launches counted, and one worker for each trip. The doors open there by the same rules as at any stop. It's over exactly when nobody is waiting or riding.
-- Looking ahead, as the preview, the hints and the check of par do, gives exactly what making the launch would.
-- A forecast has the office where each car would stop, who would step out, who would board and how many would find the car full, or else the hill where the train would stall. Putting that into words and pictures is only tested.
-- A hint's plan delivers everybody in just the launches that it has, and none of them rolls back. That's because each plan is checked on every call, and not because the search is proved. If a hint is followed, and the rest of its plan is handed on, there's always a next hint, with a shorter plan.
-- Adding a result to the record keeps the better of that morning's two. It never loses, changes or invents another morning's.
-- Keeping a morning's launches and plan keeps just those, and touches no other morning's.
-- Restarting a half-played morning, once or more, and then undoing gives back exactly its launches and its plan. Once a new launch is added or pencilled, or if the morning was finished, there's nothing to bring back. Any other undo takes off just the last entry.
-- The timetable works out each entry from where those before it leave the train, and goes on until one would roll back or everybody's at work. None of the rides that it lists rolls back.
-- The next ride that it lists has the stop, and the people on and off, that launching the first pencilled entry would really give. Counting that launch leaves the entries as they were.
-- Pencil's check passes exactly when every entry is reached, somebody is left to deliver, and the launch wouldn't roll back.
+- A morning starts with the lead car at the depot, no launches counted, and all of its workers. The doors open there by the same rules as at any stop. It's over exactly when nobody is waiting or riding.
+
+Previews and hints:
+
+- Previews and hints look ahead by the very rules of a real launch.
+- A preview knows where each car would stop, who would step out, who would board and how many would find each car full, or else the hill where the train would stall. Adding those up for the forecast and the timetable is only tested.
+- A hint comes from a way to deliver everybody in which no launch rolls back. That's checked each time that a hint is given, as the search isn't proved.
+- If you follow a hint and the page remembers the rest of that way, there's another hint until the morning is over, and its total is no higher. The page forgets the way at a reload, or at a hint in another morning, and the total can then rise (see REVIEWS.md).
+
+The timetable:
+
+- Each entry is worked out from where those before it leave the train, until one would roll back or everybody's at work.
+- The next ride in the timetable has the same stop, and the same people on and off, as really launching it would. Counting it as made changes no entry.
+- A launch can be pencilled in exactly when the plan isn't blocked, somebody is left to deliver, and that launch wouldn't roll back.
 - Pencilling, changing or removing an entry leaves the launches that count as they were, and never alters another entry's strength, branch or order. Taking launches back into pencil keeps every entry.
 
-The proofs stop at the page, so these are **only tested**.
+Undo and saving:
+
+- Undo straight after restarting a half-played morning, once or more, gives back exactly its launches and its plan. There's nothing to bring back once a new launch counts or is pencilled, or if the morning was finished.
+- Otherwise, with the train standing, Undo takes off just the last entry. What it does while the train is busy is only tested.
+- Saving a result keeps the better of that morning's old and new ones. It never loses, changes or invents another morning's.
+- Saving a morning's launches and plan replaces what was saved for that morning, and touches no other morning's. Getting them back is only tested.
+
+These are **only tested**.
 
 - What's drawn and said. All twelve mornings are played on the page beside a plain model of the game, comparing the cars, riders, queues and score, and the preview's outline, sentence and OUT, IN and FULL. One morning on each track also previews all sixteen choices at every stop. Along the rails, the cars are drawn evenly spaced to within 2%.
 - A weak launch from a standing train is shown rolling back before it's made. That's tested at each of the eight hills, along with its sign, with and without reduced motion. One that's lined up is only marked as weak.
 - Each par can be met and can't be beaten, by a search of every way to play. The train can get from any stop to any other. Each trip joins two different offices, and no two mornings share a title, by which their results are saved.
-- There's a first hint wherever the player has got to, and the page hands each hint's plan on to the next. Hints followed from the start reach par. From elsewhere, a hint may not be the very shortest way.
+- There's a first hint wherever the player has got to, and the page remembers its way from one hint to the next. Hints followed from the start reach par. From elsewhere, a hint may not be the very shortest way.
 - The page makes the launch that was chosen, and saves a result only for the morning that was finished. The stars and the keys are only tested too. So is the page's part in Undo and Restart: calling off a ride, saying whether the morning is finished, and ending the chance when a morning is picked.
 - The page's part in planning: that a run rides the timetable's rides and counts each only as it stops, that the score and stars go by those alone, which entry is selected, and the numbers and words that are shown. Besides the worked examples, random sessions are compared with a plain model.
 - All the rules of lining up a launch. Besides the worked examples, random sessions that press Launch, Undo and the rest at each stage of a ride are compared with a plain model.
