@@ -1,5 +1,41 @@
 # Reviews
 
+## 2027-01-08, a second look, of 45340d5
+
+Two more bugs, of which the first can spoil a saved plan. The code hasn't changed since the review below, so its three bugs and three questions still stand. 6E is strength 6 by Express, and 3S is strength 3 by Scenic.
+
+### What was tried
+
+The built page was played in Chromium, where the review below hadn't looked. Nothing panicked, and all was right but for the two bugs.
+
+- 43 finishes, over all twelve mornings: at par, twice par, one more than that, and in seven mornings one over par. Each was ridden, run as a plan, or part of each, and some were reloaded first. The stars, the best results and the morning that opens next were checked. A separately written search found the same twelve pars.
+- 1,314 hints, pencilled in from 198 random positions to the end. There was always one, no total rose, and the last total was met.
+- Zooming by button, double click, wheel and pinch during a ride. Moving the picture by the arrows, and by a drag that begins on a halt. Whether anything is in the way of a click on a numbered halt, from the stops all round each track.
+- Turning a phone during a run, hiding the tab during a run, leaving the page and coming Back, and storage that the browser refuses.
+- Keys while each dialog is open, the result on the smallest phones, high-contrast colors, and larger text.
+- That tones are played with the sound on, and none once it's turned off, even mid-ride. Nobody listened to them.
+
+Real phones, other browsers and screen readers still haven't been tried.
+
+### Bugs, worst first
+
+**1. An arrow that moves the picture past its edge changes the strength, and so rewrites the selected entry.**
+
+- Input: at 1366×768, in Rush Hour, pencil 6E, 1E, 3S, 6E, 1E, 8E and 6E, which gives "Plan: 16 of 16 at work after 7 launches." Select the third entry. Press Zoom in, click the sky, and hold → for a second to look at the right of the city.
+- Right: the picture moves to its edge and stays there, and the plan is as it was. README.md says of the arrows, "While the picture is zoomed in and has the focus, they move it instead."
+- Seen: at the edge, the focus goes to Run plan, the picture jumps away, and the third entry becomes 8S. The plan now gets 7 of 16 to work, and it's saved that way. Single presses do it too: eight of ← leave 1S, and 4 of 16. Undo then removes the last entry and leaves the change, so the player has to remember what the entry was.
+- With no entry selected, it changes the chosen strength. On the first screen, press Zoom in, click the sky and press → six times. Strength 1 becomes 2.
+
+**2. With the browser's text set very large, the zoom buttons cover the forecast in a narrow window.**
+
+- Input: set the browser's font size to 24 pixels, and the window to 500×700. In Rush Hour, pencil 6E and 1E, and press Hint.
+- Right: all of the forecast can be read. README.md has "No control covers the forecast", and that the forecast, the timetable and the controls fit together.
+- Seen: Zoom in covers part of "4 riders", and the labels of Undo and Restart run together. At 360×640, it hides words of the hint, and the plan's summary is printed over the forecast and the entries. At 20 pixels, or at 1366×768, it's tight but can all be read.
+
+### For the owner to decide
+
+- **Should the letter keys work with a keyboard that isn't Latin?** With a Russian layout's key press, the L key sends "д", and doesn't launch. README.md doesn't say, and the buttons do the same jobs, so it isn't counted as a bug.
+
 ## 2027-01-08, of 095aad4
 
 Three small bugs. None of them spoils a launch, a score or a saved morning. 6E is strength 6 by Express, and 2S is strength 2 by Scenic.
