@@ -85,6 +85,13 @@ pub fn listed(tab: BrowserTab) -> Text {
   words.join(" ")
 }
 
+// The launch that the controls show, written as "6E".
+pub fn chosen(tab: BrowserTab) -> Text {
+  strength = tab.texts(css(".strengths [aria-pressed='true']")).join("")
+  branch = tab.texts(css(".junction [aria-pressed='true']")).join("")
+  "{strength}{Char(branch[0])}"
+}
+
 pub fn selected(tab: BrowserTab) -> List<Text> { tab.texts(css(".entry[aria-pressed='true']")) }
 
 pub fn summary(tab: BrowserTab) -> Text { tab.texts(css(".summary")).join("") }
