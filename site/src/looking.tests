@@ -1,4 +1,5 @@
 // Looking round the city, by moving and zooming the picture.
+import random
 import test_tabs { BrowserTab, css, wait }
 import ./driver { listed, open_game, open_rush_hour, pencil, select, selected, summary }
 
@@ -64,4 +65,76 @@ test "the arrows set the strength unless the picture is zoomed in and has the fo
   click_the_sky(tab)
   tab.press("7")
   expect driver.chosen(tab) == "7E"
+}
+
+type Look = arrow | zoom_key | zoom_button | double_click | wheel | drag | drag_a_halt | pinch
+
+// Each of these is done for long enough that it can run into an edge, or the limit of the zoom.
+fn look(tab: BrowserTab, way: Look, edit dice: random.Rng) {
+  box = tab.bounding_box(frame)
+  (x, y) = (box.width * dice.float(), box.height * dice.float())
+  match way {
+    :arrow => {
+      if driver.scale(tab) == 1.0 { tab.press_in(frame, "+") }
+      key = ["left", "right", "up", "down"][dice.below(4)]
+      tab.focus(frame)
+      tab.key_down(key)
+      for _ in 0..32 { tab.key_repeat(key) }
+      tab.key_up(key)
+      expect tab.is_focused(frame)
+    }
+    :zoom_key => {
+      key = ["+", "-", "0"][dice.below(3)]
+      for _ in 0..3 { tab.press_in(frame, key) }
+    }
+    :zoom_button => {
+      button = ["Zoom in", "Zoom out", "Show all"][dice.below(3)]
+      for _ in 0..3 { tab.press_in(button, "space") }
+    }
+    :double_click => {
+      tab.press_in(frame, "0")
+      wait(1s)
+      tab.point_at(frame, 5.0, 5.0)
+      tab.double_click(frame)
+    }
+    :wheel => tab.scroll_by(frame, 9.0 * (x - box.width / 2.0), 9.0 * (y - box.height / 2.0))
+    :drag | :drag_a_halt => {
+      if way is :drag {
+        tab.point_at(frame, 5.0, 5.0)
+      } else {
+        tab.press_in(frame, "0")
+        wait(1s)
+        tab.hover(css(".marker", text: "8"))
+      }
+
+      tab.pointer_down()
+      tab.point_at(frame, x, y)
+      tab.pointer_up()
+    }
+    :pinch => {
+      tab.finger_down(frame, x, y / 2.0)
+      tab.finger_down(frame, 5.0, 5.0, finger: 2)
+      tab.finger_move(frame, box.width / 2.0, box.height / 2.0, finger: 2)
+      for finger in [2, 1] { tab.finger_up(finger: finger) }
+    }
+  }
+
+  wait(1s)
+}
+
+test "however the picture is moved or zoomed, the choice and the timetable stay as they were" {
+  set_time_limit(300s)
+  (width, height, seed) = each((1366, 768, 0), (360, 640, 1))
+  var dice = random.new(seed), ways = List.filled(6, Look.arrow) + Look.all + Look.all
+  dice.shuffle(edit ways)
+  tab = open_rush_hour()
+  tab.set_reduced_motion(true)
+  tab.resize(width, height)
+  pencil(tab, "6E 1E 3S")
+  if each(false, true) { select(tab, 3) }
+  before = (driver.chosen(tab), listed(tab), selected(tab))
+  for way in ways {
+    look(tab, way, edit dice)
+    expect (way, (driver.chosen(tab), listed(tab), selected(tab))) == (way, before)
+  }
 }
