@@ -8,7 +8,7 @@ with test_tabs
 const frame = css(".zoomable-frame")
 
 fn click_the_sky(tab: BrowserTab) {
-  tab.point_at(frame, 5.0, 5.0)
+  tab.point_at(frame, 1250.0, 200.0)
   tab.pointer_down()
   tab.pointer_up()
   wait(1s)

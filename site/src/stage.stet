@@ -41,6 +41,15 @@ pub view Stage() {
     @zoom = @last_zoom
   }
 
+  // At the picture's edge, Zoomable lets an arrow go by, to set the strength or scroll the page.
+  fn keep_arrows(key: KeyEvent) {
+    is_arrow = key.key.starts_with("Arrow") and not (key.alt or key.ctrl or key.meta)
+    if is_arrow and @zoom.scale > 1.0 and not Window.find(".zoomable-frame:focus", "id").is_empty() {
+      key.stop_propagation()
+      key.prevent_default()
+    }
+  }
+
   // Keeps a control under the finger for as long as a second tap may be on its way.
   action hold_still() {
     restart if running
@@ -83,7 +92,7 @@ pub view Stage() {
     })
   }
 
-  <div id="stage" on.pointerup={after_lift()}>
+  <div id="stage" on.pointerup={after_lift()} on.keydown={keep_arrows(event)}>
     <Zoomable label="The city" zoom={edit @zoom} most={4.0} fills={true}>
       <Scene on.press_control={@lifts_to_ignore = 2}/>
     </Zoomable>
