@@ -138,3 +138,28 @@ test "however the picture is moved or zoomed, the choice and the timetable stay 
     expect (way, (driver.chosen(tab), listed(tab), selected(tab))) == (way, before)
   }
 }
+
+test "a finger that slides from a halt or the junction's arrow either taps it or moves the picture" {
+  set_time_limit(120s)
+  tab = open_game(has_touch: true)
+  tab.set_reduced_motion(true)
+  tab.resize(390, 800)
+  (control, tapped) = each((css(".marker", text: "7"), Text("7E")), (css(".switch"), Text("8S")))
+  var results = Set<Text>()
+  for slide in 1..24 by 3 {
+    for key in ["4", "8"] { tab.press(key) }
+    tab.click("Express")
+    wait(1s)
+    (box, city) = (tab.bounding_box(control), tab.bounding_box(css(".scene")))
+    (x, y) = (box.x + box.width / 2.0, box.y + box.height / 2.0)
+    tab.finger_down(css("main"), x, y)
+    tab.finger_move(css("main"), x + F64(slide), y)
+    has_moved = tab.bounding_box(css(".scene")) != city
+    tab.finger_up()
+    wait(1s)
+    expect (slide, driver.chosen(tab)) == (slide, if has_moved { "8E" } else { tapped })
+    results.add(driver.chosen(tab))
+  }
+
+  expect results.size == 2
+}
