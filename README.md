@@ -95,7 +95,7 @@ These are **only tested**.
 - An outline at a stop is left unfilled exactly where a car stands. That the car then looks like part of the train was only checked by eye.
 - At a stop, no outline covers a desk, a logo or a tag. That's worked out for every stop, and measured in Chromium along each morning's way to par.
 - A phone shows the whole of every preview. That's worked out for every launch from every stop in 20 sizes of frame, and measured in Chromium all the way round each track, and along each morning's way to par. The lead car stays in view during every ride.
-- Moving or zooming the picture leaves the choice and the timetable alone. That's tested with random keys, buttons, double clicks, drags and pinches, on a laptop and a phone.
+- Moving or zooming the picture leaves the choice and the timetable alone. That's tested with random keys, buttons, double clicks, drags and pinches, on a laptop and a phone, and with short slides of a finger from a halt or the arrow.
 - The junction's arrow can be clicked from every stop. On each track, quick clicks and taps on it or on a halt do just what the buttons do. No control covers the forecast.
 - The picture, the forecast, the score, the timetable and every control fit together. Only the timetable's entries scroll, keeping the current one in view. That's tested in every morning, and with long plans in two, at 21 sizes of window, down to 320×454 and 568×270.
 

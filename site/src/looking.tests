@@ -146,7 +146,7 @@ test "a finger that slides from a halt or the junction's arrow either taps it or
   tab.resize(390, 800)
   (control, tapped) = each((css(".marker", text: "7"), Text("7E")), (css(".switch"), Text("8S")))
   var results = Set<Text>()
-  for slide in 1..24 by 3 {
+  for slide in [13, 1, 22, 4, 19, 7, 16, 10] {
     for key in ["4", "8"] { tab.press(key) }
     tab.click("Express")
     wait(1s)
@@ -162,4 +162,18 @@ test "a finger that slides from a halt or the junction's arrow either taps it or
   }
 
   expect results.size == 2
+}
+
+test "a slow tap still works after a zoom, while the picture is following the train" {
+  set_time_limit(120s)
+  tab = open_game(has_touch: true)
+  tab.resize(390, 800)
+  for key in ["8", "l"] { tab.press(key) }
+  for (button, scale) in [("Zoom in", 4.0), ("Zoom out", 2.0), ("Show all", 1.0)] {
+    tab.finger_down(button, 15.0, 15.0)
+    wait(300ms)
+    tab.finger_up()
+    wait(300ms)
+    expect driver.scale(tab).is_near(scale, 0.001)
+  }
 }

@@ -17,6 +17,9 @@ pub view Stage() {
   var last_zoom = Zoom()
   var is_zoomed_by_hand = false
 
+  // A finger can move the picture, and still be near enough for the browser to call it a tap.
+  var has_moved_since_press = false
+
   // How many of the lifts to come could end a double click that has a press on a control in it.
   var lifts_to_ignore = 0
 
@@ -61,6 +64,7 @@ pub view Stage() {
     restart on @zoom
 
     if @zoom.scale != @last_zoom.scale { @is_zoomed_by_hand = true }
+    if @zoom != @last_zoom { @has_moved_since_press = true }
     @last_zoom = @zoom
   }
 
@@ -92,7 +96,13 @@ pub view Stage() {
     })
   }
 
-  <div id="stage" on.pointerup={after_lift()} on.keydown={keep_arrows(event)}>
+  <div
+    id="stage"
+    on.pointerdown={@has_moved_since_press = false}
+    on.pointerup={after_lift()}
+    on.touchend={if @has_moved_since_press { event.prevent_default() }}
+    on.keydown={keep_arrows(event)}
+  >
     <Zoomable label="The city" zoom={edit @zoom} most={4.0} fills={true}>
       <Scene on.press_control={@lifts_to_ignore = 2}/>
     </Zoomable>
