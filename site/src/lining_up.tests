@@ -178,7 +178,10 @@ test "nothing is lined up during a run of the plan" {
   expect score(tab) == ["4 of 16", "2", "7"]
 }
 
-test "a launch that's too weak from the coming stop is marked, and rolls back for free" {
+const too_weak = "Too weak: it would roll back. That hill needs strength 5 or more."
+const rolling_back = "Up, up… and back again. That one doesn't count."
+
+test "a launch that's too weak from the coming stop is marked, and then waits to be tried anyway" {
   tab = open_game()
   press_launch(tab, 7)
 
@@ -187,13 +190,80 @@ test "a launch that's too weak from the coming stop is marked, and rolls back fo
   aim(tab, 5, branch: "Scenic")
   tab.click("Launch")
   expect tab.texts(css("button.weak")) == ["4"] and tab.count(css(".next.rolls-back")) == 0
-  tab.click("Strength 4")
-  tab.click("Try anyway")
-  tab.click("Strength 5")
+  for key in ["4", "l"] { tab.press(key) }
+  expect tab.texts(css("#launch")) == ["Launch"]
+  for key in ["8", "b"] { tab.press(key) }
   expect tab.texts(css(".next.rolls-back")) == ["Next: 4 Scenic."]
-  expect becomes_true(3s, () => forecast(tab) == "Up, up… and back again. That one doesn't count.")
-  wait(10s)
+  expect becomes_true(3s, () => next(tab) == "")
+  for _ in 0..2 {
+    expect forecast(tab) == too_weak and tab.count(css(".rolling-back .ghost")) == 1
+    expect driver.chosen(tab) == "4S" and score(tab) == ["0 of 5", "1", "2"]
+    expect car_position(tab, 0) == halt_position(13)
+    wait(1s)
+  }
+
+  tab.click("Try anyway")
+  expect forecast(tab) == rolling_back
+  wait(3s)
+  expect forecast(tab) == too_weak and score(tab) == ["0 of 5", "1", "2"]
   expect listed(tab) == "7E" and car_position(tab, 0) == halt_position(13)
+}
+
+test "a weak launch that's lined up can be replaced in time, and is otherwise only previewed" {
+  set_time_limit(120s)
+  (is_still, is_replaced) = each((false, true), (false, false), (true, false))
+  tab = open_rush_hour()
+  if is_still { tab.set_reduced_motion(true) }
+  launch(tab, 6)
+  press_launch(tab, 6, branch: "Scenic")
+  wait(if is_still { 800ms } else { 1s })
+  presses = if is_replaced { "3 l 5 l" } else { "3 l" }
+  for key in presses.words() { tab.press(key) }
+  expect becomes_true(3s, () => next(tab) == "")
+  if is_replaced {
+    wait(5s)
+    expect score(tab) == ["1 of 16", "3", "7"] and listed(tab) == "6E 6S 5S"
+  } else {
+    outline = driver.ghost_position(tab, 0)
+    wait(1s)
+    expect (driver.ghost_position(tab, 0) == outline) == is_still
+    expect driver.chosen(tab) == "3S" and forecast(tab) == too_weak
+    expect score(tab) == ["1 of 16", "2", "7"] and tab.count(css(".rolling-back")) == 1
+  }
+}
+
+type Press = double_click | held_pointer | held_space | held_enter | held_l
+
+test "a press that began while the train was busy doesn't try a weak launch, but the next does" {
+  tab = open_game()
+  press_launch(tab, 7)
+  expect becomes_true(3s, () => forecast(tab) == "All doors open.")
+  wait(300ms)
+  for key in ["4", "b"] { tab.press(key) }
+  way = Press.all[each(0..Press.all.size)]
+  key = if way is :held_space { "space" } else if way is :held_enter { "enter" } else { "l" }
+  tab.hover(css("#launch"))
+  match way {
+    :double_click => tab.click(css("#launch"))
+    :held_pointer => tab.pointer_down()
+    else => tab.key_down(key)
+  }
+
+  wait(if way is :double_click { 300ms } else { 1s })
+  expect forecast(tab) == too_weak
+  match way {
+    :double_click => tab.click(css("#launch"))
+    :held_pointer => tab.pointer_up()
+    else => {
+      tab.key_repeat(key)
+      tab.key_up(key)
+    }
+  }
+
+  expect forecast(tab) == too_weak
+  wait(200ms)
+  if way is :double_click | :held_pointer { tab.click("Try anyway") } else { tab.press(key) }
+  expect forecast(tab) == rolling_back
 }
 
 test "a launch can be lined up behind one that's rolling back, and sets off from the same stop" {
