@@ -183,7 +183,7 @@ action drive() {
   skip if running
 
   @remark = none
-  if @has_plan { await run_plan() } else { await travel(copy @ride) }
+  if @has_plan { await run_plan() } else { await travel(copy @ride, is_previewed: true) }
   while @lined_up.take() is some(next) { await travel(Ride(@commute, next)) }
 }
 
@@ -206,7 +206,10 @@ fn select_next() {
   if @has_plan { select(@made) }
 }
 
-fn travel(launched: Ride) {
+// `is_previewed` is for the ride whose outline is showing as the player presses the button.
+fn travel(launched: Ride, is_previewed: Bool = false) {
+  proved require is_previewed or launched.outcome is :stops(_)
+
   @phase = :rolling(launched)
   @set_off_at = Clock.monotonic()
   await roll(launched)

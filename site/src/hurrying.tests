@@ -36,6 +36,10 @@ fn Session.model(self) -> Model {
   model
 }
 
+fn Session.previews_a_roll_back(self) -> Bool {
+  not @is_busy() and @model().hill_in_the_way(@choice) is not none
+}
+
 fn Session.press_launch(edit self) {
   if not @is_busy() {
     (@rolling, @has_just_set_off) = (@choice, true)
@@ -52,7 +56,9 @@ fn Session.carry_on(edit self) {
     @are_doors_open = true
   } else {
     @are_doors_open = false
-    @rolling = @next.take()
+    if @next.take() is some(next) {
+      if @model().hill_in_the_way(next) is none { @rolling = next } else { @choice = next }
+    }
   }
 
   @has_just_set_off = @rolling is not none
@@ -86,6 +92,8 @@ fn take_step(tab: BrowserTab, edit session: Session, step: Step, choice: Launch)
       session.choice = choice
     }
     :launch => {
+      // Trying a weak launch takes a fresh press. lining_up.tests has those that aren't.
+      if session.previews_a_roll_back() { wait(450ms) }
       tab.press("l")
       session.press_launch()
     }
@@ -131,6 +139,9 @@ fn expect_shown(tab: BrowserTab, session: Session) {
   expect tab.texts(css(".next")).join("")
     == (session.next.map(next => "Next: {next.strength} {next.branch.label}.") else "")
   expect (tab.count(css(".ghost")) == 0) == session.is_busy()
+  is_previewed_weak = session.previews_a_roll_back()
+  expect (tab.count(css(".rolling-back")) == 1) == is_previewed_weak
+  expect tab.texts(css("#launch")) == [if is_previewed_weak { "Try anyway" } else { "Launch" }]
   expect (tab.count(css(".train.open")) == 1) == session.are_doors_open
   expect tab.attribute("Strength {session.choice.strength}", "aria-pressed") == "true"
   expect tab.attribute(session.choice.branch.label, "aria-pressed") == "true"
@@ -138,17 +149,17 @@ fn expect_shown(tab: BrowserTab, session: Session) {
 
 test "whenever the player presses, just the launches that the model has are lined up and made" {
   set_time_limit(300s)
-  var dice = random.new(each(0..3)), session = Session {}, followed_on = 0
+  var dice = random.new(each(0..3)), session = Session {}, followed_on = 0, held_back = 0
   tab = open_game()
   tab.set_frame_rate(4)
   pick_morning(tab, session.heading())
 
-  // A session lasts until this many lined-up launches have set off from a stop.
-  while followed_on < 5 {
+  // A session lasts until this many lined-up launches have set off from a stop, and have stayed.
+  while followed_on < 5 or held_back < 2 {
     step = steps[dice.below(steps.size)]
     choice = Launch { strength: 1 + dice.below(8), branch: Branch.all[dice.below(2)] }
-    if step is :carry_on and session.are_doors_open and session.next is not none {
-      followed_on += 1
+    if step is :carry_on and session.are_doors_open and session.next is some(next) {
+      if session.model().hill_in_the_way(next) is none { followed_on += 1 } else { held_back += 1 }
     }
 
     take_step(tab, edit session, step, choice)

@@ -47,7 +47,9 @@ pub view Stage() {
   // At the picture's edge, Zoomable lets an arrow go by, to set the strength or scroll the page.
   fn keep_arrows(key: KeyEvent) {
     is_arrow = key.key.starts_with("Arrow") and not (key.alt or key.ctrl or key.meta)
-    if is_arrow and @zoom.scale > 1.0 and not Window.find(".zoomable-frame:focus", "id").is_empty() {
+    if is_arrow
+        and @zoom.scale > 1.0
+        and not Window.find(".zoomable-frame:focus", "id").is_empty() {
       key.stop_propagation()
       key.prevent_default()
     }
