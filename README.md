@@ -30,6 +30,7 @@ Par is the fewest launches possible, and earns three stars. Up to twice par earn
 
 While the train is moving or its doors are open, Launch lines up the chosen strength and branch, and the forecast ends with "Next: 7 Scenic." That launch sets off by itself as soon as the train is ready, and leaves the controls as you last set them.
 
+- **One that would roll back doesn't set off.** The train stays, the launch is no longer lined up, and the controls take its strength and branch, whatever was chosen since. It's previewed like any weak launch, and only a fresh press of Try anyway tries it.
 - **Only one is lined up.** Pressing Launch again replaces it with the current choice. Just choosing a strength or a branch doesn't alter it.
 - **One press makes at most one launch,** and never redirects the ride that's under way. A press within 0.4 seconds of the train setting off is ignored, so a double click launches once.
 - **Undo drops it,** and does nothing else. Restart, another morning, a reload and the end of the morning drop it too.
@@ -50,7 +51,7 @@ The timetable lists the launches made, and then those pencilled in, which are da
 
 ## The rules
 
-These are **proved** of the code that makes every move. They hold for any workers, and for any track whose main line is at least as long as the train, and as the strongest launch. The proofs don't show that nothing panics. Nor do they reach the page: that it uses these rules at the right moment, from the right stop, and shows their answers truly, is only tested.
+These are **proved** of the code that makes every move. They hold for any workers, and for any track whose main line is at least as long as the train, and as the strongest launch. The proofs don't show that nothing panics. Nor, but for one rule, do they reach the page: that it uses these rules at the right moment, from the right stop, and shows their answers truly, is only tested.
 
 The train and the workers:
 
@@ -63,6 +64,7 @@ The train and the workers:
 
 Previews and hints:
 
+- The page never starts a ride that would roll back from a plan or from a launch that was lined up. That the only other ride is the one on show when the button is pressed is only tested.
 - Previews and hints look ahead by the very rules of a real launch.
 - A preview knows where each car would stop, who would step out, who would board and how many would find each car full, or else the hill where the train would stall. Adding those up for the forecast and the timetable is only tested.
 - A hint comes from a way to deliver everybody in which no launch rolls back. That's checked each time that a hint is given, as the search isn't proved.
@@ -85,12 +87,12 @@ Undo and saving:
 These are **only tested**.
 
 - What's drawn and said. All twelve mornings are played on the page beside a plain model of the game, comparing the cars, riders, queues and score, and the preview's outline, sentence and OUT, IN and FULL. One morning on each track also previews all sixteen choices at every stop. Along the rails, the cars are drawn evenly spaced to within 2%.
-- A weak launch from a standing train is shown rolling back before it's made. That's tested at each of the eight hills, along with its sign, with and without reduced motion. One that's lined up is only marked as weak.
+- A weak launch is shown rolling back before it's made. That's tested at each of the eight hills, along with its sign, with and without reduced motion, and for launches that were lined up. So is what counts as a fresh press.
 - Each par can be met and can't be beaten, by a search of every way to play. The train can get from any stop to any other. Each trip joins two different offices, and no two mornings share a title, by which their results are saved.
 - There's a first hint wherever the player has got to, and the page remembers its way from one hint to the next. Hints followed from the start reach par. From elsewhere, a hint may not be the very shortest way.
 - The page makes the launch that was chosen, and saves a result only for the morning that was finished. The stars and the keys are only tested too. So is the page's part in Undo and Restart: calling off a ride, saying whether the morning is finished, and ending the chance when a morning is picked.
 - The page's part in planning: that a run rides the timetable's rides and counts each only as it stops, that the score and stars go by those alone, which entry is selected, and the numbers and words that are shown. Besides the worked examples, random sessions are compared with a plain model.
-- All the rules of lining up a launch. Besides the worked examples, random sessions that press Launch, Undo and the rest at each stage of a ride are compared with a plain model.
+- The other rules of lining up a launch. Besides the worked examples, random sessions that press Launch, Undo and the rest at each stage of a ride are compared with a plain model.
 - A half-played morning, with its plan, is saved after each move, and picked up again after a reload or a change of morning.
 - An outline at a stop is left unfilled exactly where a car stands. That the car then looks like part of the train was only checked by eye.
 - At a stop, no outline covers a desk, a logo or a tag. That's worked out for every stop, and measured in Chromium along each morning's way to par.
@@ -129,7 +131,8 @@ How the sounds sound isn't checked at all, and nor are the colors or the way tha
 - A greyed entry can be selected, changed and removed. It has no stop before it, so it has no preview, weak strengths or hint.
 - A blocked plan ends at the stop before its block, so that's where aiming returns to.
 - Undo, Restart, a run, another morning and a reload each let go of the selected entry. Selecting it again doesn't.
-- While the train is busy, weak strengths are marked from the stop where it will end up, and Launch reads Try anyway for them. There's no outline then, so that's all the warning that a lined-up launch gets, besides its "Next:" being red. It rolls back for free, like any other.
+- While the train is busy, weak strengths are marked from the stop where it will end up, and a weak launch's "Next:" is red. The button reads Try anyway only while the train stands with that launch previewed.
+- A press of Try anyway isn't fresh if it began while the train was busy, or comes within 0.4 seconds of a press of Launch that was made then. So neither a held press nor a double click tries a weak launch unseen.
 - The 0.4 seconds also follow a lined-up launch's setting off. They end early if the ride is called off, so Launch always works on a standing train.
 - The morning ends as its last ride stops. Nothing can be lined up while those doors are open.
 - After a short hop, some cars would stop where others stand now. Each outline is drawn full size at its own halt, and is left unfilled over a car, so that the car shows through. That car's rider is then shown only in their own outline, so each halt shows just who would end up at it.

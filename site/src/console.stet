@@ -48,14 +48,26 @@ pub view Controls() {
 
 // A button that's really disabled would lose the keyboard's focus on every run.
 view Dispatch() {
+  // A pointer or Space clicks as it's let go, by when the button may have become Try anyway.
+  var went_down_while_busy = false
+
+  fn go_down() { @went_down_while_busy = game.phase is not :standing }
+
   <div class="dispatch">
     <button class="pencil" aria-disabled={game.phase is not :standing} on.click={game.pencil()}>
       <Icon name={icons.pencil}/>"Pencil"
     </button>
-    <button id="launch" class="launch" aria-disabled={not game.can_launch} on.click={game.launch()}>
+    <button
+      id="launch"
+      class="launch"
+      aria-disabled={not game.can_launch}
+      on.pointerdown={go_down()}
+      on.keydown={if event.key is " " | "Enter" and not event.repeat { go_down() }}
+      on.click={game.launch(began_while_busy: replace(edit @went_down_while_busy, false))}
+    >
       if game.has_plan or game.is_running {
         "Run plan"
-      } else if game.can_launch and game.would_roll_back(game.choice) {
+      } else if game.can_try_anyway {
         "Try anyway"
       } else {
         "Launch"

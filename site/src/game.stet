@@ -41,13 +41,16 @@ tested claim if @selected is some(turn) {
 // Whether the plan is being run, which lasts until its last doors close.
 pub var is_running = false
 
-// The launch that sets off as soon as the train is ready. It's kept out of the history, so it's
-// never counted, listed or saved.
+// The launch that sets off as soon as the train is ready, unless it would roll back. It's kept out
+// of the history, so it's never counted, listed or saved.
 pub var lined_up: Launch? = none
 
 tested claim if @lined_up is not none { @can_line_up and not @has_plan }
 
 var set_off_at = Clock.monotonic()
+
+// When Launch was last pressed with the train busy.
+var hurried_at = Clock.monotonic() - double_click_time
 
 // While the train is rolling, this is the part of the ride's time that's over.
 pub var elapsed = 0.0
@@ -90,6 +93,7 @@ pub live ride = Ride(@pictured, @choice)
 pub live is_aiming = @phase is :standing and not @pictured.is_over() and not @is_out_of_reach
 pub live can_launch = not @is_running and not @commute.is_over()
 pub live can_line_up = @can_launch and @phase is not :standing
+pub live can_try_anyway = @is_aiming and not @has_plan and @ride.outcome is :rolls_back(_)
 pub live can_restart = @phase is :rolling(_) or not @history.is_empty()
 pub live can_undo = @can_restart or @history.has_dropped()
 
@@ -170,10 +174,15 @@ pub fn pencil() {
 
 pub fn prefers_stillness() -> Bool { Window.matches_media("(prefers-reduced-motion: reduce)") }
 
-pub fn launch() {
+// Trying a weak launch takes a fresh press. One isn't fresh if it began while the train was busy,
+// or if it ends a double click that did.
+pub fn launch(began_while_busy: Bool = false) {
+  now = Clock.monotonic()
+  is_fresh = not began_while_busy and now - @hurried_at >= double_click_time
   if @can_line_up {
-    if Clock.monotonic() - @set_off_at > double_click_time { @lined_up = @choice }
-  } else if @can_launch {
+    @hurried_at = now
+    if now - @set_off_at > double_click_time { @lined_up = @choice }
+  } else if @can_launch and (is_fresh or not @can_try_anyway) {
     drive()
   }
 }
@@ -184,7 +193,10 @@ action drive() {
 
   @remark = none
   if @has_plan { await run_plan() } else { await travel(copy @ride, is_previewed: true) }
-  while @lined_up.take() is some(next) { await travel(Ride(@commute, next)) }
+  while @lined_up.take() is some(next) {
+    next_ride = Ride(@commute, next)
+    if next_ride.outcome is :stops(_) { await travel(next_ride) } else { choose(next) }
+  }
 }
 
 // The train makes the very rides that the timetable lists.

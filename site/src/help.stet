@@ -24,7 +24,7 @@ pub view Help(on.close) {
       </li>
       <li>
         <strong>"No need to wait. "</strong>
-        "While the train is busy, Launch lines up your next launch, which sets off by itself. Press Launch again to replace it, or Undo to drop it."
+        "While the train is busy, Launch lines up your next launch, which sets off by itself unless it would roll back. Press Launch again to replace it, or Undo to drop it."
       </li>
       <li>
         <strong>"Plan ahead. "</strong>

@@ -147,6 +147,14 @@ fn expect_shown(tab: BrowserTab, session: Session) {
   expect tab.attribute(session.choice.branch.label, "aria-pressed") == "true"
 }
 
+// The strongest launch that would roll back from where the train will end up.
+fn Session.weak_launch(self) -> Launch? {
+  var coming = @model()
+  if @rolling is some(ridden) { _ = coming.launch(ridden) }
+  launches = List.filled_by(8, i => Launch { strength: i + 1, branch: :scenic })
+  launches.last_where(launch => coming.hill_in_the_way(launch) is not none)
+}
+
 test "whenever the player presses, just the launches that the model has are lined up and made" {
   set_time_limit(300s)
   var dice = random.new(each(0..3)), session = Session {}, followed_on = 0, held_back = 0
@@ -158,6 +166,12 @@ test "whenever the player presses, just the launches that the model has are line
   while followed_on < 5 or held_back < 2 {
     step = steps[dice.below(steps.size)]
     choice = Launch { strength: 1 + dice.below(8), branch: Branch.all[dice.below(2)] }
+
+    // Left to chance, a weak launch is seldom lined up.
+    if step is :launch and session.is_busy() and held_back < 2 {
+      if session.weak_launch() is some(weak) { take_step(tab, edit session, :aim, weak) }
+    }
+
     if step is :carry_on and session.are_doors_open and session.next is some(next) {
       if session.model().hill_in_the_way(next) is none { followed_on += 1 } else { held_back += 1 }
     }
