@@ -40,3 +40,50 @@ test "hints finish in the 18 that they promised, after a reload or a hint in ano
 
   expect score(tab)[0] == "16 of 16"
 }
+
+type Break = reload | hint_elsewhere | play_elsewhere | restart_and_undo | hint_in_an_idle_tab
+
+fn take_a_break(tab: BrowserTab, idle: BrowserTab, kind: Break) {
+  match kind {
+    :reload => tab.reload()
+    :hint_elsewhere => ask_in_first_day(tab)
+    :play_elsewhere => {
+      pick_morning(tab, "1. First Day")
+      for key in ["h", "l"] { tab.press(key) }
+      wait(5s)
+      tab.reload()
+      pick_morning(tab, "12. Rush Hour")
+    }
+    :restart_and_undo => {
+      for key in ["r", "z"] { tab.press(key) }
+      tab.reload()
+    }
+    :hint_in_an_idle_tab => {
+      expect ask(idle) == 7
+      tab.reload()
+    }
+  }
+}
+
+test "whatever comes before and after a hint's launch, ridden or pencilled, the total doesn't rise" {
+  set_time_limit(120s)
+  kind = Break.all[each(0..Break.all.size)]
+  (idle, tab) = (open_rush_hour(), wander())
+  promised = ask(tab)
+  expect driver.chosen(tab) == "7E"
+  take_a_break(tab, idle, kind)
+  if each(true, false) { launch(tab, 7) } else { driver.pencil(tab, "7E") }
+  take_a_break(tab, idle, kind)
+  expect driver.entries(tab).size == 7 and ask(tab) <= promised
+}
+
+test "of two tabs that play one morning, each keeps its promise, and so does the one that's kept" {
+  set_time_limit(120s)
+  (other, tab) = (open_rush_hour(), wander())
+  promised = ask(tab)
+  for key in ["h", "p"] { other.press(key) }
+  launch(tab, 7)
+  expect ask(other) == 7
+  if each(false, true) { tab.reload() }
+  expect ask(tab) <= promised
+}
