@@ -24,7 +24,7 @@ Each worker wears their office's logo. Pick a strength and a branch, and an outl
 
 Only the arrows repeat when they're held. While the picture is zoomed in and has the focus, they only move it, and do nothing at its edge. Moving or zooming the picture never changes the chosen launch or the timetable.
 
-Par is the fewest launches possible, and earns three stars. Up to twice par earns two. Undo and hints are free. The browser keeps your best results, and the launches and plan of each morning that's half played.
+Par is the fewest launches possible, and earns three stars. Up to twice par earns two. Undo and hints are free. The browser keeps your best results, and the launches, the plan and the last hint's promise of each morning that's half played.
 
 ## Lining up the next launch
 
@@ -68,7 +68,7 @@ Previews and hints:
 - Previews and hints look ahead by the very rules of a real launch.
 - A preview knows where each car would stop, who would step out, who would board and how many would find each car full, or else the hill where the train would stall. Adding those up for the forecast and the timetable is only tested.
 - A hint comes from a way to deliver everybody in which no launch rolls back. That's checked each time that a hint is given, as the search isn't proved.
-- If you follow a hint and the page remembers the rest of that way, there's another hint until the morning is over, and its total is no higher. The page forgets the way at a reload, or at a hint in another morning, and the total can then rise (see REVIEWS.md).
+- If you follow a hint and the page remembers the rest of that way, there's another hint until the morning is over, and its total is no higher. Remembering it is only tested.
 
 The timetable:
 
@@ -82,14 +82,14 @@ Undo and saving:
 - Undo straight after restarting a half-played morning, once or more, gives back exactly its launches and its plan. There's nothing to bring back once a new launch counts or is pencilled, or if the morning was finished.
 - Otherwise, with the train standing, Undo takes off just the last entry. What it does while the train is busy is only tested.
 - Saving a result keeps the better of that morning's old and new ones. It never loses, changes or invents another morning's.
-- Saving a morning's launches and plan replaces what was saved for that morning, and touches no other morning's. Getting them back is only tested.
+- Saving a morning's launches, its plan and its last hint's way replaces what was saved for that morning, and touches no other morning's. A hint by itself saves only its way, and only if the saved timetable is the one that it was asked in. Getting them back is only tested.
 
 These are **only tested**.
 
 - What's drawn and said. All twelve mornings are played on the page beside a plain model of the game, comparing the cars, riders, queues and score, and the preview's outline, sentence and OUT, IN and FULL. One morning on each track also previews all sixteen choices at every stop. Along the rails, the cars are drawn evenly spaced to within 2%.
 - A weak launch is shown rolling back before it's made. That's tested at each of the eight hills, along with its sign, with and without reduced motion, and for launches that were lined up. So is what counts as a fresh press.
 - Each par can be met and can't be beaten, by a search of every way to play. The train can get from any stop to any other. Each trip joins two different offices, and no two mornings share a title, by which their results are saved.
-- There's a first hint wherever the player has got to, and the page remembers its way from one hint to the next. Hints followed from the start reach par. From elsewhere, a hint may not be the very shortest way.
+- There's a first hint wherever the player has got to, and the page remembers its way from one hint to the next, through reloads, other mornings and another tab's hints. Hints followed from the start reach par. From elsewhere, a hint may not be the very shortest way.
 - The page makes the launch that was chosen, and saves a result only for the morning that was finished. The stars and the keys are only tested too. So is the page's part in Undo and Restart: calling off a ride, saying whether the morning is finished, and ending the chance when a morning is picked.
 - The page's part in planning: that a run rides the timetable's rides and counts each only as it stops, that the score and stars go by those alone, which entry is selected, and the numbers and words that are shown. Besides the worked examples, random sessions are compared with a plain model.
 - The other rules of lining up a launch. Besides the worked examples, random sessions that press Launch, Undo and the rest at each stage of a ride are compared with a plain model.
@@ -121,7 +121,7 @@ How the sounds sound isn't checked at all, and nor are the colors or the way tha
 - A weak launch can be tried anyway, to watch it roll back. That's free.
 - With reduced motion, the train arrives without travelling.
 - A car seats one. Riders step out first, so a seat can be left and taken at one stop. Of two who wait together, the one on the right boards first. The preview tags that one IN, and the other FULL.
-- A hint says how many launches the morning will take in all. While hints are followed, that number may fall, but never rises.
+- A hint says how many launches the morning will take in all. While a morning's hints are followed, ridden or pencilled, that number may fall, but never rises, whatever is reloaded or played in between.
 - Every morning is open from the start. The page opens at the one that you were last on if it's half played, and otherwise at the first that's unfinished, or else the first that's above par.
 - A phone is a window under 600 pixels wide, or one that's at most 980 by 480. It draws the city at up to twice the size that would show all of it. Dragging the picture without zooming lasts only until the preview or the frame changes.
 - After a tap on a halt or the arrow, the picture waits 0.4 seconds before it follows, so that a second tap lands on the same one.

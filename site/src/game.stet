@@ -62,7 +62,7 @@ pub var remark: Remark? = none
 var history = @kept.value.resume(mornings.all[@number])
 
 // The whole morning's launches, as the last hint planned them.
-var advised = List<Launch>()
+var advised = @kept.value.advice(mornings.all[@number].title)
 
 pub live morning = mornings.all[@number]
 pub live timetable = Timetable(@morning, @history.entries())
@@ -156,6 +156,7 @@ pub fn ask_for_hint() {
 
   @advised = before + plan
   choose(plan[0])
+  save_advice()
   @remark = :hint("Try this, to finish in {@advised.size} launches in all.")
 }
 
@@ -245,8 +246,13 @@ fn travel(launched: Ride, is_previewed: Bool = false) {
 }
 
 fn save_history() {
-  (title, latest) = (copy @morning.title, copy @history)
-  @kept.change(it => it.keep(title, latest.launches, latest.pencilled))
+  (title, latest, way) = (copy @morning.title, copy @history, copy @advised)
+  @kept.change(it => it.keep(title, latest.launches, latest.pencilled, way))
+}
+
+fn save_advice() {
+  (played, entries, way) = (copy @morning, @history.entries(), copy @advised)
+  @kept.change(it => it.keep_advice(played, entries, way))
 }
 
 fn save_result() {
@@ -316,6 +322,7 @@ pub fn open(morning_number: Int) {
   @choice = gentlest
   @number = morning_number
   @history = @kept.value.resume(@morning)
+  @advised = @kept.value.advice(@morning.title)
   @kept.change(it => it.latest = mornings.all[morning_number].title)
 }
 

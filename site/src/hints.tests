@@ -41,6 +41,13 @@ test "hints finish in the 18 that they promised, after a reload or a hint in ano
   expect score(tab)[0] == "16 of 16"
 }
 
+// The first is left at the start of the morning.
+fn two_tabs() -> (BrowserTab, BrowserTab) {
+  first = open_rush_hour()
+  first.click("Sound")  // They share the switch, so this lets the second turn it off.
+  (first, wander())
+}
+
 type Break = reload | hint_elsewhere | play_elsewhere | restart_and_undo | hint_in_an_idle_tab
 
 fn take_a_break(tab: BrowserTab, idle: BrowserTab, kind: Break) {
@@ -68,7 +75,7 @@ fn take_a_break(tab: BrowserTab, idle: BrowserTab, kind: Break) {
 test "whatever comes before and after a hint's launch, ridden or pencilled, the total doesn't rise" {
   set_time_limit(120s)
   kind = Break.all[each(0..Break.all.size)]
-  (idle, tab) = (open_rush_hour(), wander())
+  (idle, tab) = two_tabs()
   promised = ask(tab)
   expect driver.chosen(tab) == "7E"
   take_a_break(tab, idle, kind)
@@ -79,7 +86,7 @@ test "whatever comes before and after a hint's launch, ridden or pencilled, the 
 
 test "of two tabs that play one morning, each keeps its promise, and so does the one that's kept" {
   set_time_limit(120s)
-  (other, tab) = (open_rush_hour(), wander())
+  (other, tab) = two_tabs()
   promised = ask(tab)
   for key in ["h", "p"] { other.press(key) }
   launch(tab, 7)

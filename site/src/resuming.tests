@@ -106,6 +106,16 @@ test "launches that were saved before there were plans still load" {
   expect score(tab) == ["1 of 16", "1", "7"] and driver.listed(tab) == "6E"
 }
 
+test "a plan that was saved before hints were kept still loads, and gets a hint" {
+  tab = open_game()
+  four = `{"First Day":[{"strength":4,"branch":"express"}]}`
+  old_save = `{"launches":{"First Day":[]},"plans":` + four + `,"latest":"First Day"}`
+  tab.store(:local, "office-roller-coaster-progress", old_save)
+  tab.reload()
+  tab.click("Hint")
+  expect driver.listed(tab) == "4e" and driver.chosen(tab) == "7S"
+}
+
 test "two tabs that pencil in different mornings each keep their own plan" {
   (tab, other) = (open_game(), open_game())
   pick_morning(other, heading(2))
