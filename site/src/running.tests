@@ -117,3 +117,13 @@ test "Restart, another morning and a reload each end a run, and lose none of its
   wait(10s)
   expect listed(tab) == left
 }
+
+test "during a run, strengths are marked weak from the stop where the ride under way ends" {
+  tab = open_rush_hour()
+  pencil(tab, "6E 6S")
+  tab.click("Run plan")
+  wait(1s)
+  expect score(tab)[1] == "0" and tab.count(css("button.weak")) == 0
+  wait(3s)
+  expect score(tab)[1] == "1" and tab.texts(css("button.weak")) == ["3", "4"]
+}
