@@ -88,6 +88,7 @@ These are **only tested**.
 
 - What's drawn and said. All twelve mornings are played on the page beside a plain model of the game, comparing the cars, riders, queues and score, and the preview's outline, sentence and OUT, IN and FULL. One morning on each track also previews all sixteen choices at every stop. Along the rails, the cars are drawn evenly spaced to within 2%.
 - A weak launch is shown rolling back before it's made. That's tested at each of the eight hills, along with its sign, with and without reduced motion, and for launches that were lined up. So is what counts as a fresh press.
+- Which strengths are marked weak. That's compared with the plain model at each stage of random rides, launched and run.
 - Each par can be met and can't be beaten, by a search of every way to play. The train can get from any stop to any other. Each trip joins two different offices, and no two mornings share a title, by which their results are saved.
 - There's a first hint wherever the player has got to, and the page remembers its way from one hint to the next, through reloads, other mornings and another tab's hints. Hints followed from the start reach par. From elsewhere, a hint may not be the very shortest way.
 - The page makes the launch that was chosen, and saves a result only for the morning that was finished. The stars and the keys are only tested too. So is the page's part in Undo and Restart: calling off a ride, saying whether the morning is finished, and ending the chance when a morning is picked.
@@ -131,7 +132,7 @@ How the sounds sound isn't checked at all, and nor are the colors or the way tha
 - A greyed entry can be selected, changed and removed. It has no stop before it, so it has no preview, weak strengths or hint.
 - A blocked plan ends at the stop before its block, so that's where aiming returns to.
 - Undo, Restart, a run, another morning and a reload each let go of the selected entry. Selecting it again doesn't.
-- While the train is busy, weak strengths are marked from the stop where it will end up, and a weak launch's "Next:" is red. The button reads Try anyway only while the train stands with that launch previewed.
+- While the train is busy, even in a run, weak strengths are marked from the stop where the ride under way ends, and a weak launch's "Next:" is red. The button reads Try anyway only while the train stands with that launch previewed.
 - A press of Try anyway isn't fresh if it began while the train was busy, or comes within 0.4 seconds of a press of Launch that was made then. So neither a held press nor a double click tries a weak launch unseen.
 - The 0.4 seconds also follow a lined-up launch's setting off. They end early if the ride is called off, so Launch always works on a standing train.
 - The morning ends as its last ride stops. Nothing can be lined up while those doors are open.

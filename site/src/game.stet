@@ -97,9 +97,9 @@ pub live can_try_anyway = @is_aiming and not @has_plan and @ride.outcome is :rol
 pub live can_restart = @phase is :rolling(_) or not @history.is_empty()
 pub live can_undo = @can_restart or @history.has_dropped()
 
-// A launch that's lined up during a ride sets off from where that ride ends.
+// During a ride, the next launch sets off from where that ride ends.
 live departure = match @phase {
-  :rolling(under_way) if @can_line_up => @commute.after(under_way.launch)
+  :rolling(under_way) => @commute.after(under_way.launch)
   else => @pictured
 }
 
