@@ -15,6 +15,19 @@ test "on the smallest phone, either way up, Rush Hour shows the picture and Laun
   expect button.y + button.height <= F64(height)
 }
 
+test "in a tall, narrow window, the controls and their headings are whole, and nothing scrolls" {
+  set_time_limit(120s)
+  tab = open_game(has_touch: each(false, true))
+  for height in [861, 1024] {
+    tab.resize(320, height)
+    window = BoundingBox { x: 0.0, y: 0.0, width: 320.0, height: F64(height) }
+    expect tab.texts(css(".console h2")).size == 2 and not tab.overflows_horizontally(css("html"))
+    for box in tab.bounding_boxes(css("html, .console button, .console h2")) {
+      expect is_inside(box, window)
+    }
+  }
+}
+
 // These are phones, with and without a browser's bars, and each side of the styles' breakpoints.
 const windows: List<(Int, Int)> = [
   (320, 454), (320, 481), (320, 568), (360, 640), (360, 781), (390, 800), (601, 481), (780, 481),
