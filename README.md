@@ -7,6 +7,7 @@ It's a page of HTML and SVG, written in Stet. Stet's pages are experimental, and
     stet run --watch    # serves the page, and needs Node 22.15 or later
     stet prove          # proves the claims
     stet test           # runs the tests, some of them in Chromium
+    stet test --scripts # also measures the built page, with large text too
 
 ## How to play
 
@@ -25,6 +26,8 @@ Each worker wears their office's logo. Pick a strength and a branch, and an outl
 Only the arrows repeat when they're held. While the picture is zoomed in and has the focus, they only move it, and do nothing at its edge. Moving or zooming the picture never changes the chosen launch or the timetable.
 
 Par is the fewest launches possible, and earns three stars. Up to twice par earns two. Undo and hints are free. The browser keeps your best results, and the launches, the plan and the last hint's promise of each morning that's half played.
+
+The page fits any window down to 320×454 or 568×270, however tall, with the browser's text at up to 24 pixels. With text above the usual 16 pixels, it may scroll up and down where it has to, but never sideways.
 
 ## Lining up the next launch
 
@@ -100,7 +103,8 @@ These are **only tested**.
 - A phone shows the whole of every preview. That's worked out for every launch from every stop in 20 sizes of frame, and measured in Chromium all the way round each track, and along each morning's way to par. The lead car stays in view during every ride.
 - Moving or zooming the picture leaves the choice and the timetable alone. That's tested with random keys, buttons, double clicks, drags and pinches, on a laptop and a phone, and with short slides of a finger from a halt or the arrow.
 - The junction's arrow can be clicked from every stop. On each track, quick clicks and taps on it or on a halt do just what the buttons do. No control covers the forecast.
-- The picture, the forecast, the score, the timetable and every control fit together. Only the timetable's entries scroll, keeping the current one in view. That's tested in every morning, and with long plans in two, at 21 sizes of window, down to 320×454 and 568×270.
+- The picture, the forecast, the score, the timetable and every control fit together. Only the timetable's entries scroll, keeping the current one in view. That's tested in every morning, and with long plans in two, at 21 sizes of window.
+- Every control is whole, and no word is covered or runs into another, on the page and in its dialogs. test/fit.mjs measures each word in the built page, in windows that it draws, with text of 16 and 24 pixels, with and without touch. slow/fit.sh tries every morning and ten sizes of text. Only Liberation Sans has been measured.
 
 How the sounds sound isn't checked at all, and nor are the colors or the way that people walk through the doors.
 
@@ -125,6 +129,7 @@ How the sounds sound isn't checked at all, and nor are the colors or the way tha
 - A hint says how many launches the morning will take in all. While a morning's hints are followed, ridden or pencilled, that number may fall, but never rises, whatever is reloaded or played in between.
 - Every morning is open from the start. The page opens at the one that you were last on if it's half played, and otherwise at the first that's unfinished, or else the first that's above par.
 - A phone is a window under 600 pixels wide, or one that's at most 980 by 480. It draws the city at up to twice the size that would show all of it. Dragging the picture without zooming lasts only until the preview or the frame changes.
+- With large text, the controls are laid out as for a window that's narrower in proportion. The page scrolls rather than give the picture less than three tenths of the window's height, or five times the text's size.
 - After a tap on a halt or the arrow, the picture waits 0.4 seconds before it follows, so that a second tap lands on the same one.
 - Picking the morning that's already under way doesn't interrupt it or drop a lined-up launch, but does count as picking a morning.
 - A launch is saved when the train stops. If two tabs play the same morning, the one that moved last is kept.

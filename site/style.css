@@ -18,9 +18,10 @@
   --font-sans: ui-rounded, "SF Pro Rounded", "Nunito", "Segoe UI", "Liberation Sans", system-ui, sans-serif;
 }
 
-body { background: var(--night); }
+html, body { background: var(--night); }
 
 dialog { border: 2px solid #4a4486; background: var(--night); color: var(--cream); }
 dialog h2 { color: var(--gold); font-size: 1.35rem; font-style: italic; font-weight: 900; }
+@media (width < 20em) { dialog { padding-inline: 12px; } }
 dialog footer button { background: var(--panel); }
 button.primary { border-color: var(--gold); background: var(--gold); color: var(--night); font-weight: 800; }

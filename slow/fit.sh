@@ -1,6 +1,6 @@
 #!/bin/sh
 # Runs test/fit.mjs with every morning, many more windows and ten sizes of text. It takes some
-# twenty minutes, from the project's top.
+# fifteen minutes, from the project's top.
 set -e
 stet build
 SITE=site/tmp/site test/fit.mjs --thorough

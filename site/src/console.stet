@@ -98,7 +98,7 @@ view Strengths() {
         <button
           class.charged={strength <= game.choice.strength}
           class.weak={game.is_too_weak(strength)}
-          style.height="{36 + 3 * strength}px"
+          style.height="{F64(36 + 3 * strength) / 16.0}rem"
           aria-label="Strength {strength}"
           aria-pressed={strength == game.choice.strength}
           on.click={game.set_strength(strength)}

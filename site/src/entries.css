@@ -2,10 +2,10 @@
 .timetable {
   display: grid;
   flex: none;
-  grid-template: 46px / 170px minmax(0, 1fr) auto;
+  grid-template: max(46px, 2.875rem) / 10.625rem minmax(0, 1fr) auto;
   align-items: center;
   gap: 0 10px;
-  width: min(100%, 1100px);
+  width: min(100%, 68.75rem);
   margin: 4px auto 6px;
   padding: 0 20px;
 }
@@ -27,13 +27,14 @@ h2 { font-size: 0.72rem; letter-spacing: 0.1em; text-transform: uppercase; }
   scrollbar-width: thin;
 }
 
-li { display: flex; flex: none; }
+/* With this margin, bringing an entry into view never scrolls the page away from the picture. */
+li { display: flex; flex: none; scroll-margin-block: 1000vh; }
 
 .entry {
   display: grid;
   place-content: center;
   gap: 0;
-  min-width: 88px;
+  min-width: 5.5rem;
   height: auto;
   min-height: 0;
   padding: 0 3px;
@@ -62,7 +63,7 @@ li { display: flex; flex: none; }
 .remove {
   flex-direction: column;
   gap: 0;
-  width: 58px;
+  width: 3.625rem;
   height: 100%;
   min-height: 0;
   padding: 0;
@@ -74,22 +75,22 @@ li { display: flex; flex: none; }
   line-height: 1.1;
 }
 
-@media (max-width: 1100px) {
+@media (max-width: 68.75em) {
   .timetable { padding: 0 12px; }
 }
 
-@media (max-width: 780px), (max-height: 480px) {
-  .timetable { grid-template-rows: 38px; gap: 0 6px; margin-block: 2px; }
-  .entry { min-width: 70px; font-size: 0.75rem; }
+@media (max-width: 48.75em), (max-height: 480px) {
+  .timetable { grid-template-rows: max(38px, 2.375rem); gap: 0 6px; margin-block: 2px; }
+  .entry { min-width: 4.375rem; font-size: 0.75rem; }
 }
 
 /* Where it's narrow, the entries have a line to themselves. */
-@media (max-width: 600px), (max-width: 780px) and (max-height: 480px) {
-  .timetable { grid-template: 16px 36px / minmax(0, 1fr) auto; }
+@media (max-width: 37.5em), (max-width: 48.75em) and (max-height: 480px) {
+  .timetable { grid-template: minmax(1rem, auto) max(36px, 2.25rem) / minmax(0, 1fr) auto; }
   .timetable > :first-child { grid-column: 1 / -1; }
   p { font-size: 0.8rem; }
 }
 
-@media (min-width: 480px) and (max-width: 780px) and (max-height: 480px) {
+@media (min-width: 480px) and (min-width: 30em) and (max-width: 48.75em) and (max-height: 480px) {
   .timetable { grid-area: 4 / 1; margin-top: 0; padding-right: 0; }
 }

@@ -5,7 +5,7 @@
 
 .result { width: 25rem; text-align: center; }
 .result::backdrop { background: #17152f33; backdrop-filter: none; }
-.result .stars { font-size: 3.6rem; line-height: 1; }
+.result .stars { font-size: min(3.6rem, 18vw); line-height: 1; }
 .result h2 { font-size: 1.7rem; }
 .result footer { justify-content: center; }
 
@@ -18,7 +18,7 @@
 @keyframes earn { from { scale: 0; rotate: -90deg; } }
 
 .picker { width: 48rem; }
-.mornings { display: grid; grid-template-columns: repeat(auto-fill, minmax(min(9.5rem, 45%), 1fr)); gap: 10px; }
+.mornings { display: grid; grid-template-columns: repeat(auto-fill, minmax(min(9.5rem, max(45%, 6.5rem)), 1fr)); gap: 10px; }
 
 .morning {
   display: grid;
@@ -29,12 +29,14 @@
   border: 2px solid transparent;
   border-radius: 12px;
   background: var(--panel);
+  text-align: center;
+  white-space: normal;
 }
 
 .morning:hover { border-color: var(--dim); }
 .morning[aria-current="true"] { border-color: var(--gold); }
 .morning small { color: var(--dim); }
 
-.sketch { width: 110px; height: 52px; fill: none; stroke: var(--cream); stroke-width: 30; }
+.sketch { width: min(110px, 100%); height: 52px; fill: none; stroke: var(--cream); stroke-width: 30; }
 .express { stroke: var(--express); }
 .scenic { stroke: var(--scenic); }

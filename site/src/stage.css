@@ -1,15 +1,15 @@
-#stage { position: relative; flex: 1; min-height: 100px; }
+#stage { position: relative; flex: 1; min-height: max(5rem, 30dvh); }
 
 /* The zoom buttons sit under the street, where they can't cover an office. */
-#stage :global(.zoomable-buttons) { bottom: -24px; }
+#stage :global(.zoomable-buttons) { bottom: -1.5rem; }
 #stage :global(button) { background: var(--panel); }
 
-@media (max-width: 780px) {
-  #stage :global(.zoomable-buttons) { bottom: -40px; }
+@media (max-width: 48.75em) {
+  #stage :global(.zoomable-buttons) { bottom: -2.5rem; }
 }
 
 @media (max-height: 480px) {
-  #stage :global(.zoomable-buttons) { bottom: -34px; }
+  #stage :global(.zoomable-buttons) { bottom: -2.125rem; }
 }
 
 .cheer {

@@ -78,8 +78,9 @@ export function* faultsIn(page, textSize) {
   // The fit isn't won by squeezing the picture or the buttons, or by scrolling for no reason.
   for (const picture of pictures) {
     const [height, least] = [picture.bottom - picture.top, 0.3 * html.clientHeight];
+    const hasRoomToGive = height > Math.max(least, 5 * textSize) + slack && picture.right >= whole.right;
     if (height < least - slack) yield "the picture is squeezed";
-    if (height > Math.max(least, 100) + slack && html.scrollHeight > html.clientHeight) yield "the page needn't scroll";
+    if (hasRoomToGive && html.scrollHeight > html.clientHeight) yield "the page needn't scroll";
   }
 
   for (const control of controls) {

@@ -20,15 +20,15 @@ const draw = (from, to) => from + ((seed = (seed * 48271) % 2147483647) % (to - 
 // Every screen is tried in the smallest windows, and in others that are drawn for it.
 function windows() {
   const grid = widths.flatMap((width) => heights.map((height) => [width, height]));
-  const between = Array.from({ length: isThorough ? 60 : 12 }, () => [draw(320, 1400), draw(270, 1100)]);
-  const smallest = [[320, 454], [320, 861], [360, 640], [480, 320], [500, 700], [568, 270]];
-  return [...smallest, ...grid.filter(() => draw(0, isThorough ? 2 : 6) === 0), ...between].filter(isAllowed);
+  const between = Array.from({ length: isThorough ? 60 : 8 }, () => [draw(320, 1400), draw(270, 1100)]);
+  const smallest = [[320, 454], [320, 481], [320, 861], [360, 640], [480, 320], [500, 700], [568, 270]];
+  return [...smallest, ...grid.filter(() => draw(0, isThorough ? 2 : 9) === 0), ...between].filter(isAllowed);
 }
 
 // The mornings' titles and tips differ in length.
 const otherMornings = isThorough
   ? ["Musical Chairs", "The Long Game", "Seating Plan", "Core Hours", "In the Loop", "Circling Back", "All Hands", "Crossed Wires", "Moving Parts"]
-  : ["The Long Game", "Crossed Wires"];
+  : ["The Long Game"];
 
 // A screen is a morning, its launches and its plan, and then keys to press or things to click.
 // `shows` makes sure that it's the screen that was meant.
@@ -40,8 +40,9 @@ const screens = [
   { morning: "First Day", plan: "7E 4S 8E", steps: ["p"], shows: "The plan is blocked" },
   { morning: "Uphill Struggle", made: "1S", steps: ["3", "p"], shows: "Try anyway" },
   { morning: "First Day", made: "7E", steps: ["4", "b", "l", "8", "b", "l"], shows: "Next: 8 Express." },
-  { morning: "First Day", made: "4E", steps: ["7", "b", "l"], shows: "A perfect commute!" },
-  { morning: "First Day", steps: ["#mornings"], shows: "Pick a morning" },
+  { morning: "First Day", made: "4E 1E", plan: "6S", steps: ["l"], shows: "Everybody made it!" },
+  { morning: "Rush Hour", made: "6E 1E 3S 6E 1E 8E", plan: "6E", steps: ["l"], shows: "See all mornings" },
+  { morning: "Rush Hour", made: "6E 1E 3S 6E 1E 8E", plan: "6E", steps: ["l", ".result .primary"], shows: "your best 7" },
   { morning: "First Day", steps: ["[aria-label='How to play']"], shows: "Get everybody to work" },
   ...otherMornings.map((morning) => ({ morning, steps: ["h"], shows: "Try this" })),
 ];
@@ -69,12 +70,15 @@ async function show({ morning, made = "", plan = "", steps = [], shows }) {
   await load("about:blank"); // The last screen may still be saving.
   localStorage.clear();
   localStorage["office-roller-coaster-progress"] = JSON.stringify({ launches: launches(made), plans: launches(plan) });
+  [frame.width, frame.height] = [320, 454];
   await load("/");
   (await until("the page", (page) => page.querySelector("#mornings"))).click();
   (await until(morning, (page) => [...page.querySelectorAll(".morning")].find((button) => button.textContent.includes(morning)))).click();
   await until("the morning", (page) => !page.querySelector("dialog"));
+  await sleep(50);
+  if (frame.contentWindow.scrollY > 0) throw new Error(`${morning} scrolled the page away from the picture`);
   for (const step of steps) {
-    if (step.length > 1) frame.contentDocument.querySelector(step).click();
+    if (step.length > 1) (await until(step, (page) => page.querySelector(step))).click();
     else frame.contentDocument.querySelector("main").dispatchEvent(new frame.contentWindow.KeyboardEvent("keydown", { key: step, bubbles: true }));
     await sleep(step === "l" ? 450 : 0);
   }
