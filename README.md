@@ -120,6 +120,9 @@ How the sounds sound isn't checked at all, and nor are the colors or the way tha
 - Undo takes back a Restart. It brings back all the launches that were dropped, and the browser keeps them again. Further Undos take them back one at a time.
 - That chance lasts until a new launch counts or is pencilled, a morning is picked, or the page is reloaded. Aiming, a hint, a second Restart, and a launch that rolls back, is refused or is called off don't end it.
 - Restarting a finished morning leaves nothing to undo, as its result is already recorded.
+- Undo removes the last entry, and doesn't take back a change to one.
+- Of two tabs that play the same morning, the one that moved last is kept.
+- The letter keys need a Latin layout.
 
 ## Where the brief was silent
 
@@ -132,7 +135,7 @@ How the sounds sound isn't checked at all, and nor are the colors or the way tha
 - With large text, the controls are laid out as for a window that's narrower in proportion. The page scrolls rather than give the picture less than three tenths of the window's height, or five times the text's size.
 - After a tap on a halt or the arrow, the picture waits 0.4 seconds before it follows, so that a second tap lands on the same one.
 - Picking the morning that's already under way doesn't interrupt it or drop a lined-up launch, but does count as picking a morning.
-- A launch is saved when the train stops. If two tabs play the same morning, the one that moved last is kept.
+- A launch is saved when the train stops. A hint isn't a move, so it never replaces what another tab has saved since.
 - When Undo ends a run, the next entry is selected, as at a block, so the picture stays with the train. A run lasts until its last doors close, and Undo takes nothing back before then.
 - A greyed entry can be selected, changed and removed. It has no stop before it, so it has no preview, weak strengths or hint.
 - A blocked plan ends at the stop before its block, so that's where aiming returns to.

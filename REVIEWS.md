@@ -1,5 +1,7 @@
 # Reviews
 
+The five bugs below have since been fixed. README.md has the owner's answers to the questions.
+
 ## 2027-01-08, a second look, of 45340d5
 
 Two more bugs, of which the first can spoil a saved plan. The code hasn't changed since the review below, so its three bugs and three questions still stand. 6E is strength 6 by Express, and 3S is strength 3 by Scenic.
