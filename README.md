@@ -103,7 +103,7 @@ These are **only tested**.
 - A phone shows the whole of every preview. That's worked out for every launch from every stop in 20 sizes of frame, and measured in Chromium all the way round each track, and along each morning's way to par. The lead car stays in view during every ride.
 - Moving or zooming the picture leaves the choice and the timetable alone. That's tested with random keys, buttons, double clicks, drags and pinches, on a laptop and a phone, and with short slides of a finger from a halt or the arrow.
 - The junction's arrow can be clicked from every stop. On each track, quick clicks and taps on it or on a halt do just what the buttons do. No control covers the forecast.
-- The picture, the forecast, the score, the timetable and every control fit together. Only the timetable's entries scroll, keeping the current one in view. That's tested in every morning, and with long plans in two, at 21 sizes of window.
+- With the usual text, the picture, the forecast, the score, the timetable and every control fit together. Only the timetable's entries scroll, keeping the current one in view. That's tested in every morning, and with long plans in two, at 21 sizes of window.
 - Every control is whole, and no word is covered or runs into another, on the page and in its dialogs. test/fit.mjs measures each word in the built page, in windows that it draws, with text of 16 and 24 pixels, with and without touch. slow/fit.sh tries every morning and ten sizes of text. Only Liberation Sans has been measured.
 
 How the sounds sound isn't checked at all, and nor are the colors or the way that people walk through the doors.
