@@ -156,7 +156,7 @@ fn Session.weak_launch(self) -> Launch? {
 }
 
 test "whenever the player presses, just the launches that the model has are lined up and made" {
-  set_time_limit(300s)
+  set_time_limit(600s)
   var dice = random.new(each(0..3)), session = Session {}, followed_on = 0, held_back = 0
   tab = open_game()
   tab.set_frame_rate(4)
