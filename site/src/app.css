@@ -36,7 +36,7 @@ header button:hover { filter: brightness(1.15); }
 
 @media (width < 30em) and (max-height: 600px) {
   header button { min-height: 34px; max-height: 2.125rem; }
-  #mornings { line-height: 1; }
+  #mornings { height: 2.125rem; line-height: 1; }
   .tip { font-size: 0.75rem; }
 }
 

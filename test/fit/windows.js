@@ -37,6 +37,7 @@ const screens = [
   { morning: "Rush Hour", plan: "6E 1E", steps: ["h"], shows: "7 launches in all. At this stop, 4 riders" },
   { morning: "Rush Hour", made: "6E", plan: "1E 3S 6E 1E 8E 8E 8E 8E 8E 8E 8E", steps: ["#entry-3 .entry", "h"], shows: "Try this" },
   { morning: "Rush Hour", made: "6S 1S 3S 6S 1S 8S 8S 8S 8S 8S", shows: "of 16Launches10" },
+  { morning: "Rush Hour", plan: "6E", steps: ["#entry-0 .entry", "h"], shows: "in all. At this stop, 1 rider steps out, 2 workers board, 2 find" },
   { morning: "First Day", plan: "7E 4S 8E", steps: ["p"], shows: "The plan is blocked" },
   { morning: "Uphill Struggle", made: "1S", steps: ["3", "p"], shows: "Try anyway" },
   { morning: "First Day", made: "7E", steps: ["4", "b", "l", "8", "b", "l"], shows: "Next: 8 Express." },
