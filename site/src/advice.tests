@@ -1,17 +1,7 @@
-import ./circuit { Branch, Strength }
 import ./mornings
+import ./notation { to_launches }
 
 type MorningNumber = Int where 0 <= it < mornings.all.size
-
-fn launches(branch: Branch, strengths: [Strength]) -> List<Launch> {
-  strengths.map(strength => Launch { strength, branch })
-}
-
-fn played(number: MorningNumber, history: [Launch]) -> Commute {
-  var commute = mornings.all[number].start()
-  for launch in history { commute.launch(launch) }
-  commute
-}
 
 // Asks for a hint before each launch, for no more launches than the first hint promised.
 fn hints_finish_in_time(take commute: Commute) -> Bool {
@@ -29,11 +19,11 @@ test "wherever the player has got to, there's a hint, and hints finish when it s
   number: MorningNumber,
   history: List<Launch>,
 ) {
-  expect hints_finish_in_time(played(number, history))
+  expect hints_finish_in_time(mornings.all[number].after(history))
 }
 
 test "hints finish in time where the planner loses its way" {
-  commute = played(11, launches(:scenic, [2, 8, 4, 6, 4, 8]))
+  commute = mornings.all[11].after(to_launches("2S 8S 4S 6S 4S 8S"))
 
   // If a better planner fails this, the test needs another position where it does lose its way.
   plan = planner.plan(commute) else panic("no plan")
@@ -42,8 +32,8 @@ test "hints finish in time where the planner loses its way" {
 }
 
 test "an earlier plan is dropped if it no longer finishes, or there's a shorter one" {
-  earlier = each(launches(:scenic, [4]), launches(:scenic, [4, 1, 6]))
-  expect best_plan(played(0, []), earlier) == launches(:express, [4]) + launches(:scenic, [7])
+  earlier = to_launches(each("4S", "4S 1S 6S"))
+  expect best_plan(mornings.all[0].start(), earlier) == to_launches("4E 7S")
 }
 
 test "from the start, the first hint promises par" {

@@ -17,7 +17,7 @@ test "one stop lets three riders out and two workers in" {
   expect tab.attribute(css("[data-office='9'] .person"), "data-company") == "Sprout"
   expect tab.count(css(".waiting")) == 2 and tab.count(css(".desk.taken")) == 0
 
-  launch(tab, 4)
+  launch(tab, "4E")
   expect score(tab) == ["3 of 5", "1", "2"]
   expect riders(tab) == ["Liftoff", "Sprout", "-", "-"]
   expect tab.count(css(".waiting")) == 0 and tab.count(css(".desk.taken")) == 3
@@ -27,14 +27,14 @@ test "one stop lets three riders out and two workers in" {
 
 test "each car is drawn at its own halt, on the branch that was chosen" {
   tab = open_game()
-  launch(tab, 8, branch: "Scenic")
+  launch(tab, "8S")
   tab.click("Express")
   for car, office in [18, 13, 12, 11] { expect car_position(tab, car) == halt_position(office) }
 }
 
 test "a ride plays out with the sound on, and sound that's turned off stays off" {
   tab = open_tab("/")
-  launch(tab, 4)
+  launch(tab, "4E")
   expect score(tab) == ["3 of 5", "1", "2"] and tab.count(css(".ghost")) == 1
   expect tab.attribute("Sound", "aria-pressed") == "true"
   tab.click("Sound")
@@ -55,7 +55,7 @@ test "of two who wait together, the one on the right boards and the other moves 
   expect tab.attribute(on_the_right, "data-company") == "Sprout"
   tab.click("Strength 7")
   expect forecast(tab) == "At this stop, 2 workers board, 2 find their cars full."
-  launch(tab, 7)
+  launch(tab, "7E")
   expect riders(tab) == ["Sprout", "Smitten", "Volt", "-", "-"]
   expect tab.attribute(on_the_right, "data-company") == "Liftoff"
 }
@@ -65,11 +65,10 @@ test "the last morning can be played to its end" {
   tab = open_game()
   pick_morning(tab, "12. Rush Hour")
   expect tab.texts(css(".junction small")) == ["3 offices", "7 offices"]
-  launch(tab, 6)
+  launch(tab, "6E")
   expect tab.count(css("[data-office='10'] .desk")) == 3
   expect tab.count(css(".desk.taken")) == 1 and tab.count(css(".tick")) == 0
-  for strength in [1, 3, 6, 1, 8] { launch(tab, strength, branch: "Scenic") }
-  launch(tab, 6)
+  launch(tab, "1S 3S 6S 1S 8S 6E")
   expect score(tab) == ["16 of 16", "7", "7"]
   tab.click("See all mornings")
   expect tab.texts(css(".morning small")).last() == "Par 7, your best 7"

@@ -11,14 +11,14 @@ fn block_a_plan() -> BrowserTab {
   tab = open_rush_hour()
   pencil(tab, "6E 1E 3S 6E")
   select(tab, 2)
-  aim(tab, 6, branch: "Scenic")
+  aim(tab, "6S")
   tab
 }
 
 test "selecting the third of seven launches takes five back into pencil, and B mends the morning" {
   set_time_limit(120s)
   tab = open_rush_hour()
-  for strength in [6, 1, 3, 6, 1, 8, 6] { launch(tab, strength) }
+  launch(tab, "6E 1E 3E 6E 1E 8E 6E")
   expect score(tab) == ["7 of 16", "7", "7"]
   select(tab, 3)
   expect score(tab) == ["4 of 16", "2", "7"] and listed(tab) == "6E 1E 3e 6e 1e 8e 6e"
@@ -93,7 +93,7 @@ test "changing one entry and removing another leaves the rest, and earns no star
   tab = open_game()
   pencil(tab, "3E 1E 7S")
   select(tab, 1)
-  aim(tab, 4)
+  aim(tab, "4E")
   select(tab, 2)
   tab.click("Remove")
   expect listed(tab) == "4e 7s" and summary(tab) == "Plan: 5 of 5 at work after 2 launches."
@@ -125,7 +125,7 @@ test "an entry is previewed from the stop before, and the picture's controls cha
 test "a hint changes the selected entry, and counts only those before it" {
   set_time_limit(120s)
   tab = open_game()
-  launch(tab, 4)
+  launch(tab, "4E")
   pencil(tab, "1E 2E 8E 8E")
   select(tab, 3)
   tab.click("Hint")
@@ -135,7 +135,7 @@ test "a hint changes the selected entry, and counts only those before it" {
 
 test "a launch can't be taken back into pencil during a ride" {
   tab = open_game()
-  launch(tab, 4)
+  launch(tab, "4E")
   tab.click("Launch")
   wait(each(500ms, 1600ms))
   tab.press_in(css("#entry-0 .entry"), "enter")
@@ -146,7 +146,7 @@ test "a launch can't be taken back into pencil during a ride" {
 test "the keyboard can select an entry, and a screen reader hears all that each shows" {
   set_time_limit(120s)
   tab = open_rush_hour()
-  for strength in [6, 1] { launch(tab, strength) }
+  launch(tab, "6E 1E")
   pencil(tab, "3S 6E")
   for key in ["1", "tab", "tab", "enter"] { tab.press(key) }
   expect selected(tab) == ["1 Express 3 out, 2 in"] and tab.is_focused(css("#entry-1 .entry"))

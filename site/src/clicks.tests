@@ -53,14 +53,14 @@ fn chosen(tab: BrowserTab) -> List<Text> {
 
 // Each press has to do just what the next of `buttons` does, and leave the same picture.
 fn expect_presses_match(tab: BrowserTab, device: Device, target: Str, buttons: [Text]) {
-  driver.aim(tab, 4)
+  driver.aim(tab, "4E")
   choices = buttons.map(button => {
     tab.click(button)
     chosen(tab)
   })
 
   picture = tab.bounding_box(css(".scene"))
-  driver.aim(tab, 4)
+  driver.aim(tab, "4E")
   wait(500ms)
   spot = middle_of(tab, target)
   for choice in choices {
@@ -73,15 +73,15 @@ fn expect_presses_match(tab: BrowserTab, device: Device, target: Str, buttons: [
 }
 
 // On each track, these launches leave the train just short of the junction.
-const approaches: List<(Int, List<Int>)> = [(0, [5]), (3, [3, 7]), (8, [4]), (11, [6])]
+const approaches: List<(Int, Text)> = [(0, "5E"), (3, "3E 7E"), (8, "4E"), (11, "6E")]
 
 test "on every track, quick presses on the arrow or a halt do just what its buttons do" {
   set_time_limit(300s)
   device = each(Device.laptop, Device.phone)
-  (number, strengths) = approaches[each(0..approaches.size)]
+  (number, approach) = approaches[each(0..approaches.size)]
   tab = open_on(device)
   pick_morning(tab, "{number + 1}. {mornings.all[number].title}")
-  for strength in strengths { driver.launch(tab, strength) }
+  driver.launch(tab, approach)
   for presses in [2, 3] {
     branches: List<Text> = ["Scenic", "Express", "Scenic"]
     expect_presses_match(tab, device, css(".switch"), branches[..presses])

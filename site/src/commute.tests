@@ -1,12 +1,11 @@
-import ./circuit { Branch, Hill, Strength }
+import ./circuit { Branch, Hill }
 import ./doors { Place }
+import ./notation { to_launch }
 
 // The main line has offices 0 to 7, the express branch 8 and 9, and the scenic one 10 to 13.
 const track = Circuit { main: 8, express: 2, scenic: 4, hills: [Hill { foot: 5, needs: 4 }] }
 
 fn start(trips: [(Int, Int)]) -> Commute { Commute(track, 3, 2, trips) }
-
-fn express(strength: Strength) -> Launch { Launch { strength, branch: :express } }
 
 fn places(commute: Commute) -> List<Place> { commute.workers.map(worker => worker.place) }
 
@@ -16,25 +15,25 @@ test "those beside the train at the depot are aboard from the start" {
 
 test "a rider stays aboard when another car is beside their office, or the train passes it" {
   commute = start([(0, 3)])
-  expect places(commute.after(express(1))) == [:riding(2)]
-  expect places(commute.after(express(4))) == [:riding(2)]
-  expect places(commute.after(express(3))) == [:at_work]
-  expect commute.after(express(3)).is_over() and not commute.is_over()
+  expect places(commute.after(to_launch("1E"))) == [:riding(2)]
+  expect places(commute.after(to_launch("4E"))) == [:riding(2)]
+  expect places(commute.after(to_launch("3E"))) == [:at_work]
+  expect commute.after(to_launch("3E")).is_over() and not commute.is_over()
 }
 
 test "a worker can't board a full car, even if the next one is empty" {
-  expect places(start([(2, 7), (3, 6)]).after(express(1))) == [:riding(0), :waiting]
+  expect places(start([(2, 7), (3, 6)]).after(to_launch("1E"))) == [:riding(0), :waiting]
 }
 
 test "a seat that's just been left goes to whoever is first in line" {
-  commute = start([(3, 6), (3, 7), (2, 3)]).after(express(1))
+  commute = start([(3, 6), (3, 7), (2, 3)]).after(to_launch("1E"))
   expect places(commute) == [:riding(0), :waiting, :at_work]
   expect commute.delivered() == 1 and commute.rider(0) == 0 and commute.rider(1) is none
 }
 
 test "a launch that rolls back isn't counted" {
-  commute = start([(0, 9)]).after(express(3))
-  expect commute.launches == 1 and commute.after(express(2)) == commute
+  commute = start([(0, 9)]).after(to_launch("3E"))
+  expect commute.launches == 1 and commute.after(to_launch("2E")) == commute
 }
 
 table next_office(office: Int, branch: Branch) -> Int {

@@ -2,6 +2,7 @@
 import test_tabs { BoundingBox, BrowserTab, css, open_blank_tab, wait }
 import ./line { Line }
 import ./lines
+import ./notation { to_launch }
 import ./point { Point }
 
 // Tests run much faster with fewer frames, and without sound, which needs a real browser.
@@ -14,21 +15,25 @@ pub fn open_game(browser: Str = "tab", has_touch: Bool = false) -> BrowserTab {
   tab
 }
 
-pub fn aim(tab: BrowserTab, strength: Int, branch: Str = "Express") {
-  tab.click("Strength {strength}")
-  tab.click(branch)
+// Sets the controls to a launch such as "6E".
+pub fn aim(tab: BrowserTab, word: Str) {
+  choice = to_launch(word)
+  tab.click("Strength {choice.strength}")
+  tab.click(choice.branch.label)
 }
 
-pub fn launch(tab: BrowserTab, strength: Int, branch: Str = "Express") {
-  aim(tab, strength, branch: branch)
-  tab.click(css("#launch"))
-  wait(5s)
+// Makes launches such as "6E 3S", and lets each ride end.
+pub fn launch(tab: BrowserTab, words: Str) {
+  for word in words.words() {
+    aim(tab, word)
+    tab.click(css("#launch"))
+    wait(5s)
+  }
 }
 
-// Pencils in launches that are written as "6E 3S", for 6 by Express and then 3 by Scenic.
-pub fn pencil(tab: BrowserTab, launches: Str) {
-  for word in launches.words() {
-    aim(tab, Int(word[0] - '0'), branch: if word[1] == 'E' { "Express" } else { "Scenic" })
+pub fn pencil(tab: BrowserTab, words: Str) {
+  for word in words.words() {
+    aim(tab, word)
     tab.click("Pencil")
   }
 }

@@ -8,8 +8,7 @@ test "the timetable lists each launch that counts, with how many stepped out and
   tab = open_game()
   pick_morning(tab, "12. Rush Hour")
   expect entries(tab).is_empty()
-  for strength in [5, 6, 1] { launch(tab, strength) }
-  launch(tab, 3, branch: "Scenic")
+  launch(tab, "5E 6E 1E 3S")
   expect entries(tab) == ["6 Express 1 out, 2 in", "1 Express 3 out, 2 in", "3 Scenic 4 out, 3 in"]
   tab.click("Undo")
   expect entries(tab) == ["6 Express 1 out, 2 in", "1 Express 3 out, 2 in"]
@@ -21,7 +20,7 @@ test "a long timetable scrolls to its latest launch" {
   tab.set_reduced_motion(true)
   tab.resize(320, 568)
   for _ in 0..7 {
-    launch(tab, 8)
+    launch(tab, "8E")
     expect is_inside(
       tab.bounding_box(css(".entries li:last-child")),
       tab.bounding_box(css(".entries")),

@@ -29,8 +29,7 @@ test "a double click launches once, and the controls can't redirect a moving tra
 
 test "a weak launch that's tried anyway comes back, and isn't counted" {
   tab = open_game()
-  driver.launch(tab, 7)
-  driver.launch(tab, 4, branch: "Scenic")
+  driver.launch(tab, "7E 4S")
   expect score(tab) == ["0 of 5", "1", "2"] and car_position(tab, 0) == halt_position(13)
   tab.click("Undo")
   expect car_position(tab, 0) == halt_position(6)
@@ -38,7 +37,7 @@ test "a weak launch that's tried anyway comes back, and isn't counted" {
 
 test "undo during a ride takes back that ride alone" {
   tab = open_game()
-  driver.launch(tab, 4)
+  driver.launch(tab, "4E")
   tab.click("Launch")
 
   // The train is rolling at the first time, and its doors are open at the second.
@@ -52,7 +51,7 @@ test "undo during a ride takes back that ride alone" {
 
 test "a ride that's cut off by a restart never arrives" {
   tab = open_game()
-  driver.launch(tab, 4)
+  driver.launch(tab, "4E")
   tab.click("Launch")
   wait(500ms)
   tab.click("Restart")
@@ -71,8 +70,8 @@ test "with reduced motion, the train arrives without travelling" {
 test "with reduced motion, trying a weak launch anyway is seen to do something" {
   tab = open_game()
   tab.set_reduced_motion(true)
-  driver.launch(tab, 7)
-  driver.aim(tab, 4, branch: "Scenic")
+  driver.launch(tab, "7E")
+  driver.aim(tab, "4S")
   tab.click("Try anyway")
   wait(500ms)
   expect driver.forecast(tab) == "Up, up… and back again. That one doesn't count."
@@ -81,8 +80,7 @@ test "with reduced motion, trying a weak launch anyway is seen to do something" 
 test "a hint sets the controls, counts the launches already made, and doesn't go stale" {
   set_time_limit(120s)
   tab = open_game()
-  driver.launch(tab, 4)
-  driver.launch(tab, 1)
+  driver.launch(tab, "4E 1E")
   tab.click("Hint")
   expect tab.texts(css(".hint")) == ["Try this, to finish in 3 launches in all."]
   expect tab.attribute("Strength 6", "aria-pressed") == "true"
@@ -95,7 +93,7 @@ test "a hint that's followed isn't taken back by the next one, even after an und
   set_time_limit(180s)
   tab = open_game()
   driver.pick_morning(tab, "12. Rush Hour")
-  for strength in [2, 8, 4, 6, 4, 8] { driver.launch(tab, strength, branch: "Scenic") }
+  driver.launch(tab, "2S 8S 4S 6S 4S 8S")
 
   // A search by itself needs 19 after the first of these launches.
   for button in ["Launch", "Launch", "Undo", "Launch"] {

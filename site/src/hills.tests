@@ -11,25 +11,25 @@ with test_tabs
 
 // After the launches in `approach`, the train is within reach of a hill, and `weak` is too weak for
 // it. The route runs from the last car to just past the crest. The junction is set to Scenic.
-data Climb { morning: Int, approach: List<Int>, weak: Int, needs: Int, route: List<Int> }
+data Climb { morning: Int, approach: Text, weak: Int, needs: Int, route: List<Int> }
 
 const climbs: List<Climb> = [
-  Climb { morning: 0, approach: [7], weak: 4, needs: 5, route: [10, 11, 12, 13, 18, 19, 20, 21] },
-  Climb { morning: 3, approach: [1], weak: 3, needs: 4, route: [1, 2, 3, 4, 5, 6, 7, 8] },
-  Climb { morning: 3, approach: [8], weak: 5, needs: 6, route: [8, 9, 10, 11, 12, 13, 14] },
-  Climb { morning: 6, approach: [], weak: 6, needs: 7, route: [0, 1, 2, 3, 4, 5, 6] },
-  Climb { morning: 6, approach: [8, 3], weak: 1, needs: 4, route: [11, 12, 13, 14, 15, 16] },
+  Climb { morning: 0, approach: "7S", weak: 4, needs: 5, route: [10, 11, 12, 13, 18, 19, 20, 21] },
+  Climb { morning: 3, approach: "1S", weak: 3, needs: 4, route: [1, 2, 3, 4, 5, 6, 7, 8] },
+  Climb { morning: 3, approach: "8S", weak: 5, needs: 6, route: [8, 9, 10, 11, 12, 13, 14] },
+  Climb { morning: 6, approach: "", weak: 6, needs: 7, route: [0, 1, 2, 3, 4, 5, 6] },
+  Climb { morning: 6, approach: "8S 3S", weak: 1, needs: 4, route: [11, 12, 13, 14, 15, 16] },
   Climb {
     morning: 7,
-    approach: [],
+    approach: "",
     weak: 5,
     needs: 6,
     route: [14, 15, 16, 17, 18, 19, 23, 24, 25],
   },
-  Climb { morning: 11, approach: [], weak: 5, needs: 6, route: [2, 3, 4, 5, 6, 7, 8, 9, 10, 11] },
+  Climb { morning: 11, approach: "", weak: 5, needs: 6, route: [2, 3, 4, 5, 6, 7, 8, 9, 10, 11] },
   Climb {
     morning: 9,
-    approach: [8, 6],
+    approach: "8S 6S",
     weak: 4,
     needs: 5,
     route: [16, 20, 21, 22, 23, 24, 25, 26],
@@ -41,10 +41,10 @@ fn Climb.cars(self) -> Int { mornings.all[@morning].cars }
 
 fn aim_at(tab: BrowserTab, climb: Climb) {
   pick_morning(tab, "{climb.morning + 1}. {mornings.all[climb.morning].title}")
-  for strength in climb.approach { launch(tab, strength, branch: "Scenic") }
+  launch(tab, climb.approach)
 
   // Full strength shows no rolling back, so that starts afresh on the last click.
-  aim(tab, 8, branch: "Scenic")
+  aim(tab, "8S")
   tab.click("Strength {climb.weak}")
 }
 

@@ -8,7 +8,7 @@ with test_tabs
 fn wander() -> BrowserTab {
   tab = open_rush_hour()
   tab.set_frame_rate(1)
-  for strength in [2, 8, 4, 6, 4, 8] { launch(tab, strength, branch: "Scenic") }
+  launch(tab, "2S 8S 4S 6S 4S 8S")
   tab
 }
 
@@ -29,7 +29,7 @@ test "hints finish in the 18 that they promised, after a reload or a hint in ano
   set_time_limit(300s)
   tab = wander()
   expect ask(tab) == 18 and driver.chosen(tab) == "7E"
-  launch(tab, 7)
+  launch(tab, "7E")
   if each(true, false) { tab.reload() } else { ask_in_first_day(tab) }
   for _ in 7..18 {
     if score(tab)[0] == "16 of 16" { break }
@@ -79,7 +79,7 @@ test "whatever comes before and after a hint's launch, ridden or pencilled, the 
   promised = ask(tab)
   expect driver.chosen(tab) == "7E"
   take_a_break(tab, idle, kind)
-  if each(true, false) { launch(tab, 7) } else { driver.pencil(tab, "7E") }
+  if each(true, false) { launch(tab, "7E") } else { driver.pencil(tab, "7E") }
   take_a_break(tab, idle, kind)
   expect driver.entries(tab).size == 7 and ask(tab) <= promised
 }
@@ -89,7 +89,7 @@ test "of two tabs that play one morning, each keeps its promise, and so does the
   (other, tab) = two_tabs()
   promised = ask(tab)
   for key in ["h", "p"] { other.press(key) }
-  launch(tab, 7)
+  launch(tab, "7E")
   expect ask(other) == 7
   if each(false, true) { tab.reload() }
   expect ask(tab) <= promised

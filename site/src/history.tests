@@ -6,9 +6,7 @@ with test_tabs
 fn half_play_rush_hour() -> BrowserTab {
   tab = open_game()
   pick_morning(tab, "12. Rush Hour")
-  launch(tab, 6)
-  launch(tab, 1)
-  launch(tab, 3, branch: "Scenic")
+  launch(tab, "6E 1E 3S")
   expect score(tab) == ["8 of 16", "3", "7"]
   tab
 }
@@ -38,7 +36,7 @@ test "a Restart can still be undone after a launch that rolls back, and a hint" 
   set_time_limit(120s)
   tab = half_play_rush_hour()
   tab.click("Restart")
-  launch(tab, 5)
+  launch(tab, "5E")
   tab.click("Hint")
   tab.click("Undo")
   expect score(tab) == ["8 of 16", "3", "7"] and tab.count(css(".hint")) == 0
@@ -65,7 +63,7 @@ test "a Restart can't be undone once a new launch has counted" {
   set_time_limit(120s)
   tab = half_play_rush_hour()
   tab.click("Restart")
-  launch(tab, 2)
+  launch(tab, "2E")
   tab.click("Undo")
   expect score(tab) == ["0 of 16", "0", "7"] and tab.is_disabled("Undo")
 }
@@ -89,8 +87,7 @@ test "a Restart can't be undone once a morning has been picked, or the page relo
 test "restarting a finished morning leaves nothing to undo, and keeps its stars" {
   set_time_limit(120s)
   tab = open_game()
-  launch(tab, 4)
-  launch(tab, 7, branch: "Scenic")
+  launch(tab, "4E 7S")
   tab.press("escape")
   tab.click("Restart")
   expect score(tab) == ["0 of 5", "0", "2"] and tab.is_disabled("Undo")

@@ -2,10 +2,11 @@
 // from README.md.
 import random
 import test_tabs { BrowserTab, becomes_true, css, wait }
-import ./circuit { Branch, Launch }
+import ./circuit { Launch }
 import ./driver { forecast, listed, open_game, pick_morning, score }
 import ./model { Model }
 import ./mornings
+import ./notation { random_launch, written }
 
 with test_tabs
 
@@ -88,7 +89,7 @@ fn take_step(tab: BrowserTab, edit session: Session, step: Step, choice: Launch)
   (side, made, elsewhere) = (session.side, copy session.made, copy session.elsewhere)
   match step {
     :aim => {
-      driver.aim(tab, choice.strength, branch: choice.branch.label)
+      driver.aim(tab, written(choice))
       session.choice = choice
     }
     :launch => {
@@ -134,8 +135,7 @@ fn take_step(tab: BrowserTab, edit session: Session, step: Step, choice: Launch)
 fn expect_shown(tab: BrowserTab, session: Session) {
   model = session.model()
   expect score(tab)[..2] == ["{model.at_work} of {model.morning.trips.size}", "{session.made.size}"]
-  expect listed(tab)
-    == session.made.map(launch => "{launch.strength}{Char(launch.branch.label[0])}").join(" ")
+  expect listed(tab) == session.made.map(written).join(" ")
   expect tab.texts(css(".next")).join("")
     == (session.next.map(next => "Next: {next.strength} {next.branch.label}.") else "")
   expect (tab.count(css(".ghost")) == 0) == session.is_busy()
@@ -165,7 +165,7 @@ test "whenever the player presses, just the launches that the model has are line
   // A session lasts until this many lined-up launches have set off from a stop, and have stayed.
   while followed_on < 5 or held_back < 2 {
     step = steps[dice.below(steps.size)]
-    choice = Launch { strength: 1 + dice.below(8), branch: Branch.all[dice.below(2)] }
+    choice = random_launch(edit dice)
 
     // Left to chance, a weak launch is seldom lined up.
     if step is :launch and session.is_busy() and held_back < 2 {

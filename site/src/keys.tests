@@ -61,7 +61,7 @@ test "holding a key does what one press does, but a held arrow keeps going" {
   key = held[each(0..held.size)]
   (holder, presser) = (open_game(), open_game(browser: "other"))
   for tab in [holder, presser] {
-    for strength in [1, 2] { driver.launch(tab, strength) }
+    driver.launch(tab, "1E 2E")
     tab.press("4")
   }
 

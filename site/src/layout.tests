@@ -86,7 +86,7 @@ test "they also fit with a weak launch chosen, and with the widest score" {
   pick_morning(tab, "12. Rush Hour")
   tab.click("Strength 5")
   expect_fit(tab)
-  for strength in [6, 1, 3, 6, 1, 8] { driver.launch(tab, strength, branch: "Scenic") }
+  driver.launch(tab, "6S 1S 3S 6S 1S 8S")
   expect driver.score(tab)[0].size == "10 of 16".size
   expect_fit(tab)
 }
@@ -94,8 +94,8 @@ test "they also fit with a weak launch chosen, and with the widest score" {
 test "they also fit with a launch lined up, behind the longest thing that's said of a ride" {
   set_time_limit(120s)
   tab = open_game(has_touch: each(false, true))
-  driver.launch(tab, 7)
-  driver.aim(tab, 4, branch: "Scenic")
+  driver.launch(tab, "7E")
+  driver.aim(tab, "4S")
   tab.click("Try anyway")
   wait(500ms)
   for key in ["8", "b", "l"] { tab.press(key) }
@@ -128,7 +128,7 @@ test "on the smallest phone, either way up, a plan shows with its controls and t
   driver.pencil(tab, "6E 1E 3S")
   tab.resize(width, height)
   tab.reload()
-  driver.aim(tab, 6)
+  driver.aim(tab, "6E")
   window = BoundingBox { x: 0.0, y: 0.0, width: F64(width), height: F64(height) }
   for target in [css(".timetable"), css(".summary"), css("#stage"), "Pencil", "Run plan"] {
     expect is_inside(tab.bounding_box(target), window)

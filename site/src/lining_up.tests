@@ -11,8 +11,8 @@ with test_tabs
 const rolling = 1s
 const doors_open = 2s
 
-fn press_launch(tab: BrowserTab, strength: Int, branch: Str = "Express") {
-  aim(tab, strength, branch: branch)
+fn press_launch(tab: BrowserTab, word: Str) {
+  aim(tab, word)
   tab.click("Launch")
 }
 
@@ -21,9 +21,9 @@ fn next(tab: BrowserTab) -> Text { tab.texts(css(".forecast .next")).join("") }
 // Launches 6 Express in Rush Hour, and lines up 1 Express after `time`.
 fn line_up_second(time: Duration) -> BrowserTab {
   tab = open_rush_hour()
-  press_launch(tab, 6)
+  press_launch(tab, "6E")
   wait(time)
-  press_launch(tab, 1)
+  press_launch(tab, "1E")
   expect next(tab) == "Next: 1 Express."
   tab
 }
@@ -33,7 +33,7 @@ test "a launch that's lined up sets off by itself, with or without motion" {
   tab = open_game()
   is_still = each(false, true)
   if is_still { tab.set_reduced_motion(true) }
-  press_launch(tab, 4)
+  press_launch(tab, "4E")
   wait(if is_still { 800ms } else { 1s })
   expect tab.attribute("Launch", "aria-disabled") == "false"
   for key in ["7", "b", each("l", "space", "enter")] { tab.press(key) }
@@ -50,13 +50,13 @@ test "a launch that's lined up sets off by itself, with or without motion" {
 
 test "pressing Launch again replaces what's lined up, and choosing doesn't" {
   tab = open_rush_hour()
-  press_launch(tab, 6)
+  press_launch(tab, "6E")
   wait(rolling)
-  press_launch(tab, 2)
+  press_launch(tab, "2E")
   expect next(tab) == "Next: 2 Express."
-  press_launch(tab, 1)
+  press_launch(tab, "1E")
   expect next(tab) == "Next: 1 Express."
-  aim(tab, 8)
+  aim(tab, "8E")
   expect next(tab) == "Next: 1 Express."
   wait(10s)
   expect score(tab) == ["4 of 16", "2", "7"] and listed(tab) == "6E 1E"
@@ -92,7 +92,7 @@ test "Restart and another morning drop it, so it doesn't follow a later launch e
   if is_restart { tab.press("r") } else { pick_morning(tab, "1. First Day") }
   wait(10s)
   expect score(tab)[..2] == [if is_restart { "0 of 16" } else { "0 of 5" }, "0"]
-  press_launch(tab, 8)
+  press_launch(tab, "8E")
   wait(10s)
   expect listed(tab) == "8E"
 }
@@ -115,10 +115,10 @@ test "a reload drops it" {
 
 test "the end of the morning drops it, and nothing can be lined up at the last stop" {
   tab = open_game()
-  launch(tab, 4)
-  press_launch(tab, 7, branch: "Scenic")
+  launch(tab, "4E")
+  press_launch(tab, "7S")
   wait(1s)
-  press_launch(tab, 8)
+  press_launch(tab, "8E")
   expect next(tab) == "Next: 8 Express."
   wait(1500ms)
   tab.press("l")
@@ -134,7 +134,7 @@ test "a double click lines up nothing" {
   set_time_limit(120s)
   tab = open_rush_hour()
   if each(false, true) { tab.set_reduced_motion(true) }
-  aim(tab, 6)
+  aim(tab, "6E")
   tab.double_click("Launch")
   expect next(tab) == ""
   wait(10s)
@@ -183,11 +183,11 @@ const rolling_back = "Up, up… and back again. That one doesn't count."
 
 test "a launch that's too weak from the coming stop is marked, and then waits to be tried anyway" {
   tab = open_game()
-  press_launch(tab, 7)
+  press_launch(tab, "7E")
 
   // The train is rolling at the first time, and its doors are open at the second.
   wait(each(1s, 2200ms))
-  aim(tab, 5, branch: "Scenic")
+  aim(tab, "5S")
   tab.click("Launch")
   expect tab.texts(css("button.weak")) == ["4"] and tab.count(css(".next.rolls-back")) == 0
   for key in ["4", "l"] { tab.press(key) }
@@ -214,8 +214,8 @@ test "a weak launch that's lined up can be replaced in time, and is otherwise on
   (is_still, is_replaced) = each((false, true), (false, false), (true, false))
   tab = open_rush_hour()
   if is_still { tab.set_reduced_motion(true) }
-  launch(tab, 6)
-  press_launch(tab, 6, branch: "Scenic")
+  launch(tab, "6E")
+  press_launch(tab, "6S")
   wait(if is_still { 800ms } else { 1s })
   presses = if is_replaced { "3 l 5 l" } else { "3 l" }
   for key in presses.words() { tab.press(key) }
@@ -236,7 +236,7 @@ type Press = double_click | held_pointer | held_space | held_enter | held_l
 
 test "a press that began while the train was busy doesn't try a weak launch, but the next does" {
   tab = open_game()
-  press_launch(tab, 7)
+  press_launch(tab, "7E")
   expect becomes_true(3s, () => forecast(tab) == "All doors open.")
   wait(300ms)
   for key in ["4", "b"] { tab.press(key) }
@@ -268,12 +268,12 @@ test "a press that began while the train was busy doesn't try a weak launch, but
 
 test "a launch can be lined up behind one that's rolling back, and sets off from the same stop" {
   tab = open_game()
-  launch(tab, 7)
-  aim(tab, 4, branch: "Scenic")
+  launch(tab, "7E")
+  aim(tab, "4S")
   tab.click("Try anyway")
   wait(1s)
   expect tab.texts(css("button.weak")) == ["4"]
-  press_launch(tab, 1)
+  press_launch(tab, "1E")
   expect forecast(tab) == "Up, up… and back again. That one doesn't count. Next: 1 Express."
   wait(10s)
   expect listed(tab) == "7E 1E" and car_position(tab, 0) == halt_position(14)

@@ -5,6 +5,7 @@ import ./circuit { Branch, Launch }
 import ./driver { forecast, open_game, pick_morning }
 import ./model { Model }
 import ./mornings
+import ./notation { random_launch, written }
 
 with test_tabs
 
@@ -36,7 +37,7 @@ test "at each stage of any ride, launched or run, the marks are those of the sto
   var dice = random.new(number), model = Model(mornings.all[number])
   var rides = List<(Launch, Model)>()
   while rides.size < 6 {
-    launch = Launch { strength: 1 + dice.below(8), branch: Branch.all[dice.below(2)] }
+    launch = random_launch(edit dice)
     if not model.launch(launch).is_empty() { rides.push((launch, model)) }
   }
 
@@ -44,7 +45,7 @@ test "at each stage of any ride, launched or run, the marks are those of the sto
   tab.set_frame_rate(4)
   pick_morning(tab, "{number + 1}. {model.morning.title}")
   for (launch, end) in rides {
-    driver.aim(tab, launch.strength, branch: launch.branch.label)
+    driver.aim(tab, written(launch))
     tab.click(if start is :run { "Pencil" } else { "Launch" })
     if start is :launched { expect_marked_all_the_way(tab, end) }
     expect_marked(tab, end)

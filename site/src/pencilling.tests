@@ -17,7 +17,7 @@ test "a weak launch is refused, and three others are pencilled in without counti
   expect entries(tab) == ["6 Express 1 out, 2 in", "1 Express 3 out, 2 in", "3 Scenic 4 out, 3 in"]
   expect listed(tab) == "6e 1e 3s" and summary(tab) == "Plan: 8 of 16 at work after 3 launches."
   expect score(tab) == ["0 of 16", "0", "7"]
-  aim(tab, 6)
+  aim(tab, "6E")
   expect forecast(tab)
     == "Planning: At this stop, 2 riders step out, 3 workers board, 1 finds the car full."
 
@@ -63,7 +63,7 @@ test "nothing can be pencilled in during a ride" {
 
 test "Undo removes the last entry, pencilled or made, and puts it back on the controls" {
   tab = open_game()
-  launch(tab, 3)
+  launch(tab, "3E")
   pencil(tab, "1E 7S")
   for (left, strength) in [("3E 1e", 7), ("3E", 1), ("", 3)] {
     tab.click("Undo")

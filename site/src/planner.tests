@@ -1,6 +1,6 @@
 import random
-import ./circuit { Branch }
 import ./mornings
+import ./notation { random_launch }
 
 test "searching afresh before every launch finishes each morning at par" {
   morning = mornings.all[each(0..mornings.all.size)]
@@ -12,13 +12,7 @@ test "searching afresh before every launch finishes each morning at par" {
 test "after aimless play, there's still a plan, and it works" {
   var commute = mornings.all[each(0..mornings.all.size)].start()
   var dice = random.new(each(0..4))
-  for _ in 0..6 {
-    commute.launch(Launch {
-      strength: 1 + dice.below(max_strength),
-      branch: Branch.all[dice.below(2)],
-    })
-  }
-
+  for _ in 0..6 { commute.launch(random_launch(edit dice)) }
   launches = plan(commute) else panic("no plan")
   for launch in launches { commute.launch(launch) }
   expect commute.is_over()

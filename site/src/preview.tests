@@ -2,6 +2,7 @@ import test_tabs { BrowserTab, css, wait }
 import ./driver { car_position, forecast, halt_position, launch, open_game, score }
 import ./lines
 import ./mornings
+import ./notation { written }
 import ./planner
 import ./point { Point }
 
@@ -29,7 +30,7 @@ test "the preview shows where each car would stop, and who would get on and off"
 
 test "a strength that's too weak is marked before it's picked, on the hilly branch only" {
   tab = open_game()
-  launch(tab, 7)
+  launch(tab, "7E")
   expect tab.count(css(".weak")) == 0
   tab.click("Scenic")
   expect tab.texts(css("button.weak")) == ["4"] and tab.texts(css(".marker.weak")) == ["4"]
@@ -37,7 +38,7 @@ test "a strength that's too weak is marked before it's picked, on the hilly bran
 
 test "a weak launch is shown climbing and rolling back, while the train stays put" {
   tab = open_game()
-  launch(tab, 7, branch: "Scenic")
+  launch(tab, "7S")
   tab.click("Strength 4")
   expect forecast(tab) == "Too weak: it would roll back. That hill needs strength 5 or more."
   expect tab.is_visible("Try anyway") and tab.count(css(".stop")) == 0
@@ -91,7 +92,7 @@ test "the first screen shows all four cars, all four outlines, and who is in eac
 
 test "the junction's arrow can be clicked when the train has stopped right before it" {
   tab = open_game()
-  launch(tab, 7)
+  launch(tab, "7E")
   expect tab.bounding_box(css(".switch")).overlaps(tab.bounding_box(css(".car[data-car='0']")))
   tab.click(css(".switch"))
   expect tab.attribute("Scenic", "aria-pressed") == "true"
@@ -120,7 +121,7 @@ test "in Rush Hour after 6 Express, strength 1 shows who ends up where, and cove
   set_time_limit(120s)
   tab = driver.open_rush_hour()
   tab.set_reduced_motion(true)
-  launch(tab, 6)
+  launch(tab, "6E")
   tab.click("Strength 1")
   for (office, company) in [(9, "Volt"), (10, "Ahoy"), (12, "Smitten"), (14, "Encore")] {
     person = css("[transform='{halt_position(office, line: lines.crosstown)}'] .person")
@@ -140,7 +141,7 @@ test "on the way to par in each morning, the shortest hop's outlines cover no de
   for next in planner.plan(morning.start()) else panic("no plan") {
     tab.press("1")
     if tab.count(css(".rolling-back")) == 0 { expect_clear_outlines(tab) }
-    driver.aim(tab, next.strength, branch: next.branch.label)
+    driver.aim(tab, written(next))
     expect_clear_outlines(tab)
     tab.press("p")
   }

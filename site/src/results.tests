@@ -3,16 +3,9 @@ import ./driver { aim, launch, open_game, pick_morning, score }
 
 with test_tabs
 
-fn finish_at_par(tab: BrowserTab) {
-  launch(tab, 4)
-  launch(tab, 7, branch: "Scenic")
-}
+fn finish_at_par(tab: BrowserTab) { launch(tab, "4E 7S") }
 
-fn finish_in_three(tab: BrowserTab) {
-  launch(tab, 4)
-  launch(tab, 1)
-  launch(tab, 6, branch: "Scenic")
-}
+fn finish_in_three(tab: BrowserTab) { launch(tab, "4E 1E 6S") }
 
 // What the list of mornings shows after a reload, for those that have a result.
 fn saved_results(tab: BrowserTab) -> List<Text> {
@@ -63,7 +56,7 @@ test "the best result outlasts a worse one and a reload" {
 
 test "picking another morning stops the ride, and picking the same one doesn't" {
   tab = open_game()
-  launch(tab, 4)
+  launch(tab, "4E")
   pick_morning(tab, "1. First Day")
   expect score(tab) == ["3 of 5", "1", "2"]
   pick_morning(tab, "12. Rush Hour")
@@ -94,8 +87,8 @@ test "the game can be finished with storage that's damaged and full" {
 
 test "a morning gets no result if its last ride is called off, and nor does any other" {
   tab = open_game()
-  launch(tab, 4)
-  aim(tab, 7, branch: "Scenic")
+  launch(tab, "4E")
+  aim(tab, "7S")
   tab.click("Launch")
   wait(500ms)
   match each("Undo", "Restart", "2. Musical Chairs") {
@@ -110,12 +103,11 @@ test "a morning gets no result if its last ride is called off, and nor does any 
 test "two tabs that finish different mornings together each save their own result alone" {
   set_time_limit(120s)
   (tab, other) = (open_game(), open_game())
-  launch(tab, 4)
-  aim(tab, 7, branch: "Scenic")
+  launch(tab, "4E")
+  aim(tab, "7S")
   pick_morning(other, "2. Musical Chairs")
-  launch(other, 7)
-  launch(other, 1, branch: "Scenic")
-  aim(other, 2)
+  launch(other, "7E 1S")
+  aim(other, "2E")
   tab.click("Launch")
   other.click("Launch")
   wait(5s)
@@ -136,8 +128,8 @@ test "each finish shows its result once, whichever dialog is opened during it or
   set_time_limit(120s)
   opener = each(Text("How to play"), css("#mornings"))
   tab = open_game()
-  launch(tab, 4)
-  aim(tab, 7, branch: "Scenic")
+  launch(tab, "4E")
+  aim(tab, "7S")
   for _ in 0..2 {
     tab.click("Launch")
     for results_due in [1, 0] {

@@ -1,16 +1,17 @@
 import random
 import test_tabs { css, wait }
-import ./circuit { Branch, Launch }
+import ./circuit { Launch }
 import ./driver { car_position, halt_position, launch, open_game, pick_morning, score }
 import ./model { Model }
 import ./mornings
+import ./notation { random_launch, written }
 
 with test_tabs
 
 test "a morning that's half played is still there after a reload, and can still be undone" {
   tab = open_game()
   pick_morning(tab, "12. Rush Hour")
-  launch(tab, 6)
+  launch(tab, "6E")
   tab.reload()
   expect score(tab) == ["1 of 16", "1", "7"]
   tab.click("Undo")
@@ -38,8 +39,8 @@ test "whatever the player does, only Undo and Restart take a launch away" {
     match steps[dice.below(steps.size)] {
       :launch => {
         // Nothing this strong rolls back in the first three mornings.
-        next = Launch { strength: 5 + dice.below(4), branch: Branch.all[dice.below(2)] }
-        launch(tab, next.strength, branch: next.branch.label)
+        next = random_launch(edit dice, weakest: 5)
+        launch(tab, written(next))
         made[number].push(next)
         dropped.clear()
       }
@@ -93,7 +94,7 @@ test "with storage that's damaged and full, a morning can be played, left and pi
   tab.store(:local, "office-roller-coaster-progress", "nonsense")
   tab.reload()
   tab.set_storage_full(true)
-  launch(tab, 4)
+  launch(tab, "4E")
   for number in [1, 0] { pick_morning(tab, heading(number)) }
   expect score(tab) == ["3 of 5", "1", "2"]
 }

@@ -6,6 +6,7 @@ import ./driver {
 }
 import ./model { Exchange, Model }
 import ./mornings
+import ./notation { written }
 import ./planner
 
 with test_tabs
@@ -157,7 +158,7 @@ test "each morning is previewed and drawn as the model plays it, from start to f
   for launch in plan {
     expect_standing(tab, model)
     if is_new_track { expect_every_preview(tab, model) }
-    driver.aim(tab, launch.strength, branch: launch.branch.label)
+    driver.aim(tab, written(launch))
     expect_preview(tab, model, launch)
     tab.click("Launch")
     exchanges = model.launch(launch)

@@ -1,11 +1,12 @@
 // Random sessions of planning, beside a plain model that's written from README.md.
 import random
 import test_tabs { BrowserTab, css, wait }
-import ./circuit { Branch, Launch }
+import ./circuit { Launch }
 import ./driver { car_position, entries, halt_position, open_game, pick_morning, score, summary }
 import ./model { Model }
 import ./morning { Morning }
 import ./mornings
+import ./notation { random_launch, written }
 
 with test_tabs
 
@@ -118,8 +119,8 @@ test "whatever the player does, the timetable, the score and the picture are as 
   for _ in 0..100 {
     match steps[dice.below(steps.size)] {
       :aim => {
-        session.choice = Launch { strength: 1 + dice.below(8), branch: Branch.all[dice.below(2)] }
-        driver.aim(tab, session.choice.strength, branch: session.choice.branch.label)
+        session.choice = random_launch(edit dice)
+        driver.aim(tab, written(session.choice))
         if session.selected is some(turn) { session.entries[turn] = session.choice }
       }
       :pencil => {

@@ -4,6 +4,7 @@ import ./circuit { Branch, Launch }
 import ./driver { forecast, is_inside, open_game, pick_morning, scale }
 import ./model { Model }
 import ./mornings
+import ./notation { written }
 import ./planner
 import ./record { Record }
 import ./line
@@ -176,7 +177,7 @@ test "each preview on the way to par is whole, and as large as it can be, on pho
   reload_at(tab, number)
   plan = planner.plan(model.morning.start()) else panic("no plan")
   for launch in plan {
-    driver.aim(tab, launch.strength, branch: launch.branch.label)
+    driver.aim(tab, written(launch))
     for (width, height) in [(360, 640), (390, 800), (568, 320), (844, 390)] {
       tab.resize(width, height)
       expect_preview_in_frame(tab, model, launch)

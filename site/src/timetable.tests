@@ -1,5 +1,6 @@
 import ./model { Model }
 import ./mornings
+import ./notation { to_launches }
 
 // Holds a timetable to the plain model, which plays its entries until one can't be ridden.
 fn expect_as_played(morning: Morning, entries: [Launch]) {
@@ -28,7 +29,7 @@ test "any entries are worked out as the model plays them" (entries: List<Launch>
 
 test "entries after everybody is at work aren't reached, and don't block" (more: List<Launch>) {
   morning = mornings.all[0]
-  way = [Launch { strength: 4, branch: :express }, Launch { strength: 7, branch: :scenic }]
+  way = to_launches("4E 7S")
   expect_as_played(morning, way + more)
   expect Timetable(morning, way + more).rides.size == 2
 }
