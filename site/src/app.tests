@@ -1,6 +1,7 @@
 import test_tabs { css, open_tab }
 import ./driver {
-  car_position, forecast, halt_position, launch, open_game, pick_morning, riders, score,
+  car_position, forecast, halt_position, launch, open_game, open_rush_hour, pick_morning, riders,
+  score,
 }
 
 with test_tabs
@@ -50,7 +51,7 @@ test "every path in the picture is made of commands and numbers" {
 
 test "of two who wait together, the one on the right boards and the other moves up" {
   tab = open_game()
-  pick_morning(tab, "7. In the Loop")
+  pick_morning(tab, "In the Loop")
   on_the_right = css("[data-office='11'] .waiting[transform='translate(24 5)'] .person")
   expect tab.attribute(on_the_right, "data-company") == "Sprout"
   tab.click("Strength 7")
@@ -62,8 +63,7 @@ test "of two who wait together, the one on the right boards and the other moves 
 
 test "the last morning can be played to its end" {
   set_time_limit(120s)
-  tab = open_game()
-  pick_morning(tab, "12. Rush Hour")
+  tab = open_rush_hour()
   expect tab.texts(css(".junction small")) == ["3 offices", "7 offices"]
   launch(tab, "6E")
   expect tab.count(css("[data-office='10'] .desk")) == 3

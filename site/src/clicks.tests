@@ -1,7 +1,6 @@
 // Quick clicks and taps on the picture.
 import test_tabs { BrowserTab, css, wait }
-import ./driver { open_game, pick_morning, scale }
-import ./mornings
+import ./driver { Device, chosen, laptop, open_game, open_on, phone, pick_morning, scale }
 import ./point { Point }
 
 with test_tabs
@@ -17,15 +16,6 @@ test "a double click on the junction's arrow switches it twice, and one on a hal
   expect tab.attribute("Strength 5", "aria-pressed") == "true" and scale(tab) == 1.0
 }
 
-type Device = laptop | phone
-
-fn open_on(device: Device) -> BrowserTab {
-  tab = open_game(has_touch: device == :phone)
-  if device == :phone { tab.resize(360, 640) }
-  tab.set_reduced_motion(true)
-  tab
-}
-
 fn middle_of(tab: BrowserTab, target: Str) -> Point {
   box = tab.bounding_box(target)
   Point { x: box.x + box.width / 2.0, y: box.y + box.height / 2.0 }
@@ -33,7 +23,7 @@ fn middle_of(tab: BrowserTab, target: Str) -> Point {
 
 // A quick hand comes down on the same spot of the screen, whatever has moved since.
 fn press_at(tab: BrowserTab, device: Device, spot: Point) {
-  if device == :phone {
+  if device.has_touch {
     tab.finger_down(css("main"), spot.x, spot.y)
     tab.finger_up()
   } else {
@@ -43,12 +33,6 @@ fn press_at(tab: BrowserTab, device: Device, spot: Point) {
   }
 
   wait(200ms)
-}
-
-fn chosen(tab: BrowserTab) -> List<Text> {
-  [".strengths", ".junction"].filter_map(group => {
-    tab.attribute(css("{group} [aria-pressed='true']"), "aria-label")
-  })
 }
 
 // Each press has to do just what the next of `buttons` does, and leave the same picture.
@@ -73,14 +57,16 @@ fn expect_presses_match(tab: BrowserTab, device: Device, target: Str, buttons: [
 }
 
 // On each track, these launches leave the train just short of the junction.
-const approaches: List<(Int, Text)> = [(0, "5E"), (3, "3E 7E"), (8, "4E"), (11, "6E")]
+const approaches: List<(Text, Text)> = [
+  ("First Day", "5E"), ("Uphill Struggle", "3E 7E"), ("All Hands", "4E"), ("Rush Hour", "6E"),
+]
 
 test "on every track, quick presses on the arrow or a halt do just what its buttons do" {
   set_time_limit(300s)
-  device = each(Device.laptop, Device.phone)
-  (number, approach) = approaches[each(0..approaches.size)]
+  device = each(laptop, phone)
+  (title, approach) = approaches[each(0..approaches.size)]
   tab = open_on(device)
-  pick_morning(tab, "{number + 1}. {mornings.all[number].title}")
+  pick_morning(tab, title)
   driver.launch(tab, approach)
   for presses in [2, 3] {
     branches: List<Text> = ["Scenic", "Express", "Scenic"]
@@ -94,7 +80,7 @@ test "on every track, quick presses on the arrow or a halt do just what its butt
 
 test "two quick presses don't zoom if either of them is on a control" {
   set_time_limit(120s)
-  device = each(Device.laptop, Device.phone)
+  device = each(laptop, phone)
   tab = open_on(device)
 
   // These are just inside and just outside the chosen halt.
@@ -108,7 +94,7 @@ test "two quick presses don't zoom if either of them is on a control" {
 
 test "two quick presses anywhere else still zoom, even right after one on a control" {
   set_time_limit(120s)
-  device = each(Device.laptop, Device.phone)
+  device = each(laptop, phone)
   tab = open_on(device)
   before = scale(tab)
   sky = Point { x: 20.0, y: tab.bounding_box(css("#stage")).y + 20.0 }
@@ -118,7 +104,7 @@ test "two quick presses anywhere else still zoom, even right after one on a cont
 }
 
 test "a pinch can begin on a halt" {
-  tab = open_on(:phone)
+  tab = open_on(phone)
   halt = middle_of(tab, css(".marker.chosen"))
   tab.finger_down(css("main"), halt.x, halt.y)
   tab.finger_down(css("main"), halt.x, halt.y - 60.0, finger: 2)

@@ -1,20 +1,19 @@
 import test_tabs { css }
-import ./driver { open_game, pick_morning }
+import ./driver { open_game, open_rush_hour, pick_morning }
 
 with test_tabs
 
 test "on a tablet, the zoom buttons don't cover the end of a hint's forecast" {
   tab = open_game()
   tab.resize(800, 1100)
-  pick_morning(tab, "12. Rush Hour")
+  pick_morning(tab, "Rush Hour")
   tab.click("Hint")
   expect not tab.bounding_box(css(".serves")).overlaps(tab.bounding_box("Zoom in"))
 }
 
 test "at any size, a long forecast is clear of the picture and of every control and heading" {
   set_time_limit(120s)
-  tab = open_game()
-  pick_morning(tab, "12. Rush Hour")
+  tab = open_rush_hour()
   tab.click("Hint")
   for height in [360, 570, 900] {
     for width in 320..=1280 by 40 {

@@ -2,6 +2,7 @@
 import test_tabs { BoundingBox, BrowserTab, css, open_blank_tab, wait }
 import ./line { Line }
 import ./lines
+import ./mornings
 import ./notation { to_launch }
 import ./point { Point }
 
@@ -13,6 +14,37 @@ pub fn open_game(browser: Str = "tab", has_touch: Bool = false) -> BrowserTab {
   tab.set_frame_rate(20)
   tab.click("Sound")
   tab
+}
+
+pub fn open_rush_hour() -> BrowserTab {
+  tab = open_game()
+  pick_morning(tab, "Rush Hour")
+  tab
+}
+
+pub data Device { width: Int, height: Int, has_touch: Bool = false }
+
+pub const laptop = Device { width: 1280, height: 800 }
+pub const phone = Device { width: 360, height: 640, has_touch: true }
+
+// Loads the page at the device's size, with reduced motion, so that there's no ride to wait for.
+pub fn open_on(device: Device) -> BrowserTab {
+  tab = open_game(has_touch: device.has_touch)
+  tab.resize(device.width, device.height)
+  tab.set_reduced_motion(true)
+  tab.reload()
+  tab
+}
+
+// What the page calls a morning, such as "12. Rush Hour".
+pub fn heading(title: Str) -> Text {
+  number = mornings.all.find_where(morning => morning.title == title) else panic("no such morning")
+  "{number + 1}. {title}"
+}
+
+pub fn pick_morning(tab: BrowserTab, title: Str) {
+  tab.click(css("#mornings"))
+  tab.click(css(".morning strong", text: heading(title)))
 }
 
 // Sets the controls to a launch such as "6E".
@@ -46,14 +78,19 @@ pub fn select(tab: BrowserTab, number: Int) {
 // How many are at work, the launches, and par.
 pub fn score(tab: BrowserTab) -> List<Text> { tab.texts(css(".score dd")) }
 
+// The company of the person who's drawn inside `selector`, or "-" if there's nobody.
+pub fn person_in(tab: BrowserTab, selector: Str) -> Text {
+  person = css("{selector} .person")
+  if tab.count(person) == 0 { "-" } else { tab.attribute(person, "data-company") else "?" }
+}
+
 // The company of each car's rider, from the lead car back, with "-" for an empty car. When a
 // car is under another's outline, its rider is drawn only in its own.
 pub fn riders(tab: BrowserTab) -> List<Text> {
   List.filled_by(tab.count(css(".scene > .train .car")), car => {
     is_covered = tab.count(css(".covered[data-car='{car}']")) == 1
-    rider =
-      css("{if is_covered { ".ghost" } else { ".scene > .train" }} [data-car='{car}'] .person")
-    if tab.count(rider) == 0 { "-" } else { tab.attribute(rider, "data-company") else "?" }
+    layer = if is_covered { ".ghost" } else { ".scene > .train" }
+    person_in(tab, "{layer} [data-car='{car}']")
   })
 }
 
@@ -101,20 +138,9 @@ pub fn selected(tab: BrowserTab) -> List<Text> { tab.texts(css(".entry[aria-pres
 
 pub fn summary(tab: BrowserTab) -> Text { tab.texts(css(".summary")).join("") }
 
-pub fn open_rush_hour() -> BrowserTab {
-  tab = open_game()
-  pick_morning(tab, "12. Rush Hour")
-  tab
-}
-
 // Where a car is drawn when it's beside an office.
 pub fn halt_position(office: Int, line: Line = lines.old_town) -> Text {
   "translate({line.halts[office].at.svg()})"
-}
-
-pub fn pick_morning(tab: BrowserTab, title: Str) {
-  tab.click(css("#mornings"))
-  tab.click(css(".morning strong", text: title))
 }
 
 pub fn is_inside(box: BoundingBox, outer: BoundingBox) -> Bool {

@@ -1,12 +1,11 @@
 import test_tabs { becomes_true, css }
-import ./driver { entries, is_inside, launch, open_game, pick_morning }
+import ./driver { entries, is_inside, launch, open_game, open_rush_hour }
 
 with test_tabs
 
 test "the timetable lists each launch that counts, with how many stepped out and boarded" {
   set_time_limit(120s)
-  tab = open_game()
-  pick_morning(tab, "12. Rush Hour")
+  tab = open_rush_hour()
   expect entries(tab).is_empty()
   launch(tab, "5E 6E 1E 3S")
   expect entries(tab) == ["6 Express 1 out, 2 in", "1 Express 3 out, 2 in", "3 Scenic 4 out, 3 in"]

@@ -1,5 +1,5 @@
 import test_tabs { css, wait }
-import ./driver { car_position, halt_position, open_game, riders, score }
+import ./driver { car_position, halt_position, open_game, open_rush_hour, riders, score }
 
 with test_tabs
 
@@ -91,8 +91,7 @@ test "a hint sets the controls, counts the launches already made, and doesn't go
 
 test "a hint that's followed isn't taken back by the next one, even after an undo" {
   set_time_limit(180s)
-  tab = open_game()
-  driver.pick_morning(tab, "12. Rush Hour")
+  tab = open_rush_hour()
   driver.launch(tab, "2S 8S 4S 6S 4S 8S")
 
   // A search by itself needs 19 after the first of these launches.

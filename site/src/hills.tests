@@ -40,7 +40,7 @@ fn Climb.line(self) -> Line { mornings.all[@morning].line }
 fn Climb.cars(self) -> Int { mornings.all[@morning].cars }
 
 fn aim_at(tab: BrowserTab, climb: Climb) {
-  pick_morning(tab, "{climb.morning + 1}. {mornings.all[climb.morning].title}")
+  pick_morning(tab, mornings.all[climb.morning].title)
   launch(tab, climb.approach)
 
   // Full strength shows no rolling back, so that starts afresh on the last click.
@@ -93,8 +93,8 @@ fn expect_trying_rolls_back(tab: BrowserTab, climb: Climb) {
 test "each track has a sign for each of its hills, and no others" {
   tab = open_game()
   for (title, signs) in [
-    ("4. Uphill Struggle", "4+ 6+"), ("7. In the Loop", "7+ 4+ 6+"), ("10. Crossed Wires", "6+ 5+"),
-    ("1. First Day", "5+"),
+    ("Uphill Struggle", "4+ 6+"), ("In the Loop", "7+ 4+ 6+"), ("Crossed Wires", "6+ 5+"),
+    ("First Day", "5+"),
   ] {
     pick_morning(tab, title)
     expect tab.texts(css(".hill text")).join(" ") == signs

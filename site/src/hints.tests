@@ -20,9 +20,9 @@ fn ask(tab: BrowserTab) -> Int {
 }
 
 fn ask_in_first_day(tab: BrowserTab) {
-  pick_morning(tab, "1. First Day")
+  pick_morning(tab, "First Day")
   _ = ask(tab)
-  pick_morning(tab, "12. Rush Hour")
+  pick_morning(tab, "Rush Hour")
 }
 
 test "hints finish in the 18 that they promised, after a reload or a hint in another morning" {
@@ -55,11 +55,11 @@ fn take_a_break(tab: BrowserTab, idle: BrowserTab, kind: Break) {
     :reload => tab.reload()
     :hint_elsewhere => ask_in_first_day(tab)
     :play_elsewhere => {
-      pick_morning(tab, "1. First Day")
+      pick_morning(tab, "First Day")
       for key in ["h", "l"] { tab.press(key) }
       wait(5s)
       tab.reload()
-      pick_morning(tab, "12. Rush Hour")
+      pick_morning(tab, "Rush Hour")
     }
     :restart_and_undo => {
       for key in ["r", "z"] { tab.press(key) }

@@ -1,11 +1,10 @@
 import test_tabs { BrowserTab, css, wait }
-import ./driver { car_position, launch, open_game, pick_morning, riders, score }
+import ./driver { car_position, launch, open_game, open_rush_hour, pick_morning, riders, score }
 
 with test_tabs
 
 fn half_play_rush_hour() -> BrowserTab {
-  tab = open_game()
-  pick_morning(tab, "12. Rush Hour")
+  tab = open_rush_hour()
   launch(tab, "6E 1E 3S")
   expect score(tab) == ["8 of 16", "3", "7"]
   tab
@@ -72,7 +71,7 @@ test "a Restart can't be undone once a morning has been picked, or the page relo
   set_time_limit(120s)
   tab = half_play_rush_hour()
   tab.click("Restart")
-  match each("1. First Day", "12. Rush Hour", "reload") {
+  match each("First Day", "Rush Hour", "reload") {
     "reload" => tab.reload()
     title => pick_morning(tab, title)
   }
@@ -80,7 +79,7 @@ test "a Restart can't be undone once a morning has been picked, or the page relo
   expect tab.is_disabled("Undo")
   tab.press("z")
   expect score(tab)[1] == "0"
-  pick_morning(tab, "12. Rush Hour")
+  pick_morning(tab, "Rush Hour")
   expect score(tab) == ["0 of 16", "0", "7"] and tab.is_disabled("Undo")
 }
 

@@ -27,7 +27,7 @@ data Session {
   next: Launch? = none,
 }
 
-fn Session.heading(self) -> Text { "{numbers[@side] + 1}. {mornings.all[numbers[@side]].title}" }
+fn Session.title(self) -> Text { mornings.all[numbers[@side]].title }
 
 fn Session.is_busy(self) -> Bool { @rolling is not none or @are_doors_open }
 
@@ -117,16 +117,16 @@ fn take_step(tab: BrowserTab, edit session: Session, step: Step, choice: Launch)
       session = Session { side, elsewhere, dropped }
     }
     :same_morning => {
-      pick_morning(tab, session.heading())
+      pick_morning(tab, session.title())
       session.dropped.clear()
     }
     :other_morning => {
       session = Session { side: 1 - side, made: elsewhere, elsewhere: made }
-      pick_morning(tab, session.heading())
+      pick_morning(tab, session.title())
     }
     :reload => {
       tab.reload()
-      pick_morning(tab, session.heading())
+      pick_morning(tab, session.title())
       session = Session { side, made, elsewhere }
     }
   }
@@ -160,7 +160,7 @@ test "whenever the player presses, just the launches that the model has are line
   var dice = random.new(each(0..3)), session = Session {}, followed_on = 0, held_back = 0
   tab = open_game()
   tab.set_frame_rate(4)
-  pick_morning(tab, session.heading())
+  pick_morning(tab, session.title())
 
   // A session lasts until this many lined-up launches have set off from a stop, and have stayed.
   while followed_on < 5 or held_back < 2 {

@@ -9,7 +9,7 @@ test "on the smallest phone, either way up, Rush Hour shows the picture and Laun
   (width, height) = each((320, 568), (568, 320))
   tab = open_game()
   tab.resize(width, height)
-  pick_morning(tab, "12. Rush Hour")
+  pick_morning(tab, "Rush Hour")
   button = tab.bounding_box("Launch")
   expect tab.bounding_box(css("#stage")).y >= 0.0
   expect button.y + button.height <= F64(height)
@@ -74,7 +74,7 @@ test "in every morning, the picture, a long forecast, the score and every contro
 
   // A touch screen has larger text and buttons.
   tab = open_game(has_touch: true)
-  pick_morning(tab, "{number + 1}. {mornings.all[number].title}")
+  pick_morning(tab, mornings.all[number].title)
   tab.click("Hint")
   expect_fit(tab)
 }
@@ -83,7 +83,7 @@ test "they also fit with a weak launch chosen, and with the widest score" {
   set_time_limit(120s)
   tab = open_game(has_touch: each(false, true))
   tab.set_reduced_motion(true)
-  pick_morning(tab, "12. Rush Hour")
+  pick_morning(tab, "Rush Hour")
   tab.click("Strength 5")
   expect_fit(tab)
   driver.launch(tab, "6S 1S 3S 6S 1S 8S")
@@ -108,9 +108,9 @@ test "they also fit with a long plan, whichever entry is selected and whatever i
 
   // First Day has the longest tip, and Rush Hour the longest forecasts.
   (title, plan, number, keys) = each(
-    (Text("1. First Day"), Text("8E 8E 8E 8E 8E 8E 8E 8E 8E 8E 8E 8E"), 1, Text("h")),
-    (Text("12. Rush Hour"), Text("6E 1E 3S 6E 1E 8E 8E 8E 8E 8E 8E 8E"), 4, Text("h")),
-    (Text("1. First Day"), Text("8E 8E 8E 8E 8E 8E 8E 8E 8E 8E 8E 7S 3S"), 13, Text("p 4 p")),
+    (Text("First Day"), Text("8E 8E 8E 8E 8E 8E 8E 8E 8E 8E 8E 8E"), 1, Text("h")),
+    (Text("Rush Hour"), Text("6E 1E 3S 6E 1E 8E 8E 8E 8E 8E 8E 8E"), 4, Text("h")),
+    (Text("First Day"), Text("8E 8E 8E 8E 8E 8E 8E 8E 8E 8E 8E 7S 3S"), 13, Text("p 4 p")),
   )
   tab = open_game(has_touch: true)
   tab.set_reduced_motion(true)

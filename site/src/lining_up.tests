@@ -89,7 +89,7 @@ test "Undo drops what's lined up, and does nothing else" {
 test "Restart and another morning drop it, so it doesn't follow a later launch either" {
   tab = line_up_second(each(rolling, doors_open))
   is_restart = each(true, false)
-  if is_restart { tab.press("r") } else { pick_morning(tab, "1. First Day") }
+  if is_restart { tab.press("r") } else { pick_morning(tab, "First Day") }
   wait(10s)
   expect score(tab)[..2] == [if is_restart { "0 of 16" } else { "0 of 5" }, "0"]
   press_launch(tab, "8E")
@@ -99,7 +99,7 @@ test "Restart and another morning drop it, so it doesn't follow a later launch e
 
 test "picking the morning that's under way keeps it" {
   tab = line_up_second(rolling)
-  pick_morning(tab, "12. Rush Hour")
+  pick_morning(tab, "Rush Hour")
   wait(10s)
   expect listed(tab) == "6E 1E"
 }

@@ -43,7 +43,7 @@ test "at each stage of any ride, launched or run, the marks are those of the sto
 
   tab = open_game()
   tab.set_frame_rate(4)
-  pick_morning(tab, "{number + 1}. {model.morning.title}")
+  pick_morning(tab, model.morning.title)
   for (launch, end) in rides {
     driver.aim(tab, written(launch))
     tab.click(if start is :run { "Pencil" } else { "Launch" })

@@ -97,8 +97,8 @@ test "seven hints that are pencilled in make a plan at par, which stays with its
   expect summary(tab) == "Plan: 16 of 16 at work after 7 launches."
   expect score(tab) == ["0 of 16", "0", "7"]
   plan = listed(tab)
-  driver.pick_morning(tab, "1. First Day")
+  driver.pick_morning(tab, "First Day")
   expect listed(tab) == ""
-  driver.pick_morning(tab, "12. Rush Hour")
+  driver.pick_morning(tab, "Rush Hour")
   expect listed(tab) == plan and tab.count(css(".pencilled")) == 7
 }

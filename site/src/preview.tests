@@ -100,7 +100,7 @@ test "the junction's arrow can be clicked when the train has stopped right befor
 
 test "where two wait and only one can board, the other is tagged FULL" {
   tab = open_game()
-  driver.pick_morning(tab, "7. In the Loop")
+  driver.pick_morning(tab, "In the Loop")
   tab.click("Strength 7")
   expect forecast(tab) == "At this stop, 2 workers board, 2 find their cars full."
   expect tab.texts(css(".stop[data-office='9'] text")) == ["FULL"]
@@ -133,11 +133,10 @@ test "in Rush Hour after 6 Express, strength 1 shows who ends up where, and cove
 
 test "on the way to par in each morning, the shortest hop's outlines cover no desk, logo or tag" {
   set_time_limit(300s)
-  number = each(0..mornings.all.size)
-  morning = mornings.all[number]
+  morning = mornings.all[each(0..mornings.all.size)]
   tab = open_game()
   tab.set_reduced_motion(true)
-  driver.pick_morning(tab, "{number + 1}. {morning.title}")
+  driver.pick_morning(tab, morning.title)
   for next in planner.plan(morning.start()) else panic("no plan") {
     tab.press("1")
     if tab.count(css(".rolling-back")) == 0 { expect_clear_outlines(tab) }

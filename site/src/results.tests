@@ -57,13 +57,13 @@ test "the best result outlasts a worse one and a reload" {
 test "picking another morning stops the ride, and picking the same one doesn't" {
   tab = open_game()
   launch(tab, "4E")
-  pick_morning(tab, "1. First Day")
+  pick_morning(tab, "First Day")
   expect score(tab) == ["3 of 5", "1", "2"]
-  pick_morning(tab, "12. Rush Hour")
+  pick_morning(tab, "Rush Hour")
   tab.click("Strength 8")
   tab.click("Launch")
   wait(each(500ms, 2400ms))
-  pick_morning(tab, "3. The Long Game")
+  pick_morning(tab, "The Long Game")
   wait(5s)
   expect score(tab) == ["0 of 7", "0", "4"]
 }
@@ -91,8 +91,8 @@ test "a morning gets no result if its last ride is called off, and nor does any 
   aim(tab, "7S")
   tab.click("Launch")
   wait(500ms)
-  match each("Undo", "Restart", "2. Musical Chairs") {
-    "2. Musical Chairs" => pick_morning(tab, "2. Musical Chairs")
+  match each("Undo", "Restart", "Musical Chairs") {
+    "Musical Chairs" => pick_morning(tab, "Musical Chairs")
     button => tab.click(button)
   }
 
@@ -105,7 +105,7 @@ test "two tabs that finish different mornings together each save their own resul
   (tab, other) = (open_game(), open_game())
   launch(tab, "4E")
   aim(tab, "7S")
-  pick_morning(other, "2. Musical Chairs")
+  pick_morning(other, "Musical Chairs")
   launch(other, "7E 1S")
   aim(other, "2E")
   tab.click("Launch")

@@ -1,7 +1,9 @@
 import random
 import test_tabs { css, wait }
 import ./circuit { Launch }
-import ./driver { car_position, halt_position, launch, open_game, pick_morning, score }
+import ./driver {
+  car_position, halt_position, heading, launch, open_game, open_rush_hour, pick_morning, score,
+}
 import ./model { Model }
 import ./mornings
 import ./notation { random_launch, written }
@@ -9,8 +11,7 @@ import ./notation { random_launch, written }
 with test_tabs
 
 test "a morning that's half played is still there after a reload, and can still be undone" {
-  tab = open_game()
-  pick_morning(tab, "12. Rush Hour")
+  tab = open_rush_hour()
   launch(tab, "6E")
   tab.reload()
   expect score(tab) == ["1 of 16", "1", "7"]
@@ -23,8 +24,6 @@ type Step = launch | undo | restart | pick | reload
 const steps: List<Step> = [
   :launch, :launch, :launch, :undo, :undo, :restart, :restart, :pick, :pick, :reload,
 ]
-
-fn heading(number: Int) -> Text { "{number + 1}. {mornings.all[number].title}" }
 
 test "whatever the player does, only Undo and Restart take a launch away" {
   set_time_limit(300s)
@@ -56,7 +55,7 @@ test "whatever the player does, only Undo and Restart take a launch away" {
       }
       :pick => {
         number = dice.below(made.size)
-        pick_morning(tab, heading(number))
+        pick_morning(tab, mornings.all[number].title)
         dropped.clear()
       }
       :reload => {
@@ -68,7 +67,7 @@ test "whatever the player does, only Undo and Restart take a launch away" {
 
     var model = Model(mornings.all[number])
     for past in made[number] { _ = model.launch(past) }
-    expect tab.texts(css("#mornings")) == [heading(number)]
+    expect tab.texts(css("#mornings")) == [heading(mornings.all[number].title)]
     expect score(tab)[..2] == ["{model.at_work} of {model.morning.trips.size}", "{model.launches}"]
     expect car_position(tab, 0) == halt_position(model.train[0])
   }
@@ -77,14 +76,14 @@ test "whatever the player does, only Undo and Restart take a launch away" {
 test "two tabs that launch together each keep their own morning, and an idle one erases neither" {
   set_time_limit(120s)
   (tab, other, idle) = (open_game(), open_game(), open_game())
-  pick_morning(other, heading(2))
+  pick_morning(other, "The Long Game")
   tab.click("Launch")
   other.click("Launch")
   wait(5s)
   for key in ["z", "r"] { idle.press(key) }
   expect score(idle)[1] == "0"
-  for number in [2, 0] {
-    pick_morning(idle, heading(number))
+  for title in ["The Long Game", "First Day"] {
+    pick_morning(idle, title)
     expect score(idle)[1] == "1"
   }
 }
@@ -95,7 +94,7 @@ test "with storage that's damaged and full, a morning can be played, left and pi
   tab.reload()
   tab.set_storage_full(true)
   launch(tab, "4E")
-  for number in [1, 0] { pick_morning(tab, heading(number)) }
+  for title in ["Musical Chairs", "First Day"] { pick_morning(tab, title) }
   expect score(tab) == ["3 of 5", "1", "2"]
 }
 
@@ -119,13 +118,13 @@ test "a plan that was saved before hints were kept still loads, and gets a hint"
 
 test "two tabs that pencil in different mornings each keep their own plan" {
   (tab, other) = (open_game(), open_game())
-  pick_morning(other, heading(2))
+  pick_morning(other, "The Long Game")
   for strength in [5, 6] {
     driver.pencil(tab, "{strength}E")
     driver.pencil(other, "{strength + 2}S")
   }
 
-  pick_morning(tab, heading(2))
-  pick_morning(other, heading(0))
+  pick_morning(tab, "The Long Game")
+  pick_morning(other, "First Day")
   expect driver.listed(tab) == "7s 8s" and driver.listed(other) == "5e 6e"
 }

@@ -89,7 +89,7 @@ test "nothing edits the timetable during a run, and picking the same morning doe
   tab = run_three(each(rolling, doors_open))
   for turn in [0, 2] { tab.press_in(css("#entry-{turn} .entry"), "enter") }
   for key in ["8", "b", "p", "delete", "h", "l"] { tab.press(key) }
-  pick_morning(tab, "12. Rush Hour")
+  pick_morning(tab, "Rush Hour")
   wait(10s)
   expect listed(tab) == "6E 1E 3S" and score(tab) == ["8 of 16", "3", "7"]
 }
@@ -98,7 +98,7 @@ test "Restart, another morning and a reload each end a run, and lose none of its
   set_time_limit(120s)
   (time, left) = each((rolling, Text("6E 1e 3s")), (doors_open, Text("6E 1E 3s")))
   tab = run_three(time)
-  match each("Restart", "1. First Day", "reload") {
+  match each("Restart", "First Day", "reload") {
     "reload" => tab.reload()
     "Restart" => {
       tab.click("Restart")
@@ -110,7 +110,7 @@ test "Restart, another morning and a reload each end a run, and lose none of its
       pick_morning(tab, other)
       wait(10s)
       expect listed(tab) == "" and score(tab) == ["0 of 5", "0", "2"]
-      pick_morning(tab, "12. Rush Hour")
+      pick_morning(tab, "Rush Hour")
     }
   }
 

@@ -2,7 +2,8 @@
 import test_tabs { BrowserTab, becomes_true, css, wait }
 import ./circuit { Branch, Launch }
 import ./driver {
-  car_position, forecast, ghost_position, halt_position, open_game, pick_morning, riders, score,
+  car_position, forecast, ghost_position, halt_position, open_game, person_in, pick_morning, riders,
+  score,
 }
 import ./model { Exchange, Model }
 import ./mornings
@@ -10,12 +11,6 @@ import ./notation { written }
 import ./planner
 
 with test_tabs
-
-// The company of the person who's drawn inside `selector`, or "-" if there's nobody.
-fn person_in(tab: BrowserTab, selector: Str) -> Text {
-  person = css("{selector} .person")
-  if tab.count(person) == 0 { "-" } else { tab.attribute(person, "data-company") else "?" }
-}
 
 fn company(model: Model, worker: Int?) -> Text {
   if worker is some(id) { model.morning.employer(id).label } else { "-" }
@@ -147,7 +142,7 @@ test "each morning is previewed and drawn as the model plays it, from start to f
   morning = mornings.all[number]
   var model = Model(morning)
   tab = open_game()
-  pick_morning(tab, "{number + 1}. {morning.title}")
+  pick_morning(tab, morning.title)
   for id, trip in morning.trips {
     expect tab.texts(css("{at_room(model, trip.1)} .workplace text")) == [company(model, id)]
   }

@@ -110,12 +110,10 @@ test "whatever the player does, the timetable, the score and the picture are as 
   var dice = random.new(each(0..3))
 
   // These have the most hills, and the most workers.
-  number = each(6, 11)
-  heading = "{number + 1}. {mornings.all[number].title}"
-  var session = Session { morning: mornings.all[number] }
+  var session = Session { morning: mornings.all[each(6, 11)] }
   tab = open_game()
   tab.set_frame_rate(1)
-  pick_morning(tab, heading)
+  pick_morning(tab, session.morning.title)
   for _ in 0..100 {
     match steps[dice.below(steps.size)] {
       :aim => {
@@ -151,7 +149,7 @@ test "whatever the player does, the timetable, the score and the picture are as 
       }
       :reload => {
         tab.reload()
-        if session.entries.is_empty() { pick_morning(tab, heading) }
+        if session.entries.is_empty() { pick_morning(tab, session.morning.title) }
         session = Session { ..session, selected: none, choice: gentlest, dropped: none }
       }
     }

@@ -1,7 +1,7 @@
 import json
 import test_tabs { BoundingBox, BrowserTab, css, open_blank_tab, wait }
 import ./circuit { Branch, Launch }
-import ./driver { forecast, is_inside, open_game, pick_morning, scale }
+import ./driver { Device, forecast, is_inside, open_on, pick_morning, scale }
 import ./model { Model }
 import ./mornings
 import ./notation { written }
@@ -44,14 +44,6 @@ test "on a phone, a halt can be tapped, and the picture follows the preview" {
   expect 0.0 < tab.bounding_box(css(".marker.chosen")).x < 360.0
 }
 
-fn open_on_phone(width: Int, height: Int) -> BrowserTab {
-  tab = open_game()
-  tab.resize(width, height)
-  tab.set_reduced_motion(true)
-  tab.reload()
-  tab
-}
-
 fn is_in_frame(tab: BrowserTab, target: Str) -> Bool {
   frame = tab.bounding_box(css("#stage"))
   tab.bounding_boxes(target).all(box => is_inside(box, frame))
@@ -62,8 +54,8 @@ const phones: List<(Int, Int)> = [(320, 568), (360, 640), (390, 800), (568, 320)
 test "a phone shows the whole of Rush Hour's first stop" {
   set_time_limit(120s)
   (width, height) = phones[each(0..phones.size)]
-  tab = open_on_phone(width, height)
-  pick_morning(tab, "12. Rush Hour")
+  tab = open_on(Device { width, height })
+  pick_morning(tab, "Rush Hour")
   tab.click("Strength 6")
   wait(1s)
   expect forecast(tab)
@@ -76,9 +68,9 @@ test "a phone shows the whole of Rush Hour's first stop" {
 test "a phone shows all of Rush Hour's train stalling at its hill" {
   set_time_limit(120s)
   (width, height) = phones[each(0..phones.size)]
-  tab = open_on_phone(width, height)
+  tab = open_on(Device { width, height })
   tab.set_reduced_motion(each(true, false))
-  pick_morning(tab, "12. Rush Hour")
+  pick_morning(tab, "Rush Hour")
   tab.click("Strength 5")
   wait(1200ms)
   expect is_in_frame(tab, css(".turn-back")) and is_in_frame(tab, css(".hill", text: "6+"))
@@ -88,8 +80,8 @@ test "a phone shows all of Rush Hour's train stalling at its hill" {
 test "Rush Hour looks the same on a phone that's been turned upright as on one that began so" {
   set_time_limit(120s)
   pictures = [(844, 390), (390, 844)].map(((width, height)) => {
-    tab = open_on_phone(width, height)
-    pick_morning(tab, "12. Rush Hour")
+    tab = open_on(Device { width, height })
+    pick_morning(tab, "Rush Hour")
     tab.click("Strength 6")
     tab.resize(390, 844)
     wait(1s)
@@ -144,7 +136,7 @@ test "on a small phone, either way up, the whole of every preview is in view all
   // These mornings have the longest train on each track.
   number = each(2, 5, 8, 11)
   var model = Model(mornings.all[number])
-  tab = open_on_phone(320, 568)
+  tab = open_on(Device { width: 320, height: 568 })
   reload_at(tab, number)
   expect_preview_in_frame(tab, model, Launch { strength: 1, branch: :express })
   for branch in Branch.all {
@@ -173,7 +165,7 @@ test "each preview on the way to par is whole, and as large as it can be, on pho
   set_time_limit(300s)
   number = each(0..mornings.all.size)
   var model = Model(mornings.all[number])
-  tab = open_on_phone(844, 390)
+  tab = open_on(Device { width: 844, height: 390 })
   reload_at(tab, number)
   plan = planner.plan(model.morning.start()) else panic("no plan")
   for launch in plan {
@@ -190,8 +182,8 @@ test "each preview on the way to par is whole, and as large as it can be, on pho
 }
 
 test "Show all stands on a phone that's been turned upright" {
-  tab = open_on_phone(844, 390)
-  pick_morning(tab, "12. Rush Hour")
+  tab = open_on(Device { width: 844, height: 390 })
+  pick_morning(tab, "Rush Hour")
   tab.click("Strength 6")
   tab.resize(390, 844)
   tab.click("Show all")
@@ -225,8 +217,8 @@ fn zoom_by_hand(tab: BrowserTab, way: Zooming) {
 
 test "a zoom by hand stands, and follows the lead car, until a morning is picked" {
   set_time_limit(120s)
-  tab = open_on_phone(360, 640)
-  pick_morning(tab, "12. Rush Hour")
+  tab = open_on(Device { width: 360, height: 640 })
+  pick_morning(tab, "Rush Hour")
   tab.click("Strength 6")
   zoom_by_hand(tab, Zooming.all[each(0..Zooming.all.size)])
   chosen = scale(tab)
@@ -239,27 +231,27 @@ test "a zoom by hand stands, and follows the lead car, until a morning is picked
   tab.resize(844, 390)
   wait(1s)
   expect scale(tab).is_near(chosen, 0.001) and is_in_frame(tab, css(".ghost [data-car='0']"))
-  pick_morning(tab, "12. Rush Hour")
+  pick_morning(tab, "Rush Hour")
   expect_preview_in_frame(tab, Model(mornings.all[11]), Launch { strength: 1, branch: :express })
 }
 
 test "another morning or a reload ends a zoom by hand, on a phone and on a laptop" {
   set_time_limit(120s)
   (width, height, usual) = each((360, 640, 2.0), (1280, 720, 1.0), (1280, 450, 1.0))
-  tab = open_on_phone(width, height)
+  tab = open_on(Device { width, height })
   for reloads in [false, true] {
     tab.click("Zoom in")
     tab.click("Strength 2")
     expect scale(tab).is_near(2.0 * usual, 0.001)
-    if reloads { tab.reload() } else { pick_morning(tab, "2. Musical Chairs") }
+    if reloads { tab.reload() } else { pick_morning(tab, "Musical Chairs") }
     wait(1s)
     expect scale(tab).is_near(usual, 0.001)
   }
 }
 
 test "a picture that's only been dragged stays there until the next choice, which is then fitted" {
-  tab = open_on_phone(360, 640)
-  pick_morning(tab, "12. Rush Hour")
+  tab = open_on(Device { width: 360, height: 640 })
+  pick_morning(tab, "Rush Hour")
   tab.finger_down(css("#stage"), 20.0, 100.0)
   tab.finger_move(css("#stage"), 300.0, 100.0)
   tab.finger_up()

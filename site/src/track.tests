@@ -44,11 +44,10 @@ test "every halt can be picked in the picture, and the junction's arrow can be c
   set_time_limit(300s)
 
   // These mornings have the longest train on each track.
-  number = each(2, 5, 8, 11)
-  morning = mornings.all[number]
+  morning = mornings.all[each(2, 5, 8, 11)]
   tab = open_game()
   tab.set_reduced_motion(true)
-  pick_morning(tab, "{number + 1}. {morning.title}")
+  pick_morning(tab, morning.title)
   var visited = Set.of([morning.depot])
   tour(tab, Model(morning), edit visited)
   expect visited.size == morning.line.halts.size
