@@ -122,17 +122,6 @@ test "an entry is previewed from the stop before, and the picture's controls cha
   expect listed(tab) == "7e 4e 2e" and car_position(tab, 0) == halt_position(1)
 }
 
-test "a hint changes the selected entry, and counts only those before it" {
-  set_time_limit(120s)
-  tab = open_game()
-  launch(tab, "4E")
-  pencil(tab, "1E 2E 8E 8E")
-  select(tab, 3)
-  tab.click("Hint")
-  expect tab.texts(css(".hint")) == ["Try this, to finish in 3 launches in all."]
-  expect listed(tab) == "4E 1e 6s 8e 8e" and tab.count(css(".unreached")) == 2
-}
-
 test "a launch can't be taken back into pencil during a ride" {
   tab = open_game()
   launch(tab, "4E")

@@ -1,7 +1,8 @@
-// Quick clicks and taps on the picture.
-import test_tabs { BrowserTab, css, wait }
-import ./driver { Device, chosen, laptop, open_game, open_on, phone, pick_morning, scale }
-import ./point { Point }
+// Clicks and taps on the picture's controls: the numbered halts, and the junction's arrow.
+import test_tabs { BrowserTab, css, open_blank_tab, wait }
+import ./driver {
+  Device, chosen, laptop, middle_of, open_game, open_on, phone, pick_morning, press_at, scale,
+}
 
 with test_tabs
 
@@ -14,25 +15,6 @@ test "a double click on the junction's arrow switches it twice, and one on a hal
   tab.double_click(css(".marker", text: "5"))
   wait(1s)
   expect tab.attribute("Strength 5", "aria-pressed") == "true" and scale(tab) == 1.0
-}
-
-fn middle_of(tab: BrowserTab, target: Str) -> Point {
-  box = tab.bounding_box(target)
-  Point { x: box.x + box.width / 2.0, y: box.y + box.height / 2.0 }
-}
-
-// A quick hand comes down on the same spot of the screen, whatever has moved since.
-fn press_at(tab: BrowserTab, device: Device, spot: Point) {
-  if device.has_touch {
-    tab.finger_down(css("main"), spot.x, spot.y)
-    tab.finger_up()
-  } else {
-    tab.point_at(css("main"), spot.x, spot.y)
-    tab.pointer_down()
-    tab.pointer_up()
-  }
-
-  wait(200ms)
 }
 
 // Each press has to do just what the next of `buttons` does, and leave the same picture.
@@ -78,38 +60,40 @@ test "on every track, quick presses on the arrow or a halt do just what its butt
   }
 }
 
-test "two quick presses don't zoom if either of them is on a control" {
-  set_time_limit(120s)
-  device = each(laptop, phone)
-  tab = open_on(device)
-
-  // These are just inside and just outside the chosen halt.
-  halt = css(".marker.chosen")
-  edge = Point { ..middle_of(tab, halt), x: tab.bounding_box(halt).x }
-  before = scale(tab)
-  for x in each([3.0, -3.0], [-3.0, 3.0]) { press_at(tab, device, edge + Point { x }) }
+test "on a phone, a halt can be tapped, and the picture follows the preview" {
+  tab = open_blank_tab()
+  tab.add_touch_screen()
+  tab.resize(390, 800)
+  tab.visit("/")
+  tab.click("Strength 4")
   wait(1s)
-  expect scale(tab) == before
+  tab.tap(css(".marker", text: "5"))
+  wait(1s)
+  expect tab.attribute("Strength 5", "aria-pressed") == "true"
+  expect 0.0 < tab.bounding_box(css(".marker.chosen")).x < 360.0
 }
 
-test "two quick presses anywhere else still zoom, even right after one on a control" {
+test "a finger that slides from a halt or the junction's arrow either taps it or moves the picture" {
   set_time_limit(120s)
-  device = each(laptop, phone)
-  tab = open_on(device)
-  before = scale(tab)
-  sky = Point { x: 20.0, y: tab.bounding_box(css("#stage")).y + 20.0 }
-  for spot in [middle_of(tab, css(".marker.chosen")), sky, sky] { press_at(tab, device, spot) }
-  wait(1s)
-  expect scale(tab).is_near(2.0 * before, 0.001)
-}
+  tab = open_game(has_touch: true)
+  tab.set_reduced_motion(true)
+  tab.resize(390, 800)
+  (control, tapped) = each((css(".marker", text: "7"), Text("7E")), (css(".switch"), Text("8S")))
+  var results = Set<Text>()
+  for slide in [13, 1, 22, 4, 19, 7, 16, 10] {
+    for key in ["4", "8"] { tab.press(key) }
+    tab.click("Express")
+    wait(1s)
+    (box, city) = (tab.bounding_box(control), tab.bounding_box(css(".scene")))
+    (x, y) = (box.x + box.width / 2.0, box.y + box.height / 2.0)
+    tab.finger_down(css("main"), x, y)
+    tab.finger_move(css("main"), x + F64(slide), y)
+    has_moved = tab.bounding_box(css(".scene")) != city
+    tab.finger_up()
+    wait(1s)
+    expect (slide, chosen(tab)) == (slide, if has_moved { "8E" } else { tapped })
+    results.add(chosen(tab))
+  }
 
-test "a pinch can begin on a halt" {
-  tab = open_on(phone)
-  halt = middle_of(tab, css(".marker.chosen"))
-  tab.finger_down(css("main"), halt.x, halt.y)
-  tab.finger_down(css("main"), halt.x, halt.y - 60.0, finger: 2)
-  tab.finger_move(css("main"), halt.x, halt.y - 90.0, finger: 2)
-  for finger in [2, 1] { tab.finger_up(finger: finger) }
-  wait(1s)
-  expect scale(tab).is_near(3.0, 0.01)
+  expect results.size == 2
 }

@@ -152,3 +152,27 @@ pub fn is_inside(box: BoundingBox, outer: BoundingBox) -> Bool {
 pub fn scale(tab: BrowserTab) -> F64 {
   tab.bounding_box(css(".scene")).width / tab.bounding_box(css("#stage")).width
 }
+
+pub fn is_in_frame(tab: BrowserTab, target: Str) -> Bool {
+  frame = tab.bounding_box(css("#stage"))
+  tab.bounding_boxes(target).all(box => is_inside(box, frame))
+}
+
+pub fn middle_of(tab: BrowserTab, target: Str) -> Point {
+  box = tab.bounding_box(target)
+  Point { x: box.x + box.width / 2.0, y: box.y + box.height / 2.0 }
+}
+
+// A quick hand comes down on the same spot of the screen, whatever has moved since.
+pub fn press_at(tab: BrowserTab, device: Device, spot: Point) {
+  if device.has_touch {
+    tab.finger_down(css("main"), spot.x, spot.y)
+    tab.finger_up()
+  } else {
+    tab.point_at(css("main"), spot.x, spot.y)
+    tab.pointer_down()
+    tab.pointer_up()
+  }
+
+  wait(200ms)
+}

@@ -1,10 +1,54 @@
-// What a hint promises, from a stop where a search by itself needs 18 launches in all, and then 19
-// after the first of them.
+// What Hint does, and what it promises.
 import test_tabs { BrowserTab, css, wait }
-import ./driver { launch, open_rush_hour, pick_morning, score }
+import ./driver {
+  launch, listed, open_game, open_rush_hour, pencil, pick_morning, score, select, summary,
+}
 
 with test_tabs
 
+test "a hint sets the controls, counts the launches already made, and doesn't go stale" {
+  set_time_limit(120s)
+  tab = open_game()
+  launch(tab, "4E 1E")
+  tab.click("Hint")
+  expect tab.texts(css(".hint")) == ["Try this, to finish in 3 launches in all."]
+  expect tab.attribute("Strength 6", "aria-pressed") == "true"
+  expect tab.attribute("Scenic", "aria-pressed") == "true"
+  tab.click(each("Strength 2", "Express", "Launch", "Undo", "Restart"))
+  expect tab.count(css(".hint")) == 0
+}
+
+test "a hint changes the selected entry, and counts only those before it" {
+  set_time_limit(120s)
+  tab = open_game()
+  launch(tab, "4E")
+  pencil(tab, "1E 2E 8E 8E")
+  select(tab, 3)
+  tab.click("Hint")
+  expect tab.texts(css(".hint")) == ["Try this, to finish in 3 launches in all."]
+  expect listed(tab) == "4E 1e 6s 8e 8e" and tab.count(css(".unreached")) == 2
+}
+
+test "seven hints that are pencilled in make a plan at par, which stays with its morning" {
+  set_time_limit(180s)
+  tab = open_rush_hour()
+  for _ in 0..7 {
+    tab.click("Hint")
+    expect tab.texts(css(".hint")) == ["Try this, to finish in 7 launches in all."]
+    tab.click("Pencil")
+  }
+
+  expect summary(tab) == "Plan: 16 of 16 at work after 7 launches."
+  expect score(tab) == ["0 of 16", "0", "7"]
+  plan = listed(tab)
+  pick_morning(tab, "First Day")
+  expect listed(tab) == ""
+  pick_morning(tab, "Rush Hour")
+  expect listed(tab) == plan and tab.count(css(".pencilled")) == 7
+}
+
+// Goes to a stop where a search by itself needs 18 launches in all, and then 19 after the first of
+// them.
 fn wander() -> BrowserTab {
   tab = open_rush_hour()
   tab.set_frame_rate(1)
@@ -23,6 +67,17 @@ fn ask_in_first_day(tab: BrowserTab) {
   pick_morning(tab, "First Day")
   _ = ask(tab)
   pick_morning(tab, "Rush Hour")
+}
+
+test "a hint that's followed isn't taken back by the next one, even after an undo" {
+  set_time_limit(180s)
+  tab = wander()
+  for button in ["Launch", "Launch", "Undo", "Launch"] {
+    tab.click("Hint")
+    expect tab.texts(css(".hint")) == ["Try this, to finish in 18 launches in all."]
+    tab.click(button)
+    wait(5s)
+  }
 }
 
 test "hints finish in the 18 that they promised, after a reload or a hint in another morning" {
@@ -79,7 +134,7 @@ test "whatever comes before and after a hint's launch, ridden or pencilled, the 
   promised = ask(tab)
   expect driver.chosen(tab) == "7E"
   take_a_break(tab, idle, kind)
-  if each(true, false) { launch(tab, "7E") } else { driver.pencil(tab, "7E") }
+  if each(true, false) { launch(tab, "7E") } else { pencil(tab, "7E") }
   take_a_break(tab, idle, kind)
   expect driver.entries(tab).size == 7 and ask(tab) <= promised
 }

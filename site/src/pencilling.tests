@@ -84,21 +84,3 @@ test "Undo brings back a plan that Restart dropped, unless another launch has be
   tab.click("Undo")
   expect listed(tab) == "" and tab.is_disabled("Undo")
 }
-
-test "seven hints that are pencilled in make a plan at par, which stays with its morning" {
-  set_time_limit(180s)
-  tab = open_rush_hour()
-  for _ in 0..7 {
-    tab.click("Hint")
-    expect tab.texts(css(".hint")) == ["Try this, to finish in 7 launches in all."]
-    tab.click("Pencil")
-  }
-
-  expect summary(tab) == "Plan: 16 of 16 at work after 7 launches."
-  expect score(tab) == ["0 of 16", "0", "7"]
-  plan = listed(tab)
-  driver.pick_morning(tab, "First Day")
-  expect listed(tab) == ""
-  driver.pick_morning(tab, "Rush Hour")
-  expect listed(tab) == plan and tab.count(css(".pencilled")) == 7
-}

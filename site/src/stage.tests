@@ -1,7 +1,8 @@
+// What the frame shows by itself, when nobody has zoomed.
 import json
 import test_tabs { BoundingBox, BrowserTab, css, open_blank_tab, wait }
 import ./circuit { Branch, Launch }
-import ./driver { Device, forecast, is_inside, open_on, pick_morning, scale }
+import ./driver { Device, forecast, is_in_frame, is_inside, open_on, pick_morning }
 import ./model { Model }
 import ./mornings
 import ./notation { written }
@@ -29,24 +30,6 @@ test "on a laptop, the whole city stays in view" {
   wait(1s)
   (frame, city) = (tab.bounding_box(css("#stage")), tab.bounding_box(css(".scene")))
   expect city.y.is_near(frame.y, 1.0) and city.height.is_near(frame.height, 1.0)
-}
-
-test "on a phone, a halt can be tapped, and the picture follows the preview" {
-  tab = open_blank_tab()
-  tab.add_touch_screen()
-  tab.resize(390, 800)
-  tab.visit("/")
-  tab.click("Strength 4")
-  wait(1s)
-  tab.tap(css(".marker", text: "5"))
-  wait(1s)
-  expect tab.attribute("Strength 5", "aria-pressed") == "true"
-  expect 0.0 < tab.bounding_box(css(".marker.chosen")).x < 360.0
-}
-
-fn is_in_frame(tab: BrowserTab, target: Str) -> Bool {
-  frame = tab.bounding_box(css("#stage"))
-  tab.bounding_boxes(target).all(box => is_inside(box, frame))
 }
 
 const phones: List<(Int, Int)> = [(320, 568), (360, 640), (390, 800), (568, 320)]
@@ -104,7 +87,7 @@ fn box_around(tab: BrowserTab, selector: Str) -> BoundingBox {
 }
 
 // The whole outline shows, along with its offices and tags, or the hill that turns it back.
-fn expect_preview_in_frame(tab: BrowserTab, model: Model, launch: Launch) {
+pub fn expect_preview_in_frame(tab: BrowserTab, model: Model, launch: Launch) {
   var selector = ".ghost-car, .stop, .turn-back"
   if model.hill_in_the_way(launch) is some(hill) {
     sign = ".hill[transform='translate({model.morning.line.crest(hill).svg()})']"
@@ -179,84 +162,4 @@ test "each preview on the way to par is whole, and as large as it can be, on pho
     _ = model.launch(launch)
     wait(2s)
   }
-}
-
-test "Show all stands on a phone that's been turned upright" {
-  tab = open_on(Device { width: 844, height: 390 })
-  pick_morning(tab, "Rush Hour")
-  tab.click("Strength 6")
-  tab.resize(390, 844)
-  tab.click("Show all")
-  tab.click("Strength 2")
-  wait(1s)
-  expect scale(tab) == 1.0 and is_in_frame(tab, css(".room"))
-}
-
-type Zooming = button | in_and_out | key | double_click | pinch
-
-fn zoom_by_hand(tab: BrowserTab, way: Zooming) {
-  frame = css(".zoomable-frame")
-  match way {
-    :button => tab.click("Zoom in")
-    :in_and_out => for button in ["Zoom in", "Zoom out"] { tab.click(button) }
-    :key => tab.press_in(frame, "-")
-    :double_click => {
-      tab.point_at(frame, 5.0, 5.0)
-      tab.double_click(frame)
-    }
-    :pinch => {
-      tab.finger_down(frame, 5.0, 5.0)
-      tab.finger_down(frame, 105.0, 5.0, finger: 2)
-      tab.finger_move(frame, 155.0, 5.0, finger: 2)
-      for finger in [2, 1] { tab.finger_up(finger: finger) }
-    }
-  }
-
-  wait(1s)
-}
-
-test "a zoom by hand stands, and follows the lead car, until a morning is picked" {
-  set_time_limit(120s)
-  tab = open_on(Device { width: 360, height: 640 })
-  pick_morning(tab, "Rush Hour")
-  tab.click("Strength 6")
-  zoom_by_hand(tab, Zooming.all[each(0..Zooming.all.size)])
-  chosen = scale(tab)
-  for key in ["1", "8", "l", "z", "r"] {
-    tab.press(key)
-    wait(2s)
-    expect scale(tab).is_near(chosen, 0.001) and is_in_frame(tab, css(".ghost [data-car='0']"))
-  }
-
-  tab.resize(844, 390)
-  wait(1s)
-  expect scale(tab).is_near(chosen, 0.001) and is_in_frame(tab, css(".ghost [data-car='0']"))
-  pick_morning(tab, "Rush Hour")
-  expect_preview_in_frame(tab, Model(mornings.all[11]), Launch { strength: 1, branch: :express })
-}
-
-test "another morning or a reload ends a zoom by hand, on a phone and on a laptop" {
-  set_time_limit(120s)
-  (width, height, usual) = each((360, 640, 2.0), (1280, 720, 1.0), (1280, 450, 1.0))
-  tab = open_on(Device { width, height })
-  for reloads in [false, true] {
-    tab.click("Zoom in")
-    tab.click("Strength 2")
-    expect scale(tab).is_near(2.0 * usual, 0.001)
-    if reloads { tab.reload() } else { pick_morning(tab, "Musical Chairs") }
-    wait(1s)
-    expect scale(tab).is_near(usual, 0.001)
-  }
-}
-
-test "a picture that's only been dragged stays there until the next choice, which is then fitted" {
-  tab = open_on(Device { width: 360, height: 640 })
-  pick_morning(tab, "Rush Hour")
-  tab.finger_down(css("#stage"), 20.0, 100.0)
-  tab.finger_move(css("#stage"), 300.0, 100.0)
-  tab.finger_up()
-  wait(1s)
-  expect not is_in_frame(tab, css(".stop"))
-  tab.click("Strength 6")
-  expect_preview_in_frame(tab, Model(mornings.all[11]), Launch { strength: 6, branch: :express })
 }

@@ -1,7 +1,34 @@
+// Undo and Restart.
 import test_tabs { BrowserTab, css, wait }
-import ./driver { car_position, launch, open_game, open_rush_hour, pick_morning, riders, score }
+import ./driver {
+  car_position, halt_position, launch, open_game, open_rush_hour, pick_morning, riders, score,
+}
 
 with test_tabs
+
+test "undo during a ride takes back that ride alone" {
+  tab = open_game()
+  launch(tab, "4E")
+  tab.click("Launch")
+
+  // The train is rolling at the first time, and its doors are open at the second.
+  wait(each(500ms, 1600ms))
+  tab.click("Undo")
+  wait(5s)
+  expect score(tab) == ["3 of 5", "1", "2"] and car_position(tab, 0) == halt_position(10)
+  tab.click("Undo")
+  expect riders(tab) == ["Smitten", "-", "Ahoy", "Volt"] and tab.is_disabled("Undo")
+}
+
+test "a ride that's cut off by a restart never arrives" {
+  tab = open_game()
+  launch(tab, "4E")
+  tab.click("Launch")
+  wait(500ms)
+  tab.click("Restart")
+  wait(5s)
+  expect score(tab) == ["0 of 5", "0", "2"] and car_position(tab, 0) == halt_position(6)
+}
 
 fn half_play_rush_hour() -> BrowserTab {
   tab = open_rush_hour()

@@ -1,5 +1,4 @@
-// Random sessions of a player who doesn't wait for the train, beside a plain model that's written
-// from README.md.
+// Random sessions of lining up launches, beside a plain model that's written from README.md.
 import random
 import test_tabs { BrowserTab, becomes_true, css, wait }
 import ./circuit { Launch }
