@@ -1,30 +1,39 @@
 // How the page's parts share the window.
 import test_tabs { BoundingBox, BrowserTab, css, wait }
-import ./driver { is_inside, open_game, pick_morning }
+import ./driver { Device, is_inside, open_game, open_on, open_rush_hour, pick_morning }
 import ./mornings
 
 with test_tabs
 
-test "on the smallest phone, either way up, Rush Hour shows the picture and Launch together" {
-  (width, height) = each((320, 568), (568, 320))
-  tab = open_game()
-  tab.resize(width, height)
-  pick_morning(tab, "Rush Hour")
-  button = tab.bounding_box("Launch")
-  expect tab.bounding_box(css("#stage")).y >= 0.0
-  expect button.y + button.height <= F64(height)
-}
+// The window already has this size.
+fn expect_fit_in(tab: BrowserTab, width: Int, height: Int) {
+  window = BoundingBox { x: 0.0, y: 0.0, width: F64(width), height: F64(height) }
 
-test "in a tall, narrow window, the controls and their headings are whole, and nothing scrolls" {
-  set_time_limit(120s)
-  tab = open_game(has_touch: each(false, true))
-  for height in [861, 1024] {
-    tab.resize(320, height)
-    window = BoundingBox { x: 0.0, y: 0.0, width: 320.0, height: F64(height) }
-    expect tab.texts(css(".console h2")).size == 2 and not tab.overflows_horizontally(css("html"))
-    for box in tab.bounding_boxes(css("html, .console button, .console h2")) {
-      expect is_inside(box, window)
-    }
+  // Only the timetable's entries can scroll, if all of the rest is in the window.
+  expect not tab.overflows_horizontally(css("html"))
+  for box in tab.bounding_boxes(css("html, #stage button, main :not(#stage *, .entries *)")) {
+    expect is_inside(box, window)
+  }
+
+  parts = tab.bounding_boxes(
+    css(
+      "button:not(.entry), .tip, .score div, .forecast span:last-child, .timetable > :not(button)"
+    )
+  )
+  for i, part in parts {
+    expect (window, parts[..i].count(other => other.overlaps(part))) == (window, 0)
+  }
+
+  // The entry that's selected, or else the last, is scrolled into view.
+  if tab.count(css(".entry")) > 0 {
+    current = tab.bounding_boxes(css(".entry[aria-pressed='true'], li:last-child > .entry"))[0]
+    expect (window, is_inside(current, tab.bounding_box(css(".entries")))) == (window, true)
+  }
+
+  // The fit isn't won by squeezing the picture or the buttons.
+  expect tab.bounding_box(css("#stage")).height >= 0.3 * window.height
+  for button in tab.bounding_boxes(css("button")) {
+    expect (window, min(button.width, button.height) >= 24.0) == (window, true)
   }
 }
 
@@ -38,32 +47,40 @@ const windows: List<(Int, Int)> = [
 fn expect_fit(tab: BrowserTab) {
   for (width, height) in windows {
     tab.resize(width, height)
-    window = BoundingBox { x: 0.0, y: 0.0, width: F64(width), height: F64(height) }
+    expect_fit_in(tab, width, height)
+  }
+}
 
-    // Only the timetable's entries can scroll, if all of the rest is in the window.
-    for box in tab.bounding_boxes(css("html, #stage button, main :not(#stage *, .entries *)")) {
-      expect is_inside(box, window)
-    }
+test "the first screen fits the window that it opens in, and so does Rush Hour's" {
+  set_time_limit(120s)
+  (width, height) = each((320, 568), (568, 320), (360, 640), (667, 375), (800, 1100), (1280, 720))
+  tab = open_on(Device { width, height })
+  expect_fit_in(tab, width, height)
+  pick_morning(tab, "Rush Hour")
+  expect_fit_in(tab, width, height)
+}
 
-    parts = tab.bounding_boxes(
-      css(
-        "button:not(.entry), .tip, .score div, .forecast span:last-child, .timetable > :not(button)"
-      )
-    )
-    for i, part in parts {
-      expect (window, parts[..i].count(other => other.overlaps(part))) == (window, 0)
-    }
+test "in a tall, narrow window, the controls keep their headings, and still fit" {
+  set_time_limit(120s)
+  tab = open_game(has_touch: each(false, true))
+  for height in [861, 1024] {
+    tab.resize(320, height)
+    expect tab.texts(css(".console h2")).size == 2
+    expect_fit_in(tab, 320, height)
+  }
+}
 
-    // The entry that's selected, or else the last, is scrolled into view.
-    if tab.count(css(".entry")) > 0 {
-      current = tab.bounding_boxes(css(".entry[aria-pressed='true'], li:last-child > .entry"))[0]
-      expect (window, is_inside(current, tab.bounding_box(css(".entries")))) == (window, true)
-    }
-
-    // The fit isn't won by squeezing the picture or the buttons.
-    expect tab.bounding_box(css("#stage")).height >= 0.3 * window.height
-    for button in tab.bounding_boxes(css("button")) {
-      expect (window, min(button.width, button.height) >= 24.0) == (window, true)
+test "at any size, a long forecast is clear of the picture and of every control and heading" {
+  set_time_limit(120s)
+  tab = open_rush_hour()
+  tab.click("Hint")
+  for height in [360, 570, 900, 1100] {
+    for width in 320..=1280 by 40 {
+      tab.resize(width, height)
+      neighbors = tab.bounding_boxes(css("#stage, button, h2"))
+      for words in tab.bounding_boxes(css(".forecast span")) {
+        expect not neighbors.any(box => box.overlaps(words))
+      }
     }
   }
 }
@@ -124,7 +141,7 @@ test "they also fit with a long plan, whichever entry is selected and whatever i
 test "on the smallest phone, either way up, a plan shows with its controls and the whole stop" {
   set_time_limit(120s)
   (width, height) = each((320, 568), (568, 320))
-  tab = driver.open_rush_hour()
+  tab = open_rush_hour()
   driver.pencil(tab, "6E 1E 3S")
   tab.resize(width, height)
   tab.reload()

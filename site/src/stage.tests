@@ -12,16 +12,6 @@ import ./line
 
 with test_tabs
 
-test "the page fits a phone, a tablet and a laptop, with Launch on the screen" {
-  (width, height) = each((360, 640), (667, 375), (800, 1100), (1280, 720))
-  tab = open_blank_tab()
-  tab.resize(width, height)
-  tab.visit("/")
-  expect not tab.overflows_horizontally(css("html"))
-  button = tab.bounding_box("Launch")
-  expect button.y + button.height <= F64(height)
-}
-
 test "on a laptop, the whole city stays in view" {
   tab = open_blank_tab()
   tab.resize(1280, 720)
