@@ -147,3 +147,19 @@ test "the keyboard can select an entry, and a screen reader hears all that each 
     "Launch 4, pencilled: strength 6 Express, not reached",
   ]
 }
+
+test "a plan that's blocked at its first entry goes nowhere, and Remove leaves nothing to undo" {
+  tab = open_rush_hour()
+  pencil(tab, "6E")
+  select(tab, 1)
+  tab.press("5")
+  expect entries(tab) == ["5 Express rolls back"]
+  expect summary(tab) == "Plan: 0 of 16 at work after 0 launches."
+  before = car_position(tab, 0)
+  tab.click("Run plan")
+  wait(1s)
+  expect car_position(tab, 0) == before and selected(tab) == ["5 Express rolls back"]
+  tab.click("Remove")
+  expect listed(tab) == "" and tab.is_disabled("Undo") and driver.chosen(tab) == "5E"
+  expect tab.texts(css("#launch")) == ["Try anyway"]
+}

@@ -176,3 +176,9 @@ pub fn press_at(tab: BrowserTab, device: Device, spot: Point) {
 
   wait(200ms)
 }
+
+// Opens the picker, and returns what it says of a morning, such as "Par 2, your best 3".
+pub fn picker_note(tab: BrowserTab, title: Str) -> Text {
+  tab.click(css("#mornings"))
+  tab.texts(css(".morning", showing: heading(title))).join("").replace(heading(title), "").trim()
+}

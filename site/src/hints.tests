@@ -18,6 +18,22 @@ test "a hint sets the controls, counts the launches already made, and doesn't go
   expect tab.count(css(".hint")) == 0
 }
 
+test "there's no hint during a ride, and asking then doesn't bring one afterward" {
+  tab = open_game()
+  for key in ["4", "l"] { tab.press(key) }
+  wait(500ms)
+  tab.press("h")
+  for _ in 0..2 {
+    expect tab.count(css(".hint")) == 0 and driver.chosen(tab) == "4E"
+    wait(5s)
+  }
+
+  tab.press("h")
+  expect driver.chosen(tab) == "7S"
+  expect driver.forecast(tab)
+    == "Try this, to finish in 2 launches in all. At this stop, 2 riders step out."
+}
+
 test "a hint changes the selected entry, and counts only those before it" {
   set_time_limit(120s)
   tab = open_game()

@@ -278,3 +278,32 @@ test "a launch can be lined up behind one that's rolling back, and sets off from
   wait(10s)
   expect listed(tab) == "7E 1E" and car_position(tab, 0) == halt_position(14)
 }
+
+test "a weak launch that Undo has dropped doesn't come back to the controls" {
+  tab = open_game()
+  press_launch(tab, "7E")
+  wait(1s)
+  for key in ["4", "b", "l", "8"] { tab.press(key) }
+  expect next(tab) == "Next: 4 Scenic."
+  tab.press("z")
+  expect next(tab) == ""
+  wait(5s)
+  expect score(tab) == ["0 of 5", "1", "2"] and driver.chosen(tab) == "8S"
+  expect tab.texts(css("#launch")) == ["Launch"]
+  expect forecast(tab) == "At this stop, nobody gets on or off."
+}
+
+test "a weak launch that's lined up behind itself waits too, and can't be pencilled in" {
+  tab = open_game()
+  launch(tab, "7E")
+  aim(tab, "4S")
+  tab.click("Try anyway")
+  wait(1s)
+  tab.press("l")
+  expect forecast(tab) == "{rolling_back} Next: 4 Scenic."
+  expect tab.count(css(".next.rolls-back")) == 1 and tab.texts(css("#launch")) == ["Launch"]
+  wait(2s)
+  expect car_position(tab, 0) == halt_position(13) and tab.texts(css("#launch")) == ["Try anyway"]
+  tab.press("p")
+  expect forecast(tab) == "Can't pencil that in. {too_weak}" and listed(tab) == "7E"
+}

@@ -144,3 +144,18 @@ test "each finish shows its result once, whichever dialog is opened during it or
     tab.click("Undo")
   }
 }
+
+test "over twice par earns one star, a better ride earns two, and the morning then starts afresh" {
+  set_time_limit(120s)
+  tab = open_game()
+  launch(tab, "1E 1E 1E 1E 7S")
+  expect tab.count(css(".result .earned")) == 1 and tab.is_visible("Everybody made it!")
+  expect tab.texts(css(".result p")) == ["5 workers in 5 launches. It can be done in 2."]
+  tab.click("Ride again")
+  launch(tab, "1E 1E 2E 7S")
+  expect tab.count(css(".result .earned")) == 2
+  tab.press("escape")
+  pick_morning(tab, "First Day")
+  expect score(tab) == ["0 of 5", "0", "2"] and tab.is_disabled("Undo")
+  expect driver.picker_note(tab, "First Day") == "Par 2, your best 4"
+}

@@ -116,6 +116,24 @@ test "a plan that was saved before hints were kept still loads, and gets a hint"
   expect driver.listed(tab) == "4e" and driver.chosen(tab) == "7S"
 }
 
+test "results, launches, plans and hints are read and written in the form that they've always had" {
+  tab = open_game()
+  (six, one) = (`{"strength":6,"branch":"express"}`, `{"strength":1,"branch":"express"}`)
+  progress = `{"launches":{"Rush Hour":[6E]},"plans":{"Rush Hour":[1E]},`
+    + `"advised":{"Rush Hour":[]},"latest":"Rush Hour"}`
+  stored = progress.replace("6E", six).replace("1E", one)
+  tab.store(:local, "office-roller-coaster", `{"best":{"First Day":3}}`)
+  tab.store(:local, "office-roller-coaster-progress", stored)
+  tab.reload()
+  expect tab.texts(css("#mornings")) == ["12. Rush Hour"] and score(tab) == ["1 of 16", "1", "7"]
+  expect driver.listed(tab) == "6E 1e"
+  expect driver.summary(tab) == "Plan: 4 of 16 at work after 2 launches."
+
+  tab.press("z")
+  expect tab.stored(:local, "office-roller-coaster-progress") == stored.replace(one, "")
+  expect driver.picker_note(tab, "First Day") == "Par 2, your best 3"
+}
+
 test "two tabs that pencil in different mornings each keep their own plan" {
   (tab, other) = (open_game(), open_game())
   pick_morning(other, "The Long Game")

@@ -120,3 +120,17 @@ test "restarting a finished morning leaves nothing to undo, and keeps its stars"
   tab.click(css("#mornings"))
   expect tab.count(css(".morning:first-child .earned")) == 3
 }
+
+test "Undo at the last open doors takes the launch back and shows no result, but the best stays" {
+  tab = open_game()
+  launch(tab, "4E")
+  for key in ["7", "b", "l"] { tab.press(key) }
+  wait(2500ms)
+  expect tab.count(css(".train.open")) == 1 and score(tab) == ["5 of 5", "2", "2"]
+  expect tab.count(css(".cheer")) == 0
+  tab.press("z")
+  wait(5s)
+  expect score(tab) == ["3 of 5", "1", "2"] and driver.chosen(tab) == "7S"
+  expect tab.count(css("dialog")) == 0
+  expect driver.picker_note(tab, "First Day") == "Par 2, your best 2"
+}

@@ -190,6 +190,23 @@ test "the arrows set the strength unless the picture is zoomed in and has the fo
   expect driver.chosen(tab) == "7E"
 }
 
+test "a key that reaches the game gives the arrows back to it, with the picture still zoomed in" {
+  set_time_limit(120s)
+  tab = open_game()
+  tab.resize(1366, 768)
+  pencil(tab, "3E 1E")
+  select(tab, 2)
+  tab.click("Zoom in")
+  click_the_sky(tab)
+  for _ in 0..20 { tab.press("left") }
+  expect listed(tab) == "3e 1e" and tab.is_focused(frame)
+  tab.press("7")
+  expect listed(tab) == "3e 7e" and tab.is_focused("Run plan")
+  tab.press("left")
+  wait(1s)
+  expect listed(tab) == "3e 6e" and scale(tab).is_near(2.0, 0.001)
+}
+
 type Look = arrow | zoom_key | zoom_button | double_click | wheel | drag | drag_a_halt | pinch
 
 // Each of these is done for long enough that it can run into an edge, or the limit of the zoom.
