@@ -19,10 +19,10 @@ pub view Forecast() {
         ) => "The plan is blocked: change or remove the launch that rolls back."
       :standing if game.pictured.is_over() => "This plan gets everybody to work."
       :standing => <span
-        class.serves={game.ride.served() > 0}
-        class.rolls-back={game.ride.outcome is :rolls_back(_)}
+        class.serves={game.preview.served() > 0}
+        class.rolls-back={game.preview.outcome is :rolls_back(_)}
       >
-        {game.ride.forecast()}
+        {game.preview.forecast()}
       </span>
       :rolling(ride) if ride.outcome is :stops(_) => "Hold on to your briefcases!"
       :rolling(_) => "Up, up… and back again. That one doesn't count."

@@ -6,8 +6,10 @@ import ./game
 
 pub view Entries() {
   // The entry that's being ridden or changed, or else the one where the plan ends.
-  live current =
-    game.ridden else game.selected else game.timetable.block() else game.timetable.rides.size - 1
+  live current = game.turn_being_run
+    else game.selected
+    else game.timetable.block()
+    else game.timetable.rides.size - 1
 
   task keep_in_view {
     restart on @current, game.timetable.entries, viewport.width, viewport.height
@@ -55,7 +57,7 @@ view Entry(turn: Int, launch: Launch) {
     class.unreached={@status is :unreached}
     aria-label="Launch {turn + 1}, {@kind}: strength {launch.strength} {launch.branch.label}, {@shown}{@aside}"
     aria-pressed={game.selected == turn}
-    aria-current={if game.ridden == turn { "step" } else { "false" }}
+    aria-current={if game.turn_being_run == turn { "step" } else { "false" }}
     aria-disabled={game.phase is not :standing}
     on.click={game.select(turn)}
   >

@@ -1,12 +1,10 @@
 // The game that's being played.
-import storage
-import ./advice
 import ./circuit { Branch, Launch, Strength }
 import ./commute { Commute }
 import ./mornings
-import ./progress { Progress }
-import ./record { Record }
 import ./ride { Ride }
+import ./saves
+import ./solution { best_solution }
 import ./sound
 import ./timetable { Refusal, Timetable }
 
@@ -17,13 +15,7 @@ const gentlest = Launch { strength: 1, branch: :express }
 pub type Phase = standing | rolling(Ride) | doors_open(Ride)
 pub type Remark = hint(Text) | refusal(Refusal)
 
-live saved = storage.slot("office-roller-coaster", Record {})
-pub live results = @saved.value
-
-// A tab reads this only as it opens a morning, so another tab can't move its train.
-live kept = storage.slot("office-roller-coaster-progress", Progress {})
-
-pub var number = @kept.value.under_way(mornings.all) else @results.next_to_play(mornings.all)
+pub var number = saves.progress.under_way(mornings.all) else saves.record.next_to_play(mornings.all)
 
 // How many times a morning has been picked, even the one that was already open.
 pub var picks = 0
@@ -59,10 +51,10 @@ pub var elapsed = 0.0
 pub var remark: Remark? = none
 
 // Everything about the train and the workers follows from this.
-var history = @kept.value.resume(mornings.all[@number])
+var history = saves.progress.resume(mornings.all[@number])
 
-// The whole morning's launches, as the last hint planned them.
-var advised = @kept.value.advice(mornings.all[@number].title)
+// The solution that the last hint came from, from the morning's first launch.
+var solution = saves.progress.solution(mornings.all[@number].title)
 
 pub live morning = mornings.all[@number]
 pub live timetable = Timetable(@morning, @history.entries())
@@ -71,7 +63,7 @@ pub live has_plan = not @history.pencilled.is_empty()
 pub live is_planning = @has_plan and @phase is :standing
 
 // The turn of the entry that a run has got to.
-pub live ridden: Int? = match @phase {
+pub live turn_being_run: Int? = match @phase {
   :rolling(_) if @is_running => @made
   :doors_open(_) if @is_running => @made - 1
   else => none
@@ -89,11 +81,11 @@ pub live pictured = match @selected {
 // The plan never gets to a greyed entry, so there's no stop to aim one from.
 pub live is_out_of_reach = @selected is some(turn) and @timetable.status(turn) is :unreached
 
-pub live ride = Ride(@pictured, @choice)
+pub live preview = Ride(@pictured, @choice)
 pub live is_aiming = @phase is :standing and not @pictured.is_over() and not @is_out_of_reach
 pub live can_launch = not @is_running and not @commute.is_over()
 pub live can_line_up = @can_launch and @phase is not :standing
-pub live can_try_anyway = @is_aiming and not @has_plan and @ride.outcome is :rolls_back(_)
+pub live can_try_anyway = @is_aiming and not @has_plan and @preview.outcome is :rolls_back(_)
 pub live can_restart = @phase is :rolling(_) or not @history.is_empty()
 pub live can_undo = @can_restart or @history.has_dropped()
 
@@ -122,7 +114,7 @@ fn choose(chosen: Launch) {
   @remark = none
   if @selected is some(turn) {
     @history.change(turn, chosen)
-    save_history()
+    save_move()
   }
 }
 
@@ -130,7 +122,7 @@ pub fn select(turn: Int) {
   if @phase is not :standing { return }
   if turn < @made {
     @history.take_back(turn)
-    save_history()
+    save_move()
   }
 
   @selected = turn
@@ -141,23 +133,23 @@ pub fn select(turn: Int) {
 pub fn remove() {
   turn = @selected.take() else return
   @history.remove(turn)
-  save_history()
+  save_move()
   @remark = none
 }
 
 pub fn ask_for_hint() {
   if not @is_aiming { return }
   before = @timetable.entries[..@pictured.launches]
-  promised = @advised[min(before.size, @advised.size)..]
-  plan = advice.best_plan(@pictured, promised) else {
+  earlier = @solution[min(before.size, @solution.size)..]
+  rest = best_solution(@pictured, earlier) else {
     @remark = :hint("There's no hint from here.")
     return
   }
 
-  @advised = before + plan
-  choose(plan[0])
-  save_advice()
-  @remark = :hint("Try this, to finish in {@advised.size} launches in all.")
+  @solution = before + rest
+  choose(rest[0])
+  saves.save_hint(@morning, @history, @solution)
+  @remark = :hint("Try this, to finish in {@solution.size} launches in all.")
 }
 
 pub fn pencil() {
@@ -169,7 +161,7 @@ pub fn pencil() {
     @remark = :refusal(refusal)
   } else {
     @history.pencil(@choice)
-    save_history()
+    save_move()
   }
 }
 
@@ -193,7 +185,7 @@ action drive() {
   skip if running
 
   @remark = none
-  if @has_plan { await run_plan() } else { await travel(copy @ride, is_previewed: true) }
+  if @has_plan { await run_plan() } else { await travel(copy @preview, is_previewed: true) }
   while @lined_up.take() is some(next) {
     next_ride = Ride(@commute, next)
     if next_ride.outcome is :stops(_) { await travel(next_ride) } else { choose(next) }
@@ -231,10 +223,10 @@ fn travel(launched: Ride, is_previewed: Bool = false) {
     if @commute.is_over() {
       @lined_up = none
       @history.drop_plan()
-      save_result()
+      saves.save_result(@morning.title, @commute.launches)
     }
 
-    save_history()
+    save_move()
     @phase = :doors_open(launched)
     sound.chime(launched)
     await sleep(if launched.served() > 0 { 1300ms } else { 500ms })
@@ -245,20 +237,7 @@ fn travel(launched: Ride, is_previewed: Bool = false) {
   @phase = :standing
 }
 
-fn save_history() {
-  (title, latest, way) = (copy @morning.title, copy @history, copy @advised)
-  @kept.change(it => it.keep(title, latest.launches, latest.pencilled, way))
-}
-
-fn save_advice() {
-  (played, entries, way) = (copy @morning, @history.entries(), copy @advised)
-  @kept.change(it => it.keep_advice(played, entries, way))
-}
-
-fn save_result() {
-  (title, launches) = (copy @morning.title, @commute.launches)
-  @saved.change(it => it.add(title, launches))
-}
+fn save_move() { saves.save_move(@morning.title, @history, @solution) }
 
 fn roll(launched: Ride) {
   @elapsed = 0.0
@@ -296,7 +275,7 @@ pub fn undo() {
     @choice = called_off.launch
   } else if @can_undo {
     if @history.undo() is some(last) { @choice = last }
-    save_history()
+    save_move()
   }
 
   stand_still()
@@ -309,7 +288,7 @@ pub fn restart() {
   // With nothing to take back, saving could only erase another tab's launches.
   if @history.is_empty() { return }
   @history.restart(@commute.is_over())
-  save_history()
+  save_move()
 }
 
 pub fn open(morning_number: Int) {
@@ -321,9 +300,9 @@ pub fn open(morning_number: Int) {
   stand_still()
   @choice = gentlest
   @number = morning_number
-  @history = @kept.value.resume(@morning)
-  @advised = @kept.value.advice(@morning.title)
-  @kept.change(it => it.latest = mornings.all[morning_number].title)
+  @history = saves.progress.resume(@morning)
+  @solution = saves.progress.solution(@morning.title)
+  saves.save_pick(@morning.title)
 }
 
 fn stand_still() {

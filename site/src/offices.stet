@@ -10,7 +10,7 @@ pub view Gangways() {
   for office, halt in game.morning.line.halts key office {
     <path
       class="gangway"
-      class.next={game.is_aiming and game.ride.doors.any(door => door.office == office)}
+      class.next={game.is_aiming and game.preview.doors.any(door => door.office == office)}
       d="M {halt.at.svg()} L {halt.room.svg()}"
     />
     <path class="steps" d="M {halt.at.svg()} L {halt.room.svg()}"/>

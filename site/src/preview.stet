@@ -6,20 +6,20 @@ import ./person { Person }
 import ./ride { Door }
 
 pub view Preview() {
-  match game.ride.outcome {
-    :stops(_) => <Ghost distance={game.ride.reach()}/>
+  match game.preview.outcome {
+    :stops(_) => <Ghost distance={game.preview.reach()}/>
     :rolls_back(_) => <RollingBack key={game.choice.strength}/>
   }
   <Markers/>
-  for door in game.ride.doors key door.office { <DoorTags door={door}/> }
-  if game.ride.outcome is :rolls_back(hill) { <TurnBack hill={hill}/> }
+  for door in game.preview.doors key door.office { <DoorTags door={door}/> }
+  if game.preview.outcome is :rolls_back(hill) { <TurnBack hill={hill}/> }
 }
 
 // The outline of the train, once it has gone `distance` gaps.
 view Ghost(distance: F64) {
   <g class="ghost">
-    for car in 0..game.ride.cars {
-      pose = game.morning.line.pose(game.ride.route, game.ride.place_of(car, distance))
+    for car in 0..game.preview.cars {
+      pose = game.morning.line.pose(game.preview.route, game.preview.place_of(car, distance))
       <g data-car={car} transform="translate({pose.at.svg()})">
         <GhostCar car={car}/>
       </g>
@@ -28,7 +28,7 @@ view Ghost(distance: F64) {
 }
 
 view GhostCar(car: Int) {
-  live is_over_a_car = game.ride.stops_at_a_car(car)
+  live is_over_a_car = game.preview.stops_at_a_car(car)
 
   if @is_over_a_car {
     <rect class="ghost-edge" x="-29" y="-29" width="58" height="58" rx="15"/>
@@ -50,11 +50,11 @@ view RollingBack() {
     start = await Window.next_frame()
     loop {
       now = await Window.next_frame()
-      @elapsed = ((now - start) / game.ride.milliseconds()).floor_mod(1.0)
+      @elapsed = ((now - start) / game.preview.milliseconds()).floor_mod(1.0)
     }
   }
 
-  <g class="rolling-back"><Ghost distance={game.ride.distance_at(@elapsed)}/></g>
+  <g class="rolling-back"><Ghost distance={game.preview.distance_at(@elapsed)}/></g>
 }
 
 // Each halt ahead is numbered with the strength that takes the lead car there. These only
@@ -62,7 +62,7 @@ view RollingBack() {
 view Markers() {
   for strength in 1..=max_strength {
     office = game.pictured.circuit.office_ahead(game.pictured.lead, strength, game.choice.branch)
-    is_under_ghost = game.ride.doors.any(door => door.office == office)
+    is_under_ghost = game.preview.doors.any(door => door.office == office)
     <g transform="translate({game.morning.line.halts[office].at.svg()})">
       <g
         class="marker"

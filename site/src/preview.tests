@@ -3,7 +3,7 @@ import ./driver { car_position, forecast, halt_position, launch, open_game, scor
 import ./lines
 import ./mornings
 import ./notation { written }
-import ./planner
+import ./solver
 import ./point { Point }
 
 with test_tabs
@@ -137,7 +137,7 @@ test "on the way to par in each morning, the shortest hop's outlines cover no de
   tab = open_game()
   tab.set_reduced_motion(true)
   driver.pick_morning(tab, morning.title)
-  for next in planner.plan(morning.start()) else panic("no plan") {
+  for next in solver.solve(morning.start()) else panic("no solution") {
     tab.press("1")
     if tab.count(css(".rolling-back")) == 0 { expect_clear_outlines(tab) }
     driver.aim(tab, written(next))

@@ -4,21 +4,27 @@ import ./circuit { Launch }
 import ./history { History }
 import ./morning { Morning }
 
-// Mornings go by their titles. `latest` is the one that was last picked or played. `advised` has
-// the whole of each morning's launches, as its last hint planned them.
+// Mornings go by their titles. `solutions` has the one that each morning's last hint came from,
+// from that morning's first launch. `latest` is the morning that was last picked or played.
 pub data Progress {
   launches: Map<Text, List<Launch>> = Map(),
-  plans: Map<Text, List<Launch>> = Map(),
-  advised: Map<Text, List<Launch>> = Map(),
+  pencilled: Map<Text, List<Launch>> = Map(),
+  solutions: Map<Text, List<Launch>> = Map(),
   latest: Text? = none,
 }
 
-pub Progress is Json
+// Browsers already have these two fields under their older names.
+pub Progress is Json {
+  pencilled as "plans"
+  solutions as "advised"
+}
 
-pub fn Progress.keep(edit self, title: Str, launches: [Launch], plan: [Launch], advice: [Launch]) {
-  claim @latest == title and @launches.get(title) is some(kept) and kept == launches
-  claim @plans.get(title) is some(kept) and kept == plan
-  claim @advice(title) == advice
+// A move replaces all that's saved of its morning, so the solution is always from the same tab as
+// the launches.
+pub fn Progress.keep_move(edit self, title: Str, history: History, solution: [Launch]) {
+  claim @latest == title and @launches.get(title) == history.launches
+  claim @pencilled.get(title) == history.pencilled
+  claim @solution(title) == solution
 
   // Playing one morning never costs the player a launch of another.
   claim every other: Text {
@@ -26,32 +32,34 @@ pub fn Progress.keep(edit self, title: Str, launches: [Launch], plan: [Launch], 
   }
 
   claim every other: Text {
-    other == title or @plans.get(other) == (old @plans).get(other)
+    other == title or @pencilled.get(other) == (old @pencilled).get(other)
   }
 
-  claim every other: Text { other == title or @advice(other) == (old self).advice(other) }
+  claim every other: Text {
+    other == title or @solution(other) == (old self).solution(other)
+  }
 
-  @launches[title] = launches
-  @plans[title] = plan
-  @advised[title] = advice
+  @launches[title] = history.launches
+  @pencilled[title] = history.pencilled
+  @solutions[title] = solution
   @latest = title
 }
 
-// A hint isn't a move. So if another tab has moved since this one's timetable had these `entries`,
-// it's that tab's advice that stays.
-pub fn Progress.keep_advice(edit self, morning: Morning, entries: [Launch], advice: [Launch]) {
-  spec is_current = (old self).resume(morning).entries() == entries
-  claim if is_current { @advice(morning.title) == advice } else { identical(self, old self) }
+// A hint isn't a move. So if another tab has moved since this one had this `history`, it's that
+// tab's solution that stays.
+pub fn Progress.keep_hint(edit self, morning: Morning, history: History, solution: [Launch]) {
+  spec is_current = (old self).resume(morning).entries() == history.entries()
+  claim if is_current { @solution(morning.title) == solution } else { identical(self, old self) }
   claim every other: Text {
-    other == morning.title or @advice(other) == (old self).advice(other)
+    other == morning.title or @solution(other) == (old self).solution(other)
   }
 
-  claim identical(self, Progress { ..old self, advised: @advised })
+  claim identical(self, Progress { ..old self, solutions: @solutions })
 
-  if @resume(morning).entries() == entries { @advised[morning.title] = advice }
+  if @resume(morning).entries() == history.entries() { @solutions[morning.title] = solution }
 }
 
-pub fn Progress.advice(self, title: Str) -> List<Launch> { @advised.get(title) else [] }
+pub fn Progress.solution(self, title: Str) -> List<Launch> { @solutions.get(title) else [] }
 
 // The launches and the plan to carry on from. A morning starts afresh if its launches finish it, or
 // if one rolls back, which means that they were saved for another version of it.
@@ -62,7 +70,7 @@ pub fn Progress.resume(self, morning: Morning) -> History {
   launches = @launches.get(morning.title) else return History([], [])
   commute = morning.after(launches)
   if commute.is_over() or commute.launches != launches.size { return History([], []) }
-  History(launches, @plans.get(morning.title) else [])
+  History(launches, @pencilled.get(morning.title) else [])
 }
 
 // The latest morning, if it's half played.

@@ -6,6 +6,7 @@ import ./game
 import ./line { Line }
 import ./mornings
 import ./record
+import ./saves
 
 // This stays on the page while another dialog covers it, and so remembers having been dismissed.
 pub view Result(is_covered: Bool, on.browse) {
@@ -47,7 +48,7 @@ pub view MorningPicker(on.close) {
     <h2>"Pick a morning"</h2>
     <div class="mornings">
       for number, morning in mornings.all key number {
-        best = game.results.best.get(morning.title)
+        best = saves.record.best.get(morning.title)
         <button
           class="plain morning"
           aria-current={number == game.number}

@@ -8,7 +8,7 @@ import ./driver {
 import ./model { Exchange, Model }
 import ./mornings
 import ./notation { written }
-import ./planner
+import ./solver
 
 with test_tabs
 
@@ -149,8 +149,8 @@ test "each morning is previewed and drawn as the model plays it, from start to f
 
   // Trying all sixteen choices at every stop is slow, so that's done once for each track.
   is_new_track = mornings.all[..number].all(earlier => earlier.line.name != morning.line.name)
-  plan = planner.plan(morning.start()) else panic("no plan")
-  for launch in plan {
+  solution = solver.solve(morning.start()) else panic("no solution")
+  for launch in solution {
     expect_standing(tab, model)
     if is_new_track { expect_every_preview(tab, model) }
     driver.aim(tab, written(launch))

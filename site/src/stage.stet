@@ -24,7 +24,7 @@ pub view Stage() {
   var lifts_to_ignore = 0
 
   live subject = match game.phase {
-    :standing if game.is_aiming => Subject.outlined(game.morning.line, game.ride)
+    :standing if game.is_aiming => Subject.outlined(game.morning.line, game.preview)
     :standing => Subject.parked(game.morning.line, game.pictured.beside())
     :rolling(ride) => Subject.riding(game.morning.line, ride, ride.distance_at(game.elapsed))
     :doors_open(ride) => Subject.riding(game.morning.line, ride, ride.reach())

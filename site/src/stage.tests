@@ -6,7 +6,7 @@ import ./driver { Device, forecast, is_in_frame, is_inside, open_on, pick_mornin
 import ./model { Model }
 import ./mornings
 import ./notation { written }
-import ./planner
+import ./solver
 import ./record { Record }
 import ./line
 
@@ -140,8 +140,8 @@ test "each preview on the way to par is whole, and as large as it can be, on pho
   var model = Model(mornings.all[number])
   tab = open_on(Device { width: 844, height: 390 })
   reload_at(tab, number)
-  plan = planner.plan(model.morning.start()) else panic("no plan")
-  for launch in plan {
+  solution = solver.solve(model.morning.start()) else panic("no solution")
+  for launch in solution {
     driver.aim(tab, written(launch))
     for (width, height) in [(360, 640), (390, 800), (568, 320), (844, 390)] {
       tab.resize(width, height)

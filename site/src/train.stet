@@ -5,7 +5,7 @@ import ./ride { Door, Ride }
 
 pub view Train() {
   live (ride, distance) = match game.phase {
-    :standing => (game.ride, 0.0)
+    :standing => (game.preview, 0.0)
     :rolling(launched) => (launched, launched.distance_at(game.elapsed))
     :doors_open(launched) => (launched, launched.reach())
   }

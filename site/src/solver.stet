@@ -1,21 +1,21 @@
-// Finds a short way to finish a morning, for hints.
+// Finds a short solution, for hints.
 //
-// Trying every way would take too long in a browser. So the search goes one launch at a time, and
-// keeps only the games that have the least left to do. It may miss the very shortest way.
+// Trying them all would take too long in a browser. So the search goes one launch at a time, and
+// keeps only the games that have the least left to do. It may miss the very shortest.
 import ./circuit { Launch, Position, max_strength }
 import ./commute { Commute }
 import ./doors { Place }
 
 const games_kept = 150
-const longest_plan = 40
+const longest_solution = 40
 
 data Attempt { commute: Commute, launches: List<Launch> }
 
-// The launches that deliver everybody who's left, or none if the search finds no way.
-pub fn plan(commute: Commute) -> List<Launch>? {
+// The launches that deliver everybody who's left, if the search finds them.
+pub fn solve(commute: Commute) -> List<Launch>? {
   var attempts: List<Attempt> = [Attempt { commute, launches: [] }]
   var seen = Set<(Position, List<Place>)>()
-  for _ in 0..=longest_plan {
+  for _ in 0..=longest_solution {
     best = try attempts.first()
     if best.commute.is_over() { return best.launches }
     attempts = one_launch_on(attempts, edit seen)
