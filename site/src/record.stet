@@ -9,10 +9,7 @@ pub Record is Json
 pub fn Record.add(edit self, title: Str, launches: Int) {
   claim @best.get(title) == min(launches, (old @best).get(title) else launches)
 
-  // Playing again never loses a result, or makes one worse.
-  claim every other, before in old @best { @best.get(other) is some(now) and now <= before }
-
-  // No other morning's result is improved, and none is made up.
+  // No other morning's result is lost, changed or made up.
   claim every other: Text { other == title or @best.get(other) == (old @best).get(other) }
 
   @best[title] = min(launches, @best.get(title) else launches)
