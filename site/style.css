@@ -1,4 +1,5 @@
 @import "stet/look";
+@import "./layouts.css";
 
 @palette { color: #7b6cf0 }
 
@@ -22,6 +23,5 @@ html, body { background: var(--night); }
 
 dialog { border: 2px solid #4a4486; background: var(--night); color: var(--cream); }
 dialog h2 { color: var(--gold); font-size: 1.35rem; font-style: italic; font-weight: 900; }
-@media (width < 20em) { dialog { padding-inline: 12px; } }
 dialog footer button { background: var(--panel); }
 button.primary { border-color: var(--gold); background: var(--gold); color: var(--night); font-weight: 800; }

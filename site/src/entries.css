@@ -74,23 +74,3 @@ li { display: flex; flex: none; scroll-margin-block: 1000vh; }
   font-weight: 800;
   line-height: 1.1;
 }
-
-@media (max-width: 68.75em) {
-  .timetable { padding: 0 12px; }
-}
-
-@media (max-width: 48.75em), (max-height: 480px) {
-  .timetable { grid-template-rows: max(38px, 2.375rem); gap: 0 6px; margin-block: 2px; }
-  .entry { min-width: 4.375rem; font-size: 0.75rem; }
-}
-
-/* Where it's narrow, the entries have a line to themselves. */
-@media (max-width: 37.5em), (max-width: 48.75em) and (max-height: 480px) {
-  .timetable { grid-template: minmax(1rem, auto) max(36px, 2.25rem) / minmax(0, 1fr) auto; }
-  .timetable > :first-child { grid-column: 1 / -1; }
-  p { font-size: 0.8rem; }
-}
-
-@media (min-width: 480px) and (min-width: 30em) and (max-width: 48.75em) and (max-height: 480px) {
-  .timetable { grid-area: 4 / 1; margin-top: 0; padding-right: 0; }
-}

@@ -4,14 +4,6 @@
 #stage :global(.zoomable-buttons) { bottom: -1.5rem; }
 #stage :global(button) { background: var(--panel); }
 
-@media (max-width: 48.75em) {
-  #stage :global(.zoomable-buttons) { bottom: -2.5rem; }
-}
-
-@media (max-height: 480px) {
-  #stage :global(.zoomable-buttons) { bottom: -2.125rem; }
-}
-
 .cheer {
   position: absolute;
   inset: 30% 0 auto;
