@@ -13,11 +13,17 @@
   --express: #4fe0d2;
   --scenic: #ff9ccb;
   --pencil: #a9d6ff;
+  --blueprint: #17468f;
   --good: #7bf0a2;
   --bad: #ff8b80;
+  --bad-panel: #4b2440;
   --radius: 12px;
   --font-sans: ui-rounded, "SF Pro Rounded", "Nunito", "Segoe UI", "Liberation Sans", system-ui, sans-serif;
 }
+
+/* Whatever belongs to a branch has its name for a class, and takes its color from this. */
+.express { --branch: var(--express); }
+.scenic { --branch: var(--scenic); }
 
 html, body { background: var(--night); }
 

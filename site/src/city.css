@@ -7,5 +7,5 @@
 .panes.lit { stroke: #ffd88a; opacity: 0.16; }
 .sunlit { stroke: #ffc9a8; stroke-width: 4; opacity: 0.22; }
 .street { fill: var(--night); }
-.paper { fill: #17468f; opacity: 0.86; }
+.paper { fill: var(--blueprint); opacity: 0.86; }
 .ruling { stroke: var(--pencil); stroke-width: 1.2; opacity: 0.3; }

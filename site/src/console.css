@@ -41,12 +41,10 @@ button:hover { filter: brightness(1.15); }
 .strengths button { flex: 1; min-width: 2.375rem; padding: 0; color: var(--cream); }
 .strengths .charged { background: #6d5a35; }
 .strengths [aria-pressed="true"] { background: var(--gold); color: var(--night); }
-.strengths .weak { flex-direction: column; gap: 1px; background: #4b2440; color: var(--bad); line-height: 1; }
+.strengths .weak { flex-direction: column; gap: 1px; background: var(--bad-panel); color: var(--bad); line-height: 1; }
 .weak :global(svg) { width: 1em; height: 1em; }
 .strengths .weak[aria-pressed="true"] { background: var(--bad); color: var(--night); }
 
-.express { --branch: var(--express); }
-.scenic { --branch: var(--scenic); }
 .junction button { flex: 1; flex-direction: column; gap: 0; height: 3.75rem; color: var(--branch); }
 .junction small { color: inherit; font-size: 0.75rem; font-weight: 500; white-space: nowrap; }
 .junction [aria-pressed="true"] { background: var(--branch); color: var(--night); }

@@ -54,11 +54,9 @@ li { display: flex; flex: none; scroll-margin-block: 1000vh; }
 .entry:hover { filter: brightness(1.2); }
 .entry:focus-visible { outline: 2px solid #fff; outline-offset: -5px; }
 .entry[aria-disabled="true"] { opacity: 1; }
-.entry.blocks { border-color: var(--bad); background: #4b2440; color: var(--bad); }
+.entry.blocks { border-color: var(--bad); background: var(--bad-panel); color: var(--bad); }
 .entry.unreached { --branch: #9794ab; border-color: #5d5a75; color: #9794ab; }
 .entry:is([aria-pressed="true"], [aria-current="step"]) { border-color: var(--gold); background: #54452c; box-shadow: inset 0 0 0 1px var(--gold); }
-.express { --branch: var(--express); }
-.scenic { --branch: var(--scenic); }
 
 .remove {
   flex-direction: column;

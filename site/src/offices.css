@@ -1,7 +1,7 @@
 .gangway { stroke: #8f89c9; stroke-width: 14; }
 .gangway.next { stroke: #fff; }
-.steps { stroke: #2c2857; stroke-width: 9; stroke-dasharray: 4 1.5; }
-.berth { fill: #2c2857; stroke: #8f89c9; stroke-width: 3; }
+.steps { stroke: var(--panel); stroke-width: 9; stroke-dasharray: 4 1.5; }
+.berth { fill: var(--panel); stroke: #8f89c9; stroke-width: 3; }
 
 .wall { fill: #2b2758; stroke: #5b5598; stroke-width: 3; transition: fill 0.6s; }
 .occupied .wall { fill: var(--cream); stroke: var(--night); }

@@ -1,9 +1,9 @@
 text { font-weight: 800; text-anchor: middle; }
 
-.ghost-car > rect { fill: #2c2857; stroke: #fff; stroke-width: 3; stroke-dasharray: 7 5; }
+.ghost-car > rect { fill: var(--panel); stroke: #fff; stroke-width: 3; stroke-dasharray: 7 5; }
 .rider { transform: translateY(-7px) scale(0.9); }
 .rolling-back .rider { opacity: 0.8; }
-.rolling-back .ghost-car > rect { fill: #2c285740; stroke: var(--bad); }
+.rolling-back .ghost-car > rect { fill-opacity: 0.25; stroke: var(--bad); }
 
 /* A car shows through an outline, whose rider sits in it. An edge sets the dashes off its paint. */
 .over-car > rect { fill: none; }

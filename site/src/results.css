@@ -38,5 +38,4 @@
 .morning small { color: var(--dim); }
 
 .sketch { width: min(110px, 100%); height: 52px; fill: none; stroke: var(--cream); stroke-width: 30; }
-.express { stroke: var(--express); }
-.scenic { stroke: var(--scenic); }
+.express, .scenic { stroke: var(--branch); }

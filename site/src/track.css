@@ -1,7 +1,6 @@
 path { fill: none; }
 .main-line { color: var(--cream); }
-.express { color: var(--express); }
-.scenic { color: var(--scenic); }
+.branch, .switch { color: var(--branch); }
 
 .closed { opacity: 0.6; }
 

@@ -11,7 +11,7 @@
 /* A train that's only where the plan would leave it is drawn in pencil. */
 .planned :is(.body, .wheel, .door) { fill: var(--pencil); }
 .planned .coupling { stroke: var(--pencil); }
-.planned .seat { fill: #17468f; stroke: var(--pencil); }
+.planned .seat { fill: var(--blueprint); stroke: var(--pencil); }
 .planned .chevrons { stroke: var(--night); }
 
 .leaving { animation: step-out 1.05s 0.15s both; }
