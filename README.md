@@ -158,7 +158,7 @@ It's all in site/src.
 | Tracks and puzzles | line, lines, morning, mornings, company, skyline, point |
 | The page's state | game, saves, keys, sound |
 | The picture | stage, camera, scene, city, track, offices, train, person, preview |
-| The rest of the page | app, console, entries, results, help |
+| The rest of the page | app, forecast, console, entries, results, help |
 | What the tests share | driver.tests, and the plain model in model.tests, to which planning_sessions.tests and lining_up_sessions.tests add their rules |
 
 The page uses Stet's look, icons, dialog, shortcuts, tooltips and zoomable. It leaves out toasts, because the forecast has to stay in one place beside the controls, and tabs, because all twelve mornings fit in one dialog. It also leaves out extra/undo, because the game is replayed from its list of launches, so undoing is just dropping the last, or putting the list back. The timetable is a row of buttons that has to fit in 36 pixels of height, so it leaves out extra/data_table, whose rows become cards on a phone, and extra/sortable, as entries are never reordered.

@@ -1,8 +1,9 @@
 import icons { Icon }
 import widgets/shortcuts
 import widgets/tooltips { Tooltips }
-import ./console { Controls, Forecast }
+import ./console { Controls }
 import ./entries { Entries }
+import ./forecast { Forecast }
 import ./game
 import ./help { Help }
 import ./keys

@@ -3,40 +3,6 @@ import icons { Icon }
 import ./circuit { Branch, max_strength }
 import ./game
 
-pub view Forecast() {
-  <p class="forecast" role="status">
-    match game.remark {
-      some(:refusal(_)) => <span class="refusal">"Can't pencil that in. "</span>
-      else => if game.is_planning { <span class="planning">"Planning: "</span> }
-    }
-    if game.remark is some(:hint(hint)) { <span class="hint">"{hint} "</span> }
-    match game.phase {
-      :standing if game.commute.is_over() => "Everybody is at work."
-      :standing if game.is_out_of_reach => "The plan doesn't get as far as this launch."
-      :standing
-        if game.remark is some(
-          :refusal(:blocked)
-        ) => "The plan is blocked: change or remove the launch that rolls back."
-      :standing if game.pictured.is_over() => "This plan gets everybody to work."
-      :standing => <span
-        class.serves={game.preview.served() > 0}
-        class.rolls-back={game.preview.outcome is :rolls_back(_)}
-      >
-        {game.preview.forecast()}
-      </span>
-      :rolling(ride) if ride.outcome is :stops(_) => "Hold on to your briefcases!"
-      :rolling(_) => "Up, up… and back again. That one doesn't count."
-      :doors_open(_) => "All doors open."
-    }
-    if game.lined_up is some(next) {
-      " "
-      <span class="next" class.rolls-back={game.would_roll_back(next)}>
-        "Next: {next.strength} {next.branch.label}."
-      </span>
-    }
-  </p>
-}
-
 pub view Controls() {
   <section class="console" aria-label="Controls">
     <Tools/>

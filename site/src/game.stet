@@ -13,7 +13,7 @@ const double_click_time = 400ms
 const gentlest = Launch { strength: 1, branch: :express }
 
 pub type Phase = standing | rolling(Ride) | doors_open(Ride)
-pub type Remark = hint(Text) | refusal(Refusal)
+pub type Remark = hint(launches_in_all: Int) | no_hint | refusal(Refusal)
 
 pub var number = saves.progress.under_way(mornings.all) else saves.record.next_to_play(mornings.all)
 
@@ -142,14 +142,14 @@ pub fn ask_for_hint() {
   before = @timetable.entries[..@pictured.launches]
   earlier = @solution[min(before.size, @solution.size)..]
   rest = best_solution(@pictured, earlier) else {
-    @remark = :hint("There's no hint from here.")
+    @remark = :no_hint
     return
   }
 
   @solution = before + rest
   choose(rest[0])
   saves.save_hint(@morning, @history, @solution)
-  @remark = :hint("Try this, to finish in {@solution.size} launches in all.")
+  @remark = :hint(@solution.size)
 }
 
 pub fn pencil() {

@@ -52,6 +52,15 @@ test "a plan that delivers everybody takes no more, and earns nothing" {
   expect tab.count(css(".earned")) == 0
 }
 
+test "a finished morning takes no more either" {
+  tab = open_game()
+  launch(tab, "4E 7S")
+  tab.press("escape")
+  expect forecast(tab) == "Everybody is at work."
+  tab.press("p")
+  expect forecast(tab) == "Can't pencil that in. Everybody is at work." and listed(tab) == "4E 7S"
+}
+
 test "nothing can be pencilled in during a ride" {
   tab = open_game()
   for key in ["4", "l"] { tab.press(key) }

@@ -152,25 +152,5 @@ pub fn Ride.deliveries(self) -> Int { @doors.count(door => door.leaving is not n
 
 pub fn Ride.pickups(self) -> Int { @doors.count(door => door.boarding is not none) }
 
-pub fn Ride.forecast(self) -> Text {
-  if @outcome is :rolls_back(hill) {
-    return "Too weak: it would roll back. That hill needs strength {hill.needs} or more."
-  }
-
-  var parts = List<Text>()
-  stranded = @doors.sum(door => door.left_waiting)
-  if @deliveries() > 0 {
-    parts.push(@deliveries().with_noun("rider steps out", "riders step out"))
-  }
-
-  if @pickups() > 0 {
-    parts.push(@pickups().with_noun("worker boards", "workers board"))
-  }
-
-  if stranded > 0 {
-    parts.push(stranded.with_noun("finds the car full", "find their cars full"))
-  }
-
-  if parts.is_empty() { parts.push("nobody gets on or off") }
-  "At this stop, {parts.join(", ")}."
-}
+// How many would find the car beside them full.
+pub fn Ride.left_waiting(self) -> Int { @doors.sum(door => door.left_waiting) }

@@ -1,11 +1,11 @@
 // What a morning's launches come to, whether they're made or only pencilled in.
-import ./circuit { Launch }
+import ./circuit { Hill, Launch }
 import ./commute { Commute }
 import ./history { History }
 import ./morning { Morning, replayed }
 import ./ride { Ride }
 
-pub type Refusal = too_weak | blocked | finished
+pub type Refusal = too_weak(Hill) | blocked | finished
 
 // What becomes of an entry. The page greys those that are unreached.
 pub type Status = stops(out: Int, boarding: Int) | blocks | unreached
@@ -67,7 +67,7 @@ pub fn Timetable.refusal(self, launch: Launch) -> Refusal? {
 
   if @end.is_over() { return :finished }
   if @block() is not none { return :blocked }
-  if @end.outcome(launch) is :rolls_back(_) { return :too_weak }
+  if @end.outcome(launch) is :rolls_back(hill) { return :too_weak(hill) }
   none
 }
 
