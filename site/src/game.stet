@@ -2,13 +2,14 @@
 import ./circuit { Branch, Launch, Strength }
 import ./commute { Commute }
 import ./mornings
+import ./motion
 import ./ride { Ride }
 import ./saves
 import ./solution { best_solution }
 import ./sound
 import ./timetable { Refusal, Timetable }
+import ./timing
 
-const joints_in_a_gap = 2.0
 const double_click_time = 400ms
 const gentlest = Launch { strength: 1, branch: :express }
 
@@ -43,9 +44,6 @@ var set_off_at = Clock.monotonic()
 
 // When Launch was last pressed with the train busy.
 var hurried_at = Clock.monotonic() - double_click_time
-
-// While the train is rolling, this is the part of the ride's time that's over.
-pub var elapsed = 0.0
 
 // What Hint or Pencil last said. It goes as soon as the choice or the game changes.
 pub var remark: Remark? = none
@@ -165,8 +163,6 @@ pub fn pencil() {
   }
 }
 
-pub fn prefers_stillness() -> Bool { Window.matches_media("(prefers-reduced-motion: reduce)") }
-
 // Trying a weak launch takes a fresh press. One isn't fresh if it began while the train was busy,
 // or if it ends a double click that did.
 pub fn launch(began_while_busy: Bool = false) {
@@ -217,7 +213,7 @@ fn travel(launched: Ride, is_previewed: Bool = false) {
 
   @phase = :rolling(launched)
   @set_off_at = Clock.monotonic()
-  await roll(launched)
+  await motion.roll(launched)
   if launched.outcome is :stops(_) {
     @history.add(launched.launch)
     if @commute.is_over() {
@@ -229,7 +225,7 @@ fn travel(launched: Ride, is_previewed: Bool = false) {
     save_move()
     @phase = :doors_open(launched)
     sound.chime(launched)
-    await sleep(if launched.served() > 0 { 1300ms } else { 500ms })
+    await sleep(timing.time_at_the_doors(launched))
   } else {
     sound.sigh()
   }
@@ -238,29 +234,6 @@ fn travel(launched: Ride, is_previewed: Bool = false) {
 }
 
 fn save_move() { saves.save_move(@morning.title, @history, @solution) }
-
-fn roll(launched: Ride) {
-  @elapsed = 0.0
-  if prefers_stillness() {
-    // A weak launch ends where it began, so it has to pause at the top of its climb to be seen.
-    if launched.outcome is :rolls_back(_) {
-      @elapsed = 0.5
-      await sleep(2s)
-    }
-
-    return
-  }
-
-  start = await Window.next_frame()
-  var joints_crossed = 0.0
-  while @elapsed < 1.0 {
-    now = await Window.next_frame()
-    @elapsed = min((now - start) / launched.milliseconds(), 1.0)
-    joints = (launched.distance_at(@elapsed) * joints_in_a_gap).floor()
-    if joints != joints_crossed { sound.clack() }
-    joints_crossed = joints
-  }
-}
 
 // A launch that's still rolling hasn't been counted yet, so calling it off is all there is to undo.
 pub fn undo() {

@@ -2,8 +2,10 @@
 import icons { Icon }
 import ./circuit { Hill, max_strength }
 import ./game
+import ./motion
 import ./person { Person }
 import ./ride { Door }
+import ./timing
 
 pub view Preview() {
   match game.preview.outcome {
@@ -43,18 +45,18 @@ view GhostCar(car: Int) {
 
 // The ghost climbs, stalls and slides back, over and over.
 view RollingBack() {
-  var elapsed = 0.5
+  var elapsed = timing.top_of_climb
 
   task rock {
-    if game.prefers_stillness() { return }
+    if motion.prefers_stillness() { return }
     start = await Window.next_frame()
     loop {
       now = await Window.next_frame()
-      @elapsed = ((now - start) / game.preview.milliseconds()).floor_mod(1.0)
+      @elapsed = ((now - start) / timing.milliseconds(game.preview)).floor_mod(1.0)
     }
   }
 
-  <g class="rolling-back"><Ghost distance={game.preview.distance_at(@elapsed)}/></g>
+  <g class="rolling-back"><Ghost distance={timing.distance_at(game.preview, @elapsed)}/></g>
 }
 
 // Each halt ahead is numbered with the strength that takes the lead car there. These only

@@ -1,5 +1,4 @@
 // What a launch would do: the track that it covers, and whom it serves.
-import math { pi }
 import ./circuit { Hill, Launch, Outcome }
 import ./commute { Commute }
 import ./doors { follows_the_rules, nobody_is_passed_over }
@@ -132,19 +131,6 @@ pub fn Ride.reach(self) -> F64 {
 
 // How far the lead car has to go to a hill's foot.
 fn Ride.gaps_to(self, hill: Hill) -> Int? { @route[@cars - 1..].find(hill.foot) }
-
-// How far the train has gone when `part` of the ride's time is over.
-pub fn Ride.distance_at(self, part: F64) -> F64 {
-  match @outcome {
-    // The train gets a hard shove, and then a long coast.
-    :stops(_) => @reach() * (1.0 - (1.0 - part.pow(1.4)).powi(2))
-    :rolls_back(_) => @reach() * (part * pi).sin()
-  }
-}
-
-pub fn Ride.milliseconds(self) -> F64 {
-  if @outcome is :stops(_) { 500.0 + 220.0 * @reach() } else { 2400.0 }
-}
 
 pub fn Ride.served(self) -> Int { @deliveries() + @pickups() }
 

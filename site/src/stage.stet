@@ -4,6 +4,7 @@ import viewport
 import extra/zoomable { Zoom, Zoomable }
 import ./camera { Subject }
 import ./game
+import ./motion
 import ./point { Point }
 import ./scene { Scene }
 
@@ -26,8 +27,7 @@ pub view Stage() {
   live subject = match game.phase {
     :standing if game.is_aiming => Subject.outlined(game.morning.line, game.preview)
     :standing => Subject.parked(game.morning.line, game.pictured.beside())
-    :rolling(ride) => Subject.riding(game.morning.line, ride, ride.distance_at(game.elapsed))
-    :doors_open(ride) => Subject.riding(game.morning.line, ride, ride.reach())
+    else => Subject.riding(game.morning.line, motion.ride, motion.distance)
   }
 
   fn show(next: Zoom) {

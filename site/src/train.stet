@@ -1,21 +1,19 @@
 import math { pi }
 import ./game
+import ./motion
 import ./person { Person }
 import ./ride { Door, Ride }
 
-pub view Train() {
-  live (ride, distance) = match game.phase {
-    :standing => (game.preview, 0.0)
-    :rolling(launched) => (launched, launched.distance_at(game.elapsed))
-    :doors_open(launched) => (launched, launched.reach())
-  }
-
-  <Cars ride={@ride} distance={@distance}/>
-}
+pub view Train() { <Cars ride={motion.ride} distance={motion.distance}/> }
 
 // The train, when it has gone `distance` gaps along a ride.
 view Cars(ride: Ride, distance: F64) {
-  live sway = if game.phase is :rolling(_) { -16.0 * (game.elapsed * 2.0 * pi).sin() } else { 0.0 }
+  live sway = if game.phase is :rolling(_) {
+    -16.0 * (motion.elapsed * 2.0 * pi).sin()
+  } else {
+    0.0
+  }
+
   live path = game.morning.line.path(ride.route)
 
   <g class="train" class.planned={game.is_planning} class.open={game.phase is :doors_open(_)}>
