@@ -7,6 +7,7 @@ import ./forecast { Forecast }
 import ./game
 import ./help { Help }
 import ./keys
+import ./phase
 import ./results { MorningPicker, Result }
 import ./sound
 import ./stage { Stage }
@@ -29,7 +30,7 @@ view Page() {
     <Entries/>
     if @overlay is some(:mornings) { <MorningPicker on.close={@overlay = none}/> }
     if @overlay is some(:help) { <Help on.close={@overlay = none}/> }
-    if game.commute.is_over() and game.phase is :standing {
+    if game.commute.is_over() and phase.is_standing {
       <Result is_covered={@overlay is not none} on.browse={@overlay = :mornings}/>
     }
     <Tooltips/>

@@ -2,6 +2,7 @@
 import icons { Icon }
 import ./circuit { Branch, max_strength }
 import ./game
+import ./phase
 
 pub view Controls() {
   <section class="console" aria-label="Controls">
@@ -17,10 +18,10 @@ view Dispatch() {
   // A pointer or Space clicks as it's let go, by when the button may have become Try anyway.
   var went_down_while_busy = false
 
-  fn go_down() { @went_down_while_busy = game.phase is not :standing }
+  fn go_down() { @went_down_while_busy = not phase.is_standing }
 
   <div class="dispatch">
-    <button class="pencil" aria-disabled={game.phase is not :standing} on.click={game.pencil()}>
+    <button class="pencil" aria-disabled={not phase.is_standing} on.click={game.pencil()}>
       <Icon name={icons.pencil}/>"Pencil"
     </button>
     <button
@@ -31,7 +32,7 @@ view Dispatch() {
       on.keydown={if event.key is " " | "Enter" and not event.repeat { go_down() }}
       on.click={game.launch(began_while_busy: replace(edit @went_down_while_busy, false))}
     >
-      if game.has_plan or game.is_running {
+      if game.has_plan or phase.is_running_plan {
         "Run plan"
       } else if game.can_try_anyway {
         "Try anyway"

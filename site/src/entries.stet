@@ -3,11 +3,22 @@ import icons { Icon }
 import viewport
 import ./circuit { Launch }
 import ./game
+import ./phase
+
+// The turn of the entry that a run has got to. It counts as made once its doors open.
+live turn_being_run: Int? = match phase.journey {
+  some(journey) if phase.is_running_plan => if journey.are_doors_open {
+    game.made - 1
+  } else {
+    game.made
+  }
+  else => none
+}
 
 pub view Entries() {
   // The entry that's being ridden or changed, or else the one where the plan ends.
-  live current = game.turn_being_run
-    else game.selected
+  live current = @turn_being_run
+    else phase.selected
     else game.timetable.block()
     else game.timetable.rides.size - 1
 
@@ -34,7 +45,7 @@ pub view Entries() {
         }
       </ol>
     }
-    <button class="remove" aria-disabled={game.selected is none} on.click={game.remove()}>
+    <button class="remove" aria-disabled={phase.selected is none} on.click={game.remove()}>
       <Icon name={icons.eraser}/>"Remove"
     </button>
   </section>
@@ -56,9 +67,9 @@ view Entry(turn: Int, launch: Launch) {
     class.blocks={@status is :blocks}
     class.unreached={@status is :unreached}
     aria-label="Launch {turn + 1}, {@kind}: strength {launch.strength} {launch.branch.label}, {@shown}{@aside}"
-    aria-pressed={game.selected == turn}
-    aria-current={if game.turn_being_run == turn { "step" } else { "false" }}
-    aria-disabled={game.phase is not :standing}
+    aria-pressed={phase.selected == turn}
+    aria-current={if @turn_being_run == turn { "step" } else { "false" }}
+    aria-disabled={not phase.is_standing}
     on.click={game.select(turn)}
   >
     <strong>"{launch.strength} {launch.branch.label} "</strong>

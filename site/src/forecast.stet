@@ -1,6 +1,7 @@
 // The sentence under the picture, which says what's about to happen.
 import ./circuit { Hill }
 import ./game
+import ./phase
 import ./ride { Ride }
 import ./timetable { Refusal }
 
@@ -14,7 +15,7 @@ pub view Forecast() {
       <Hint/>
       <Outlook/>
     }
-    if game.lined_up is some(next) {
+    if phase.lined_up is some(next) {
       " "
       <span class="next" class.rolls-back={game.would_roll_back(next)}>
         "Next: {next.strength} {next.branch.label}."
@@ -42,14 +43,16 @@ view Hint() {
 }
 
 view Outlook() {
-  match game.phase {
-    :standing if game.is_out_of_reach => "The plan doesn't get as far as this launch."
-    :standing if game.pictured.is_over() => <Finished/>
-    :standing if game.preview.outcome is :rolls_back(hill) => <TooWeak hill={hill}/>
-    :standing => <span class.serves={game.preview.served() > 0}>{at_the_stop(game.preview)}</span>
-    :rolling(ride) if ride.outcome is :stops(_) => "Hold on to your briefcases!"
-    :rolling(_) => "Up, up… and back again. That one doesn't count."
-    :doors_open(_) => "All doors open."
+  match phase.current {
+    :standing(_) if game.is_out_of_reach => "The plan doesn't get as far as this launch."
+    :standing(_) if game.pictured.is_over() => <Finished/>
+    :standing(_) if game.preview.outcome is :rolls_back(hill) => <TooWeak hill={hill}/>
+    :standing(_) => <span class.serves={game.preview.served() > 0}>
+      {at_the_stop(game.preview)}
+    </span>
+    :busy(journey) if journey.are_doors_open => "All doors open."
+    :busy(journey) if journey.ride.outcome is :stops(_) => "Hold on to your briefcases!"
+    :busy(_) => "Up, up… and back again. That one doesn't count."
   }
 }
 

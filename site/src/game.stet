@@ -3,6 +3,7 @@ import ./circuit { Branch, Launch, Strength }
 import ./commute { Commute }
 import ./mornings
 import ./motion
+import ./phase { Next }
 import ./ride { Ride }
 import ./saves
 import ./solution { best_solution }
@@ -13,7 +14,6 @@ import ./timing
 const double_click_time = 400ms
 const gentlest = Launch { strength: 1, branch: :express }
 
-pub type Phase = standing | rolling(Ride) | doors_open(Ride)
 pub type Remark = hint(launches_in_all: Int) | no_hint | refusal(Refusal)
 
 pub var number = saves.progress.under_way(mornings.all) else saves.record.next_to_play(mornings.all)
@@ -22,25 +22,13 @@ pub var number = saves.progress.under_way(mornings.all) else saves.record.next_t
 pub var picks = 0
 
 pub var choice = gentlest
-pub var phase = Phase.standing
 
-// The turn of the pencilled entry that's being changed, which is always what the controls show.
-pub var selected: Int? = none
-
-tested claim if @selected is some(turn) {
-  turn >= @made and @timetable.entries.get(turn) == @choice and @phase is :standing
+// The controls always show the entry that's being changed.
+tested claim if phase.selected is some(turn) {
+  turn >= @made and @timetable.entries.get(turn) == @choice
 }
 
-// Whether the plan is being run, which lasts until its last doors close.
-pub var is_running = false
-
-// The launch that sets off as soon as the train is ready, unless it would roll back. It's kept out
-// of the history, so it's never counted, listed or saved.
-pub var lined_up: Launch? = none
-
-tested claim if @lined_up is not none { @can_line_up and not @has_plan }
-
-var set_off_at = Clock.monotonic()
+tested claim if phase.lined_up is not none { @can_launch and not @has_plan }
 
 // When Launch was last pressed with the train busy.
 var hurried_at = Clock.monotonic() - double_click_time
@@ -58,40 +46,29 @@ pub live morning = mornings.all[@number]
 pub live timetable = Timetable(@morning, @history.entries())
 pub live made = @history.launches.size
 pub live has_plan = not @history.pencilled.is_empty()
-pub live is_planning = @has_plan and @phase is :standing
-
-// The turn of the entry that a run has got to.
-pub live turn_being_run: Int? = match @phase {
-  :rolling(_) if @is_running => @made
-  :doors_open(_) if @is_running => @made - 1
-  else => none
-}
+pub live is_planning = @has_plan and phase.is_standing
 
 // How things really stand. The score and the results go by this alone.
 pub live commute = @morning.after(@history.launches)
 
 // How things stand in the picture, which is where the next launch is aimed from.
-pub live pictured = match @selected {
+pub live pictured = match phase.selected {
   some(turn) if not @is_out_of_reach => @morning.after(@timetable.entries[..turn])
   else => if @is_planning { @timetable.end } else { @commute }
 }
 
 // The plan never gets to a greyed entry, so there's no stop to aim one from.
-pub live is_out_of_reach = @selected is some(turn) and @timetable.status(turn) is :unreached
+pub live is_out_of_reach = phase.selected is some(turn) and @timetable.status(turn) is :unreached
 
 pub live preview = Ride(@pictured, @choice)
-pub live is_aiming = @phase is :standing and not @pictured.is_over() and not @is_out_of_reach
-pub live can_launch = not @is_running and not @commute.is_over()
-pub live can_line_up = @can_launch and @phase is not :standing
+pub live is_aiming = phase.is_standing and not @pictured.is_over() and not @is_out_of_reach
+pub live can_launch = not phase.is_running_plan and not @commute.is_over()
 pub live can_try_anyway = @is_aiming and not @has_plan and @preview.outcome is :rolls_back(_)
-pub live can_restart = @phase is :rolling(_) or not @history.is_empty()
+pub live can_restart = phase.rolling is not none or not @history.is_empty()
 pub live can_undo = @can_restart or @history.has_dropped()
 
 // During a ride, the next launch sets off from where that ride ends.
-live departure = match @phase {
-  :rolling(under_way) => @commute.after(under_way.launch)
-  else => @pictured
-}
+live departure = if phase.rolling is some(ride) { @commute.after(ride.launch) } else { @pictured }
 
 pub fn would_roll_back(next: Launch) -> Bool {
   not @is_out_of_reach and @departure.outcome(next) is :rolls_back(_)
@@ -110,26 +87,27 @@ pub fn switch_branch() {
 fn choose(chosen: Launch) {
   @choice = chosen
   @remark = none
-  if @selected is some(turn) {
+  if phase.selected is some(turn) {
     @history.change(turn, chosen)
     save_move()
   }
 }
 
 pub fn select(turn: Int) {
-  if @phase is not :standing { return }
+  if not phase.is_standing { return }
   if turn < @made {
     @history.take_back(turn)
     save_move()
   }
 
-  @selected = turn
+  phase.stand(selected: turn)
   @choice = @timetable.entries[turn]
   @remark = none
 }
 
 pub fn remove() {
-  turn = @selected.take() else return
+  turn = phase.selected else return
+  phase.stand()
   @history.remove(turn)
   save_move()
   @remark = none
@@ -151,10 +129,10 @@ pub fn ask_for_hint() {
 }
 
 pub fn pencil() {
-  if @phase is not :standing { return }
+  if not phase.is_standing { return }
   @remark = none
-  if @selected is not none {
-    @selected = none
+  if phase.selected is not none {
+    phase.stand()
   } else if @timetable.refusal(@choice) is some(refusal) {
     @remark = :refusal(refusal)
   } else {
@@ -168,10 +146,11 @@ pub fn pencil() {
 pub fn launch(began_while_busy: Bool = false) {
   now = Clock.monotonic()
   is_fresh = not began_while_busy and now - @hurried_at >= double_click_time
-  if @can_line_up {
+  if not @can_launch { return }
+  if phase.journey is some(journey) {
     @hurried_at = now
-    if now - @set_off_at > double_click_time { @lined_up = @choice }
-  } else if @can_launch and (is_fresh or not @can_try_anyway) {
+    if now - journey.set_off_at > double_click_time { phase.line_up(@choice) }
+  } else if is_fresh or not @can_try_anyway {
     drive()
   }
 }
@@ -181,24 +160,33 @@ action drive() {
   skip if running
 
   @remark = none
-  if @has_plan { await run_plan() } else { await travel(copy @preview, is_previewed: true) }
-  while @lined_up.take() is some(next) {
-    next_ride = Ride(@commute, next)
-    if next_ride.outcome is :stops(_) { await travel(next_ride) } else { choose(next) }
+  if @has_plan { await run_plan() } else { await launch_and_follow_on() }
+}
+
+fn launch_and_follow_on() {
+  await travel(copy @preview, is_previewed: true)
+  while phase.lined_up is some(launch) {
+    ride = Ride(@commute, launch)
+    if ride.outcome is :rolls_back(_) {
+      choose(launch)
+      break
+    }
+
+    await travel(ride)
   }
+
+  phase.stand()
 }
 
 // The train makes the very rides that the timetable lists.
 fn run_plan() {
-  @selected = none
-  @is_running = true
   while @made < @timetable.rides.size {
-    next = copy @timetable.rides[@made]
-    @choice = next.launch
-    await travel(next)
+    ride = copy @timetable.rides[@made]
+    @choice = ride.launch
+    await travel(ride, next: :rest_of_plan)
   }
 
-  @is_running = false
+  phase.stand()
   select_next()
 }
 
@@ -208,43 +196,40 @@ fn select_next() {
 }
 
 // `is_previewed` is for the ride whose outline is showing as the player presses the button.
-fn travel(launched: Ride, is_previewed: Bool = false) {
+fn travel(launched: Ride, next: Next = :stand, is_previewed: Bool = false) {
   proved require is_previewed or launched.outcome is :stops(_)
 
-  @phase = :rolling(launched)
-  @set_off_at = Clock.monotonic()
+  phase.set_off(launched, next)
   await motion.roll(launched)
   if launched.outcome is :stops(_) {
     @history.add(launched.launch)
     if @commute.is_over() {
-      @lined_up = none
+      phase.drop_lined_up()
       @history.drop_plan()
       saves.save_result(@morning.title, @commute.launches)
     }
 
     save_move()
-    @phase = :doors_open(launched)
+    phase.open_doors()
     sound.chime(launched)
     await sleep(timing.time_at_the_doors(launched))
   } else {
     sound.sigh()
   }
-
-  @phase = :standing
 }
 
 fn save_move() { saves.save_move(@morning.title, @history, @solution) }
 
 // A launch that's still rolling hasn't been counted yet, so calling it off is all there is to undo.
 pub fn undo() {
-  if @lined_up.take() is not none { return }
-  if @is_running {
+  if phase.lined_up is not none { return phase.drop_lined_up() }
+  if phase.is_running_plan {
     stand_still()
     select_next()
     return
   }
 
-  if @phase is :rolling(called_off) {
+  if phase.rolling is some(called_off) {
     @choice = called_off.launch
   } else if @can_undo {
     if @history.undo() is some(last) { @choice = last }
@@ -280,9 +265,6 @@ pub fn open(morning_number: Int) {
 
 fn stand_still() {
   drive.stop()
-  @lined_up = none
-  @is_running = false
-  @selected = none
+  phase.stand()
   @remark = none
-  @phase = :standing
 }

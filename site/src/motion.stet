@@ -1,5 +1,6 @@
 // Where the train is along its ride, from one frame to the next.
 import ./game
+import ./phase
 import ./ride { Ride }
 import ./sound
 import ./timing
@@ -11,10 +12,10 @@ pub var elapsed = 0.0
 
 // The ride that the train is on, and how many gaps it has gone. A standing train is at the start of
 // the ride that's previewed.
-pub live (ride, distance) = match game.phase {
-  :standing => (game.preview, 0.0)
-  :rolling(under_way) => (under_way, timing.distance_at(under_way, @elapsed))
-  :doors_open(arrived) => (arrived, arrived.reach())
+pub live (ride, distance) = match phase.current {
+  :standing(_) => (game.preview, 0.0)
+  :busy(journey) if journey.are_doors_open => (journey.ride, journey.ride.reach())
+  :busy(journey) => (journey.ride, timing.distance_at(journey.ride, @elapsed))
 }
 
 pub fn prefers_stillness() -> Bool { Window.matches_media("(prefers-reduced-motion: reduce)") }

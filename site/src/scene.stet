@@ -3,6 +3,7 @@ import ./city
 import ./game
 import ./line
 import ./offices
+import ./phase
 import ./preview
 import ./track
 import ./train { Train }
@@ -10,7 +11,7 @@ import ./train { Train }
 // `on.press_control` is called as a pointer comes down on the junction's arrow or a numbered halt.
 pub view Scene(on.press_control) {
   // The junction isn't switched under a moving train.
-  live branch = if game.phase is :rolling(ride) { ride.launch.branch } else { game.choice.branch }
+  live branch = if phase.rolling is some(ride) { ride.launch.branch } else { game.choice.branch }
 
   <svg
     class="scene"

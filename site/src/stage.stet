@@ -5,6 +5,7 @@ import extra/zoomable { Zoom, Zoomable }
 import ./camera { Subject }
 import ./game
 import ./motion
+import ./phase
 import ./point { Point }
 import ./scene { Scene }
 
@@ -24,10 +25,12 @@ pub view Stage() {
   // How many of the lifts to come could end a double click that has a press on a control in it.
   var lifts_to_ignore = 0
 
-  live subject = match game.phase {
-    :standing if game.is_aiming => Subject.outlined(game.morning.line, game.preview)
-    :standing => Subject.parked(game.morning.line, game.pictured.beside())
-    else => Subject.riding(game.morning.line, motion.ride, motion.distance)
+  live subject = if game.is_aiming {
+    Subject.outlined(game.morning.line, game.preview)
+  } else if phase.is_standing {
+    Subject.parked(game.morning.line, game.pictured.beside())
+  } else {
+    Subject.riding(game.morning.line, motion.ride, motion.distance)
   }
 
   fn show(next: Zoom) {
@@ -108,7 +111,7 @@ pub view Stage() {
     <Zoomable label="The city" zoom={edit @zoom} most={4.0} fills={true}>
       <Scene on.press_control={@lifts_to_ignore = 2}/>
     </Zoomable>
-    if game.phase is :doors_open(ride) and ride.served() >= 3 {
+    if phase.doors_open is some(ride) and ride.served() >= 3 {
       <p class="cheer">"{ride.served()} at once!"</p>
     }
   </div>

@@ -2,13 +2,14 @@ import math { pi }
 import ./game
 import ./motion
 import ./person { Person }
+import ./phase
 import ./ride { Door, Ride }
 
 pub view Train() { <Cars ride={motion.ride} distance={motion.distance}/> }
 
 // The train, when it has gone `distance` gaps along a ride.
 view Cars(ride: Ride, distance: F64) {
-  live sway = if game.phase is :rolling(_) {
+  live sway = if phase.rolling is not none {
     -16.0 * (motion.elapsed * 2.0 * pi).sin()
   } else {
     0.0
@@ -16,7 +17,7 @@ view Cars(ride: Ride, distance: F64) {
 
   live path = game.morning.line.path(ride.route)
 
-  <g class="train" class.planned={game.is_planning} class.open={game.phase is :doors_open(_)}>
+  <g class="train" class.planned={game.is_planning} class.open={phase.doors_open is not none}>
     // The couplings are one long dash of the route, so they bend with the track.
     <g stroke-dasharray="{(ride.cars - 1) * 100} 9999" stroke-dashoffset={-100.0 * distance}>
       <path class="coupling-edge" d={@path} pathLength={(ride.route.size - 1) * 100}/>
@@ -68,10 +69,10 @@ view Cabin(car: Int, is_covered: Bool) {
 }
 
 view Occupants(car: Int) {
-  if game.phase is :doors_open(ride) and ride.doors[car].is_used() {
+  if phase.doors_open is some(ride) and ride.doors[car].is_used() {
     <Exchange door={ride.doors[car]}/>
   } else if game.pictured.rider(car) is some(id) {
-    <Person id={id} company={game.morning.employer(id)} is_cheering={game.phase is :rolling(_)}/>
+    <Person id={id} company={game.morning.employer(id)} is_cheering={phase.rolling is not none}/>
   }
 }
 
