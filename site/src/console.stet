@@ -3,6 +3,7 @@ import icons { Icon }
 import ./circuit { Branch, max_strength }
 import ./game
 import ./phase
+import ./presses
 
 pub view Controls() {
   <section class="console" aria-label="Controls">
@@ -15,11 +16,6 @@ pub view Controls() {
 
 // A button that's really disabled would lose the keyboard's focus on every run.
 view Dispatch() {
-  // A pointer or Space clicks as it's let go, by when the button may have become Try anyway.
-  var went_down_while_busy = false
-
-  fn go_down() { @went_down_while_busy = not phase.is_standing }
-
   <div class="dispatch">
     <button class="pencil" aria-disabled={not phase.is_standing} on.click={game.pencil()}>
       <Icon name={icons.pencil}/>"Pencil"
@@ -28,9 +24,9 @@ view Dispatch() {
       id="launch"
       class="launch"
       aria-disabled={not game.can_launch}
-      on.pointerdown={go_down()}
-      on.keydown={if event.key is " " | "Enter" and not event.repeat { go_down() }}
-      on.click={game.launch(began_while_busy: replace(edit @went_down_while_busy, false))}
+      on.pointerdown={presses.button_down()}
+      on.keydown={if event.key is " " | "Enter" and not event.repeat { presses.button_down() }}
+      on.click={presses.button_click()}
     >
       if game.has_plan or phase.is_running_plan {
         "Run plan"

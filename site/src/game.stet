@@ -11,7 +11,6 @@ import ./sound
 import ./timetable { Refusal, Timetable }
 import ./timing
 
-const double_click_time = 400ms
 const gentlest = Launch { strength: 1, branch: :express }
 
 pub type Remark = hint(launches_in_all: Int) | no_hint | refusal(Refusal)
@@ -29,9 +28,6 @@ tested claim if phase.selected is some(turn) {
 }
 
 tested claim if phase.lined_up is not none { @can_launch and not @has_plan }
-
-// When Launch was last pressed with the train busy.
-var hurried_at = Clock.monotonic() - double_click_time
 
 // What Hint or Pencil last said. It goes as soon as the choice or the game changes.
 pub var remark: Remark? = none
@@ -141,22 +137,8 @@ pub fn pencil() {
   }
 }
 
-// Trying a weak launch takes a fresh press. One isn't fresh if it began while the train was busy,
-// or if it ends a double click that did.
-pub fn launch(began_while_busy: Bool = false) {
-  now = Clock.monotonic()
-  is_fresh = not began_while_busy and now - @hurried_at >= double_click_time
-  if not @can_launch { return }
-  if phase.journey is some(journey) {
-    @hurried_at = now
-    if now - journey.set_off_at > double_click_time { phase.line_up(@choice) }
-  } else if is_fresh or not @can_try_anyway {
-    drive()
-  }
-}
-
 // This lasts until the train stands still with nothing more to do.
-action drive() {
+pub action drive() {
   skip if running
 
   @remark = none

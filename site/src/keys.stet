@@ -2,6 +2,7 @@
 import widgets/shortcuts { Command }
 import ./circuit { Strength, max_strength }
 import ./game
+import ./presses
 
 pub type Action =
   | strength(Strength)
@@ -42,7 +43,7 @@ pub fn run(action: Action, is_repeat: Bool) {
     :weaker => game.set_strength(max(game.choice.strength - 1, 1))
     :stronger => game.set_strength(min(game.choice.strength + 1, max_strength))
     :switch => game.switch_branch()
-    :launch => game.launch()
+    :launch => presses.shortcut()
     :pencil => game.pencil()
     :remove => game.remove()
     :undo => game.undo()
