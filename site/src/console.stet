@@ -1,9 +1,14 @@
 // The driver's controls.
 import icons { Icon }
+import ./aiming
 import ./circuit { Branch, max_strength }
+import ./driving
 import ./game
+import ./hints
 import ./phase
+import ./planning
 import ./presses
+import ./undoing
 
 pub view Controls() {
   <section class="console" aria-label="Controls">
@@ -17,20 +22,20 @@ pub view Controls() {
 // A button that's really disabled would lose the keyboard's focus on every run.
 view Dispatch() {
   <div class="dispatch">
-    <button class="pencil" aria-disabled={not phase.is_standing} on.click={game.pencil()}>
+    <button class="pencil" aria-disabled={not phase.is_standing} on.click={planning.pencil()}>
       <Icon name={icons.pencil}/>"Pencil"
     </button>
     <button
       id="launch"
       class="launch"
-      aria-disabled={not game.can_launch}
+      aria-disabled={not driving.can_launch}
       on.pointerdown={presses.button_down()}
       on.keydown={if event.key is " " | "Enter" and not event.repeat { presses.button_down() }}
       on.click={presses.button_click()}
     >
       if game.has_plan or phase.is_running_plan {
         "Run plan"
-      } else if game.can_try_anyway {
+      } else if driving.can_try_anyway {
         "Try anyway"
       } else {
         "Launch"
@@ -41,13 +46,13 @@ view Dispatch() {
 
 view Tools() {
   <div class="tools choices">
-    <button disabled={not game.can_undo} on.click={game.undo()}>
+    <button disabled={not undoing.can_undo} on.click={undoing.undo()}>
       <Icon name={icons.step_back}/>"Undo"
     </button>
-    <button disabled={not game.can_restart} on.click={game.restart()}>
+    <button disabled={not undoing.can_restart} on.click={undoing.restart()}>
       <Icon name={icons.rotate_ccw}/>"Restart"
     </button>
-    <button aria-disabled={not game.is_aiming} on.click={game.ask_for_hint()}>
+    <button aria-disabled={not aiming.has_preview} on.click={hints.ask()}>
       <Icon name={icons.lightbulb}/>"Hint"
     </button>
   </div>
@@ -59,14 +64,14 @@ view Strengths() {
     <div class="choices">
       for strength in 1..=max_strength {
         <button
-          class.charged={strength <= game.choice.strength}
-          class.weak={game.is_too_weak(strength)}
+          class.charged={strength <= aiming.choice.strength}
+          class.weak={aiming.is_too_weak(strength)}
           style.height="{F64(36 + 3 * strength) / 16.0}rem"
           aria-label="Strength {strength}"
-          aria-pressed={strength == game.choice.strength}
-          on.click={game.set_strength(strength)}
+          aria-pressed={strength == aiming.choice.strength}
+          on.click={aiming.set_strength(strength)}
         >
-          if game.is_too_weak(strength) { <Icon name={icons.undo_2}/> }
+          if aiming.is_too_weak(strength) { <Icon name={icons.undo_2}/> }
           "{strength}"
         </button>
       }
@@ -82,8 +87,8 @@ view Junction() {
         <button
           class="{branch.name}"
           aria-label={branch.label}
-          aria-pressed={branch == game.choice.branch}
-          on.click={game.set_branch(branch)}
+          aria-pressed={branch == aiming.choice.branch}
+          on.click={aiming.set_branch(branch)}
         >
           {branch.label}
           <small>"{game.commute.circuit.length(branch)} offices"</small>

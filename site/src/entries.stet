@@ -4,6 +4,7 @@ import viewport
 import ./circuit { Launch }
 import ./game
 import ./phase
+import ./planning
 
 // The turn of the entry that a run has got to. It counts as made once its doors open.
 live turn_being_run: Int? = match phase.journey {
@@ -45,7 +46,7 @@ pub view Entries() {
         }
       </ol>
     }
-    <button class="remove" aria-disabled={phase.selected is none} on.click={game.remove()}>
+    <button class="remove" aria-disabled={phase.selected is none} on.click={planning.remove()}>
       <Icon name={icons.eraser}/>"Remove"
     </button>
   </section>
@@ -70,7 +71,7 @@ view Entry(turn: Int, launch: Launch) {
     aria-pressed={phase.selected == turn}
     aria-current={if @turn_being_run == turn { "step" } else { "false" }}
     aria-disabled={not phase.is_standing}
-    on.click={game.select(turn)}
+    on.click={planning.select(turn)}
   >
     <strong>"{launch.strength} {launch.branch.label} "</strong>
     <small>{@shown}</small>

@@ -1,4 +1,5 @@
 // The sentence under the picture, which says what's about to happen.
+import ./aiming
 import ./circuit { Hill }
 import ./game
 import ./phase
@@ -7,17 +8,17 @@ import ./timetable { Refusal }
 
 pub view Forecast() {
   <p class="forecast" role="status">
-    if game.remark is some(:refusal(refusal)) {
+    if aiming.remark is some(:refusal(refusal)) {
       <span class="refusal">"Can't pencil that in. "</span>
       <Reason refusal={refusal}/>
     } else {
-      if game.is_planning { <span class="planning">"Planning: "</span> }
+      if aiming.is_planning { <span class="planning">"Planning: "</span> }
       <Hint/>
       <Outlook/>
     }
     if phase.lined_up is some(next) {
       " "
-      <span class="next" class.rolls-back={game.would_roll_back(next)}>
+      <span class="next" class.rolls-back={aiming.would_roll_back(next)}>
         "Next: {next.strength} {next.branch.label}."
       </span>
     }
@@ -33,7 +34,7 @@ view Reason(refusal: Refusal) {
 }
 
 view Hint() {
-  match game.remark {
+  match aiming.remark {
     some(:hint(total)) => <span class="hint">
       "Try this, to finish in {total} launches in all. "
     </span>
@@ -44,11 +45,11 @@ view Hint() {
 
 view Outlook() {
   match phase.current {
-    :standing(_) if game.is_out_of_reach => "The plan doesn't get as far as this launch."
-    :standing(_) if game.pictured.is_over() => <Finished/>
-    :standing(_) if game.preview.outcome is :rolls_back(hill) => <TooWeak hill={hill}/>
-    :standing(_) => <span class.serves={game.preview.served() > 0}>
-      {at_the_stop(game.preview)}
+    :standing(_) if aiming.is_out_of_reach => "The plan doesn't get as far as this launch."
+    :standing(_) if aiming.pictured.is_over() => <Finished/>
+    :standing(_) if aiming.preview.outcome is :rolls_back(hill) => <TooWeak hill={hill}/>
+    :standing(_) => <span class.serves={aiming.preview.served() > 0}>
+      {at_the_stop(aiming.preview)}
     </span>
     :busy(journey) if journey.are_doors_open => "All doors open."
     :busy(journey) if journey.ride.outcome is :stops(_) => "Hold on to your briefcases!"

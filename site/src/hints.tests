@@ -73,7 +73,7 @@ fn wander() -> BrowserTab {
 }
 
 // Presses Hint, and returns how many launches it promises in all.
-fn ask(tab: BrowserTab) -> Int {
+fn hint_total(tab: BrowserTab) -> Int {
   tab.click("Hint")
   hint = tab.texts(css(".hint")).join("")
   hint.words().list().filter_map(word => word.to_int())[0]
@@ -81,7 +81,7 @@ fn ask(tab: BrowserTab) -> Int {
 
 fn ask_in_first_day(tab: BrowserTab) {
   pick_morning(tab, "First Day")
-  _ = ask(tab)
+  _ = hint_total(tab)
   pick_morning(tab, "Rush Hour")
 }
 
@@ -99,12 +99,12 @@ test "a hint that's followed isn't taken back by the next one, even after an und
 test "hints finish in the 18 that they promised, after a reload or a hint in another morning" {
   set_time_limit(300s)
   tab = wander()
-  expect ask(tab) == 18 and driver.chosen(tab) == "7E"
+  expect hint_total(tab) == 18 and driver.chosen(tab) == "7E"
   launch(tab, "7E")
   if each(true, false) { tab.reload() } else { ask_in_first_day(tab) }
   for _ in 7..18 {
     if score(tab)[0] == "16 of 16" { break }
-    expect ask(tab) <= 18
+    expect hint_total(tab) <= 18
     tab.click("Launch")
     wait(6s)
   }
@@ -137,7 +137,7 @@ fn take_a_break(tab: BrowserTab, idle: BrowserTab, kind: Break) {
       tab.reload()
     }
     :hint_in_an_idle_tab => {
-      expect ask(idle) == 7
+      expect hint_total(idle) == 7
       tab.reload()
     }
   }
@@ -147,21 +147,21 @@ test "whatever comes before and after a hint's launch, ridden or pencilled, the 
   set_time_limit(120s)
   kind = Break.all[each(0..Break.all.size)]
   (idle, tab) = two_tabs()
-  promised = ask(tab)
+  promised = hint_total(tab)
   expect driver.chosen(tab) == "7E"
   take_a_break(tab, idle, kind)
   if each(true, false) { launch(tab, "7E") } else { pencil(tab, "7E") }
   take_a_break(tab, idle, kind)
-  expect driver.entries(tab).size == 7 and ask(tab) <= promised
+  expect driver.entries(tab).size == 7 and hint_total(tab) <= promised
 }
 
 test "of two tabs that play one morning, each keeps its promise, and so does the one that's kept" {
   set_time_limit(120s)
   (other, tab) = two_tabs()
-  promised = ask(tab)
+  promised = hint_total(tab)
   for key in ["h", "p"] { other.press(key) }
   launch(tab, "7E")
-  expect ask(other) == 7
+  expect hint_total(other) == 7
   if each(false, true) { tab.reload() }
-  expect ask(tab) <= promised
+  expect hint_total(tab) <= promised
 }

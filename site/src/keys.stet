@@ -1,8 +1,11 @@
 // The keyboard's shortcuts.
 import widgets/shortcuts { Command }
+import ./aiming
 import ./circuit { Strength, max_strength }
-import ./game
+import ./hints
+import ./planning
 import ./presses
+import ./undoing
 
 pub type Action =
   | strength(Strength)
@@ -39,16 +42,16 @@ pub const all: List<Command<Action>> = named + [backspace] + List.filled_by(max_
 pub fn run(action: Action, is_repeat: Bool) {
   if is_repeat and not (action is :weaker | :stronger) { return }
   match action {
-    :strength(strength) => game.set_strength(strength)
-    :weaker => game.set_strength(max(game.choice.strength - 1, 1))
-    :stronger => game.set_strength(min(game.choice.strength + 1, max_strength))
-    :switch => game.switch_branch()
+    :strength(strength) => aiming.set_strength(strength)
+    :weaker => aiming.set_strength(max(aiming.choice.strength - 1, 1))
+    :stronger => aiming.set_strength(min(aiming.choice.strength + 1, max_strength))
+    :switch => aiming.switch_branch()
     :launch => presses.shortcut()
-    :pencil => game.pencil()
-    :remove => game.remove()
-    :undo => game.undo()
-    :restart => game.restart()
-    :hint => game.ask_for_hint()
+    :pencil => planning.pencil()
+    :remove => planning.remove()
+    :undo => undoing.undo()
+    :restart => undoing.restart()
+    :hint => hints.ask()
   }
 
   // This makes Space and Enter launch next, without taking those keys from the other buttons.

@@ -1,5 +1,5 @@
 // Where the train is along its ride, from one frame to the next.
-import ./game
+import ./aiming
 import ./phase
 import ./ride { Ride }
 import ./sound
@@ -13,7 +13,7 @@ pub var elapsed = 0.0
 // The ride that the train is on, and how many gaps it has gone. A standing train is at the start of
 // the ride that's previewed.
 pub live (ride, distance) = match phase.current {
-  :standing(_) => (game.preview, 0.0)
+  :standing(_) => (aiming.preview, 0.0)
   :busy(journey) if journey.are_doors_open => (journey.ride, journey.ride.reach())
   :busy(journey) => (journey.ride, timing.distance_at(journey.ride, @elapsed))
 }

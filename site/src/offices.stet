@@ -1,5 +1,6 @@
 // The offices along the track, and the people in them.
 import icons { Icon }
+import ./aiming
 import ./company { Company }
 import ./game
 import ./line { room_height, room_width }
@@ -10,7 +11,7 @@ pub view Gangways() {
   for office, halt in game.morning.line.halts key office {
     <path
       class="gangway"
-      class.next={game.is_aiming and game.preview.doors.any(door => door.office == office)}
+      class.next={aiming.has_preview and aiming.preview.doors.any(door => door.office == office)}
       d="M {halt.at.svg()} L {halt.room.svg()}"
     />
     <path class="steps" d="M {halt.at.svg()} L {halt.room.svg()}"/>
@@ -20,14 +21,14 @@ pub view Gangways() {
 
 pub view Offices() {
   for office, halt in game.morning.line.halts key office {
-    <g class.day-begun={game.pictured.is_over()} transform="translate({halt.room.svg()})">
+    <g class.day-begun={aiming.pictured.is_over()} transform="translate({halt.room.svg()})">
       <Room office={office}/>
     </g>
   }
 }
 
 view Room(office: Int) {
-  live queue = game.pictured.queue_at(office)
+  live queue = aiming.pictured.queue_at(office)
 
   <g class="room" class.occupied={not @queue.is_empty()} data-office={office}>
     <rect
@@ -59,7 +60,7 @@ view Room(office: Int) {
 
 // A company's office has a dot for each of its workers, and fades once they've all arrived.
 view Workplace(office: Int, company: Company, has_visitor: Bool) {
-  live staff = game.pictured.workers.filter(worker => worker.office == office)
+  live staff = aiming.pictured.workers.filter(worker => worker.office == office)
   live present = @staff.count(worker => worker.place == :at_work)
 
   <g class="workplace" class.full={@present == @staff.size}>

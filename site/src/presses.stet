@@ -3,7 +3,8 @@
 // A double click mustn't launch twice, and a weak launch mustn't be tried unseen. So trying one
 // takes a fresh press: one that didn't begin while the train was busy, and doesn't end a double
 // click that did.
-import ./game
+import ./aiming
+import ./driving
 import ./phase
 
 pub const double_click_time = 400ms
@@ -23,13 +24,13 @@ pub fn button_click() {
 pub fn shortcut() { press(began_while_busy: false) }
 
 fn press(began_while_busy: Bool) {
-  if not game.can_launch { return }
+  if not driving.can_launch { return }
   now = Clock.monotonic()
   if phase.journey is some(journey) {
     @last_press_while_busy = now
-    if now - journey.set_off_at > double_click_time { phase.line_up(game.choice) }
+    if now - journey.set_off_at > double_click_time { phase.line_up(aiming.choice) }
   } else {
     is_fresh = not began_while_busy and now - @last_press_while_busy >= double_click_time
-    if is_fresh or not game.can_try_anyway { game.drive() }
+    if is_fresh or not driving.can_try_anyway { driving.drive() }
   }
 }

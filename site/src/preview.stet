@@ -1,5 +1,6 @@
 // What the chosen launch would do, drawn before it's made.
 import icons { Icon }
+import ./aiming
 import ./circuit { Hill, max_strength }
 import ./game
 import ./motion
@@ -8,20 +9,20 @@ import ./ride { Door }
 import ./timing
 
 pub view Preview() {
-  match game.preview.outcome {
-    :stops(_) => <Ghost distance={game.preview.reach()}/>
-    :rolls_back(_) => <RollingBack key={game.choice.strength}/>
+  match aiming.preview.outcome {
+    :stops(_) => <Ghost distance={aiming.preview.reach()}/>
+    :rolls_back(_) => <RollingBack key={aiming.choice.strength}/>
   }
   <Markers/>
-  for door in game.preview.doors key door.office { <DoorTags door={door}/> }
-  if game.preview.outcome is :rolls_back(hill) { <TurnBack hill={hill}/> }
+  for door in aiming.preview.doors key door.office { <DoorTags door={door}/> }
+  if aiming.preview.outcome is :rolls_back(hill) { <TurnBack hill={hill}/> }
 }
 
 // The outline of the train, once it has gone `distance` gaps.
 view Ghost(distance: F64) {
   <g class="ghost">
-    for car in 0..game.preview.cars {
-      pose = game.morning.line.pose(game.preview.route, game.preview.place_of(car, distance))
+    for car in 0..aiming.preview.cars {
+      pose = game.morning.line.pose(aiming.preview.route, aiming.preview.place_of(car, distance))
       <g data-car={car} transform="translate({pose.at.svg()})">
         <GhostCar car={car}/>
       </g>
@@ -30,14 +31,14 @@ view Ghost(distance: F64) {
 }
 
 view GhostCar(car: Int) {
-  live is_over_a_car = game.preview.stops_at_a_car(car)
+  live is_over_a_car = aiming.preview.stops_at_a_car(car)
 
   if @is_over_a_car {
     <rect class="ghost-edge" x="-29" y="-29" width="58" height="58" rx="15"/>
   }
   <g class="ghost-car" class.over-car={@is_over_a_car}>
     <rect x="-29" y="-29" width="58" height="58" rx="15"/>
-    if game.pictured.rider(car) is some(id) {
+    if aiming.pictured.rider(car) is some(id) {
       <g class="rider"><Person id={id} company={game.morning.employer(id)}/></g>
     }
   </g>
@@ -52,27 +53,28 @@ view RollingBack() {
     start = await Window.next_frame()
     loop {
       now = await Window.next_frame()
-      @elapsed = ((now - start) / timing.milliseconds(game.preview)).floor_mod(1.0)
+      @elapsed = ((now - start) / timing.milliseconds(aiming.preview)).floor_mod(1.0)
     }
   }
 
-  <g class="rolling-back"><Ghost distance={timing.distance_at(game.preview, @elapsed)}/></g>
+  <g class="rolling-back"><Ghost distance={timing.distance_at(aiming.preview, @elapsed)}/></g>
 }
 
 // Each halt ahead is numbered with the strength that takes the lead car there. These only
 // repeat the strength buttons, so the keyboard and screen readers can skip them.
 view Markers() {
   for strength in 1..=max_strength {
-    office = game.pictured.circuit.office_ahead(game.pictured.lead, strength, game.choice.branch)
-    is_under_ghost = game.preview.doors.any(door => door.office == office)
+    office =
+      aiming.pictured.circuit.office_ahead(aiming.pictured.lead, strength, aiming.choice.branch)
+    is_under_ghost = aiming.preview.doors.any(door => door.office == office)
     <g transform="translate({game.morning.line.halts[office].at.svg()})">
       <g
         class="marker"
-        class.chosen={strength == game.choice.strength}
-        class.weak={game.is_too_weak(strength)}
+        class.chosen={strength == aiming.choice.strength}
+        class.weak={aiming.is_too_weak(strength)}
         class.lowered={is_under_ghost}
         role="presentation"
-        on.click={game.set_strength(strength)}
+        on.click={aiming.set_strength(strength)}
       >
         <circle class="reach" r="32"/>
         <circle r="14"/>
@@ -98,7 +100,7 @@ view DoorTags(door: Door) {
     />
     <g transform="translate({@halt.to_tags().svg()})">
       if door.leaving is not none { <Tag x={-24} word="OUT"/> }
-      for turn, id in game.pictured.queue_at(door.office) key id {
+      for turn, id in aiming.pictured.queue_at(door.office) key id {
         is_boarding = door.boarding == id
         <g class.refused={not is_boarding}>
           <Tag x={24 - 48 * turn} word={if is_boarding { "IN" } else { "FULL" }}/>

@@ -5,8 +5,10 @@ import ./circuit { Branch }
 import ./game
 import ./line { Line }
 import ./mornings
+import ./picking
 import ./record
 import ./saves
+import ./undoing
 
 // This stays on the page while another dialog covers it, and so remembers having been dismissed.
 pub view Result(is_covered: Bool, on.browse) {
@@ -25,9 +27,9 @@ pub view Result(is_covered: Bool, on.browse) {
         if @launches == @par { "It can't be done in fewer." } else { "It can be done in {@par}." }
       </p>
       <footer>
-        <button on.click={game.restart()}>"Ride again"</button>
+        <button on.click={undoing.restart()}>"Ride again"</button>
         if game.number + 1 < mornings.all.size {
-          <button class="primary" autofocus on.click={game.open(game.number + 1)}>
+          <button class="primary" autofocus on.click={picking.pick(game.number + 1)}>
             "Next morning"
           </button>
         } else {
@@ -40,7 +42,7 @@ pub view Result(is_covered: Bool, on.browse) {
 
 pub view MorningPicker(on.close) {
   fn pick(number: Int) {
-    game.open(number)
+    picking.pick(number)
     on.close()
   }
 

@@ -2,10 +2,12 @@
 import page
 import viewport
 import extra/zoomable { Zoom, Zoomable }
+import ./aiming
 import ./camera { Subject }
 import ./game
 import ./motion
 import ./phase
+import ./picking
 import ./point { Point }
 import ./scene { Scene }
 
@@ -25,10 +27,10 @@ pub view Stage() {
   // How many of the lifts to come could end a double click that has a press on a control in it.
   var lifts_to_ignore = 0
 
-  live subject = if game.is_aiming {
-    Subject.outlined(game.morning.line, game.preview)
+  live subject = if aiming.has_preview {
+    Subject.outlined(game.morning.line, aiming.preview)
   } else if phase.is_standing {
-    Subject.parked(game.morning.line, game.pictured.beside())
+    Subject.parked(game.morning.line, aiming.pictured.beside())
   } else {
     Subject.riding(game.morning.line, motion.ride, motion.distance)
   }
@@ -74,13 +76,13 @@ pub view Stage() {
   }
 
   task forget_zooming {
-    restart on game.picks
+    restart on picking.picks
 
     @is_zoomed_by_hand = false
   }
 
   task follow {
-    restart on @subject, @is_phone, game.picks
+    restart on @subject, @is_phone, picking.picks
 
     if not @is_zoomed_by_hand and not @is_phone {
       show(Zoom())

@@ -1,4 +1,5 @@
 import math { pi }
+import ./aiming
 import ./game
 import ./motion
 import ./person { Person }
@@ -17,7 +18,7 @@ view Cars(ride: Ride, distance: F64) {
 
   live path = game.morning.line.path(ride.route)
 
-  <g class="train" class.planned={game.is_planning} class.open={phase.doors_open is not none}>
+  <g class="train" class.planned={aiming.is_planning} class.open={phase.doors_open is not none}>
     // The couplings are one long dash of the route, so they bend with the track.
     <g stroke-dasharray="{(ride.cars - 1) * 100} 9999" stroke-dashoffset={-100.0 * distance}>
       <path class="coupling-edge" d={@path} pathLength={(ride.route.size - 1) * 100}/>
@@ -25,7 +26,7 @@ view Cars(ride: Ride, distance: F64) {
     </g>
     for car in 0..ride.cars {
       pose = game.morning.line.pose(ride.route, ride.place_of(car, distance))
-      is_covered = game.is_aiming and ride.takes_place_of(car)
+      is_covered = aiming.has_preview and ride.takes_place_of(car)
       <g
         class="car"
         class.covered={is_covered}
@@ -71,7 +72,7 @@ view Cabin(car: Int, is_covered: Bool) {
 view Occupants(car: Int) {
   if phase.doors_open is some(ride) and ride.doors[car].is_used() {
     <Exchange door={ride.doors[car]}/>
-  } else if game.pictured.rider(car) is some(id) {
+  } else if aiming.pictured.rider(car) is some(id) {
     <Person id={id} company={game.morning.employer(id)} is_cheering={phase.rolling is not none}/>
   }
 }
