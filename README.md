@@ -157,7 +157,7 @@ It's all in site/src.
 | The search for a solution | solver |
 | Tracks and puzzles | line, lines, morning, mornings, company, skyline, point |
 | The page's state | game, phase, aiming, planning, hints, driving, presses, undoing, picking, saves, motion, timing, keys, sound |
-| The picture | stage, camera, scene, city, track, offices, train, person, preview |
+| The picture | stage, zooming, following, gestures, camera, scene, city, track, offices, train, person, preview |
 | The rest of the page | app, forecast, console, entries, results, help |
 | What the tests share | driver.tests, and the plain model in model.tests, to which planning_sessions.tests and lining_up_sessions.tests add their rules |
 

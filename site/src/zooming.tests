@@ -6,10 +6,10 @@ import ./driver {
   Device, is_in_frame, laptop, listed, middle_of, open_game, open_on, open_rush_hour, pencil, phone,
   pick_morning, press_at, scale, select, selected, summary,
 }
+import ./following { expect_preview_in_frame }
 import ./model { Model }
 import ./mornings
 import ./point { Point }
-import ./stage { expect_preview_in_frame }
 
 with test_tabs
 
