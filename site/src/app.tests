@@ -1,10 +1,24 @@
-import test_tabs { css, open_tab }
+import test_tabs { css, open_tab, wait }
 import ./driver {
   car_position, forecast, halt_position, launch, open_game, open_rush_hour, pick_morning, riders,
   score,
 }
 
 with test_tabs
+
+test "README.md's example finishes First Day at par" {
+  tab = open_game()
+  tab.click("Strength 4")
+  expect forecast(tab) == "At this stop, 3 riders step out, 2 workers board."
+  tab.click("Launch")
+  wait(5s)
+  expect score(tab)[0] == "3 of 5"
+  for button in ["Strength 7", "Scenic"] { tab.click(button) }
+  expect forecast(tab) == "At this stop, 2 riders step out."
+  tab.click("Launch")
+  wait(5s)
+  expect tab.is_visible("A perfect commute!") and tab.count(css(".result .earned")) == 3
+}
 
 test "a hill's sign says what strength it needs" {
   tab = open_game()
