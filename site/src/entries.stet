@@ -7,13 +7,12 @@ import ./phase
 import ./planning
 
 // The turn of the entry that a run has got to. It counts as made once its doors open.
-live turn_being_run: Int? = match phase.journey {
-  some(journey) if phase.is_running_plan => if journey.are_doors_open {
-    game.made - 1
-  } else {
-    game.made
-  }
-  else => none
+live turn_being_run: Int? = if not phase.is_running_plan {
+  none
+} else if phase.are_doors_open {
+  game.made - 1
+} else {
+  game.made
 }
 
 pub view Entries() {

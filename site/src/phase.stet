@@ -18,10 +18,11 @@ pub var current = Phase.standing(none)
 pub live is_standing = @current is :standing(_)
 pub live selected: Int? = if @current is :standing(turn) { turn } else { none }
 pub live journey: Journey? = if @current is :busy(under_way) { under_way } else { none }
+pub live are_doors_open = @journey is some(under_way) and under_way.are_doors_open
 
-// The journey's ride is in one of these two.
-pub live rolling: Ride? = if @journey?.are_doors_open == false { @journey?.ride } else { none }
-pub live doors_open: Ride? = if @journey?.are_doors_open == true { @journey?.ride } else { none }
+// The journey's ride, before its doors open and after.
+pub live rolling: Ride? = if @are_doors_open { none } else { @journey?.ride }
+pub live arrived: Ride? = if @are_doors_open { @journey?.ride } else { none }
 
 pub live lined_up: Launch? = if @journey?.next is some(:lined_up(launch)) { launch } else { none }
 pub live is_running_plan = @journey?.next is some(:rest_of_plan)

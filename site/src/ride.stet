@@ -45,7 +45,7 @@ spec fn tells_what_happens(door: Door, car: Int, before: Commute, after: Commute
     and (still_waiting == 0 or is_full)
 }
 
-// The train climbs the hill that the forecast names, and goes over none that's too steep for it.
+// The train climbs the hill that the preview names, and goes over none that's too steep for it.
 spec fn stalls_at(ride: Ride, named: Hill, hills: [Hill]) -> Bool {
   gaps = ride.gaps_to(named) else return false
   ahead = ride.route[ride.cars - 1..]
@@ -87,7 +87,7 @@ pub fn Ride.new(commute: Commute, launch: Launch) -> Ride {
   Ride { launch, route, cars: commute.cars, outcome, doors }
 }
 
-// The forecast comes from making the launch on a copy, so it can't have rules of its own.
+// A preview comes from making the launch on a copy, so it can't have rules of its own.
 fn compare(before: Commute, after: Commute) -> List<Door> {
   proved require before.workers.size == after.workers.size
   proved require every i, worker in before.workers {

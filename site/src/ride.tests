@@ -1,7 +1,7 @@
 import ./model { Exchange, Model }
 import ./mornings
 
-test "every morning's forecasts and stops agree with the plain model" (launches: List<Launch>) {
+test "every morning's previews and stops agree with the plain model" (launches: List<Launch>) {
   for morning in mornings.all {
     var commute = morning.start(), model = Model(morning)
     for launch in launches {

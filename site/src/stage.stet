@@ -15,7 +15,7 @@ pub view Stage() {
   >
     <Frame><Scene on.press_control={gestures.press_control()}/></Frame>
     <Following/>
-    if phase.doors_open is some(ride) and ride.served() >= 3 {
+    if phase.arrived is some(ride) and ride.served() >= 3 {
       <p class="cheer">"{ride.served()} at once!"</p>
     }
   </div>

@@ -28,7 +28,7 @@ pub fn Timetable.new(morning: Morning, entries: [Launch]) -> Timetable {
   claim result.entries == entries
   claim identical(result.end, replayed(morning.start(), entries[..result.rides.size]))
 
-  // Each ride is the forecast for its entry, from where those before it leave a morning that isn't
+  // Each ride is the preview of its entry, from where those before it leave a morning that isn't
   // over.
   claim every turn, ride in result.rides {
     before = replayed(morning.start(), entries[..turn])

@@ -18,7 +18,7 @@ view Cars(ride: Ride, distance: F64) {
 
   live path = game.morning.line.path(ride.route)
 
-  <g class="train" class.planned={aiming.is_planning} class.open={phase.doors_open is not none}>
+  <g class="train" class.planned={aiming.is_planning} class.open={phase.are_doors_open}>
     // The couplings are one long dash of the route, so they bend with the track.
     <g stroke-dasharray="{(ride.cars - 1) * 100} 9999" stroke-dashoffset={-100.0 * distance}>
       <path class="coupling-edge" d={@path} pathLength={(ride.route.size - 1) * 100}/>
@@ -70,7 +70,7 @@ view Cabin(car: Int, is_covered: Bool) {
 }
 
 view Occupants(car: Int) {
-  if phase.doors_open is some(ride) and ride.doors[car].is_used() {
+  if phase.arrived is some(ride) and ride.doors[car].is_used() {
     <Exchange door={ride.doors[car]}/>
   } else if aiming.pictured.rider(car) is some(id) {
     <Person id={id} company={game.morning.employer(id)} is_cheering={phase.rolling is not none}/>
